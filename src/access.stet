@@ -1,25 +1,25 @@
-// Who is calling, and which rows they may reach. A statement takes each table from one of these
-// functions, and the library adds the owner's condition, so a handler can't forget it.
+// Who is calling, and which tables they may reach. A statement takes each table from one of these
+// functions, and one that allows a write asks for the caller who may make it.
 
+import error
 import json { Json }
 import keys
-import sql { Row }
+import sql { Everyone, Row, Rows, Writable }
 import server/auth
-import server/http { Staff }
+import server/http { SignedIn, Staff }
 import server/row_ids
 import server/tables
+import server/verbs { NoDatabase }
 
 // ## Callers
-// A handler's first parameter is a SignedIn, a Staff or a MaybeStaff. For another check, such as a
-// third role or a customer's own key, give a type a line for `verbs.Caller`
-// (`stet doc ROUTES.own`).
+// A handler's first parameter is one of the types below, a Staff for an admin, or a SignedIn.
 
-// In order of rank, since the library knows a role by its number.
-pub type Role = member | staff
+// The library knows a role by its position, and takes the last for staff.
+pub type Role = receiver | seller | bookkeeper | manager | admin
 pub Role is Json
 pub Role is Row
 
-// The first migration adds this account, which is staff.
+// The first migration adds this account, which is an admin.
 const admin_id: Str = "1"
 
 data TokenOwner is Row { id: Int, role: Role }
@@ -31,7 +31,7 @@ pub fn sign_in(request: http.SignInRequest, admin_token: keys.Key) -> auth.SignI
   }
 
   if proof is not none {
-    return auth.by_proof_lookup(proof, _ => :found(copy admin_id, Int(Role.staff)))
+    return auth.by_proof_lookup(proof, _ => :found(copy admin_id, Int(Role.admin)))
   }
 
   auth.by_hash(request.bearer(), hash => {
@@ -40,8 +40,42 @@ pub fn sign_in(request: http.SignInRequest, admin_token: keys.Key) -> auth.SignI
   })
 }
 
+// An admin may do what any role may.
+fn is_among(role: Role, allowed: [Role]) -> Bool { role == :admin or allowed.has(role) }
+
+fn refused_roles(allowed: [Role]) -> List<Str> {
+  Role.all.filter(role => not is_among(role, allowed)).map(role => role.name)
+}
+
+fn require_role(caller: SignedIn<Text>, allowed: [Role]) {
+  if not is_among(Role.all[caller.role], allowed) { fail error.forbidden() }
+}
+
+pub check Receiver {}
+
+pub Receiver is verbs.Caller<Text> {
+  checks = refused_roles([:receiver])
+  fn admit(take by: SignedIn<Text>, _given: (), edit _tx: NoDatabase) -> Receiver {
+    require_role(by, [:receiver])
+    Receiver {}
+  }
+}
+
+pub check Manager {}
+
+pub Manager is verbs.Caller<Text> {
+  checks = refused_roles([:manager])
+  fn admit(take by: SignedIn<Text>, _given: (), edit _tx: NoDatabase) -> Manager {
+    require_role(by, [:manager])
+    Manager {}
+  }
+}
+
 // ## Tables
 // The service keeps one importer's books, so the rows have no owner, apart from the accounts.
+//
+// A line for `row_ids.Table` allows an `Id` of that table. A change that replies with a row's text
+// needs one, so that the reply isn't repeated after the row has been deleted.
 
 pub type Accounts {}
 
@@ -50,20 +84,28 @@ Accounts is tables.OfMember {
   member_column = "id"
 }
 
-pub fn accounts_for_staff(staff: Staff<Text>) -> sql.Writable<Accounts, sql.Everyone> {
+pub fn accounts_for_staff(staff: Staff<Text>) -> Writable<Accounts, Everyone> {
   Accounts.whole().for_staff(staff)
 }
 
 pub type Warehouses {}
 Warehouses is tables.Shared { name = "warehouse" }
 
-// This allows an `Id<Warehouses>`. A change that replies with a row's text needs one, so that the
-// reply isn't repeated after the row has been deleted.
 pub Warehouses is row_ids.Table {
   Key = Int
   fn column() -> row_ids.Column { Warehouses.whole().ids_in("id") }
 }
 
-pub fn warehouses_to_change(_: Staff<Text>) -> sql.Writable<Warehouses, sql.Everyone> {
-  Warehouses.rows()
+pub fn warehouses() -> Rows<Warehouses> { Warehouses.rows().read_only() }
+pub fn warehouses_to_change(_: Manager) -> Writable<Warehouses, Everyone> { Warehouses.rows() }
+
+pub type Products {}
+Products is tables.Shared { name = "product" }
+
+pub Products is row_ids.Table {
+  Key = Int
+  fn column() -> row_ids.Column { Products.whole().ids_in("id") }
 }
+
+pub fn products() -> Rows<Products> { Products.rows().read_only() }
+pub fn products_to_change(_: Receiver) -> Writable<Products, Everyone> { Products.rows() }

@@ -1,28 +1,55 @@
-// The warehouses that goods are kept in.
+// The warehouses, and the products that are kept in them. Neither is ever deleted.
 import error
 import json { Json }
 import sql { Row }
-import server/db { Tx }
-import server/http { Created, Staff }
+import server/db { Page, Tx }
+import server/http { Created, SignedIn }
 import server/row_ids { Id }
 import server/verbs { Verbs }
-import ./access { Warehouses }
+import ./access { Manager, Products, Receiver, Warehouses }
+import ./inputs { Name, Paging }
 
 pub fn add_routes(edit router: http.Router<Text>) {
   router.change("POST /warehouses", add_warehouse)
+  router.read("GET /warehouses", list_warehouses)
+  router.change("POST /products", add_product)
+  router.read("GET /products", list_products)
 }
-
-type Name = Text where 1 <= it.char_count() <= 200
 
 data NewWarehouse is Json { name: Name }
 data Warehouse is Json, Row { id: Id<Warehouses>, name: Text }
 
-fn add_warehouse(staff: Staff<Text>, edit tx: Tx, new: NewWarehouse) -> Created<Warehouse> {
+fn add_warehouse(manager: Manager, edit tx: Tx, new: NewWarehouse) -> Created<Warehouse> {
   Created(
     tx.execute_one<Warehouse>("""
-      insert into {access.warehouses_to_change(staff)} (name) values ({new.name})
+      insert into {access.warehouses_to_change(manager)} (name) values ({new.name})
       on conflict (name) do nothing returning *
       """)
       else fail error.conflict("another warehouse has that name", code: "name_taken")
   )
+}
+
+fn list_warehouses(_: SignedIn<Text>, paging: Paging) -> Page<Warehouse> {
+  db.page<Warehouse>(access.warehouses(), "id", paging.page())
+}
+
+data NewProduct is Json { sku: Name, name: Name }
+data Product is Json, Row { id: Id<Products>, sku: Text, name: Text }
+
+fn add_product(receiver: Receiver, edit tx: Tx, new: NewProduct) -> Created<Product> {
+  Created(
+    tx.execute_one<Product>("""
+      insert into {access.products_to_change(receiver)} (sku, name) values ({new.sku}, {new.name})
+      on conflict (sku) do nothing returning *
+      """)
+      else fail error.conflict("another product has that SKU", code: "sku_taken")
+  )
+}
+
+data ProductFilter is http.Query { sku: Name? = none }
+
+fn list_products(_: SignedIn<Text>, filter: ProductFilter, paging: Paging) -> Page<Product> {
+  var rows = access.products()
+  if filter.sku is some(sku) { rows = rows.where("sku = {sku}") }
+  db.page<Product>(rows, "id", paging.page())
 }

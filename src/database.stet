@@ -21,12 +21,16 @@ pub Migrations is db.Schema {
           name text not null,
           role text not null,
           token_hash bytea unique);
-        insert into account (name, role) values ('admin', 'staff')
+        insert into account (name, role) values ('admin', 'admin')
         """,
     ),
     db.step(
       "create_warehouse",
       "create table warehouse (id bigserial primary key, name text not null unique)",
+    ),
+    db.step(
+      "create_product",
+      "create table product (id bigserial primary key, sku text not null unique, name text not null)",
     ),
   ]
 }

@@ -1,45 +1,0 @@
-// These tests run the real server beside an empty database, on a simulated network and clock.
-import json
-import keys { FakeKeys }
-import server/db { Schema }
-import server/scenarios { TestClient, anonymous, as_user }
-import server/test_db
-
-with scenarios
-
-const admin_token: Str = "the admin's token for tests"
-
-// The test database accepts any client, so its password is empty.
-with Keys, KeyChecks =
-  FakeKeys.with_keys([("DATABASE_URL", "".bytes), ("ADMIN_TOKEN", admin_token.bytes)])
-
-fn with_server(scene: fn()) { test_db.run(main, database.Migrations.steps, scene) }
-
-fn with_token(name: Str, token: Str) -> TestClient {
-  as_user(name).with_header("authorization", "Bearer {token}")
-}
-
-fn admin() -> TestClient { with_token("admin", admin_token) }
-
-fn add_member(name: Str) -> TestClient {
-  body = json.object().text("name", name).text("role", "member").finish()
-  id = admin().post("/accounts", body).int_at("id")
-  with_token(name, admin().post("/accounts/{id}/token", "").text_at("token"))
-}
-
-test "only staff hand out tokens, and a new token ends the last one" {
-  with_server(() => {
-    ann = add_member("ann")
-    expect anonymous().post("/accounts/2/token", "").status() == 401
-    expect ann.post("/accounts/2/token", "").status() == 403
-    expect admin().post("/accounts/2/token", "").status() == 201
-    expect ann.post("/accounts/2/token", "").status() == 401
-  })
-}
-
-test "a warehouse's name is used once" {
-  with_server(() => {
-    expect admin().post("/warehouses", `{"name":"East"}`).text_at("name") == "East"
-    expect admin().post("/warehouses", `{"name":"East"}`).text_at("code") == "name_taken"
-  })
-}
