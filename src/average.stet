@@ -93,3 +93,148 @@ pub fn Holding.give_out(edit self, quantity: Count) -> Cost {
     is_final: before.is_final,
   }
 }
+
+// Warehouses are named by their ids.
+pub type Route = receipt(to: Int, cost: Cost) | transfer(from: Int, to: Int) | sale(from: Int)
+
+pub data Movement { quantity: Count, route: Route }
+  where quantity > 0 and route.source() != route.destination()
+
+pub fn Route.source(self) -> Int? {
+  match self {
+    :receipt(_, _) => none
+    :transfer(from, _) | :sale(from) => from
+  }
+}
+
+pub fn Route.destination(self) -> Int? {
+  match self {
+    :receipt(to, _) | :transfer(_, to) => to
+    :sale(_) => none
+  }
+}
+
+// One product's holdings, by warehouse. A warehouse that's left out holds nothing.
+pub data Stock { holdings: Map<Int, Holding> = Map() }
+
+pub data Shortage { warehouse_id: Int, held: Count }
+
+spec fn Stock.estimated(self) -> Int { @holdings.values().sum(holding => holding.estimated()) }
+spec fn Stock.current(self) -> Int { @holdings.values().sum(holding => holding.current()) }
+
+pub fn Stock.at(self, warehouse_id: Int) -> Holding { @holdings.get(warehouse_id) else Holding {} }
+
+fn Stock.add(edit self, to: Int, quantity: Count, cost: Cost) {
+  require quantity > 0
+  claim @estimated() == (old self).estimated() + cost.estimated
+  claim @current() == (old self).current() + cost.current
+
+  @holdings[to] = @at(to).after_arrival(quantity, cost)
+}
+
+fn Stock.remove(edit self, from: Int, quantity: Count) -> Cost {
+  require quantity > 0
+  claim if succeeds { @estimated() == (old self).estimated() - result.estimated }
+  claim if succeeds { @current() == (old self).current() - result.current }
+
+  var holding = @at(from)
+  if holding.quantity < quantity { fail Shortage { warehouse_id: from, held: holding.quantity } }
+  cost = holding.give_out(quantity)
+  @holdings[from] = holding
+  cost
+}
+
+// How a movement changes the cost of all the stock, if the units that moved cost `cents`.
+spec fn net_change(route: Route, cents: Int) -> Int {
+  match route {
+    :receipt(_, _) => cents
+    :transfer(_, _) => 0
+    :sale(_) => -cents
+  }
+}
+
+spec fn has_left(before: Holding, after: Holding, quantity: Int, cost: Cost) -> Bool {
+  after.quantity == before.quantity - quantity
+    and after.pooled == before.pooled
+    and after.pooled_quantity == before.pooled_quantity
+    and is_at_average(cost.estimated, before.pooled.estimated, quantity, before.pooled_quantity)
+    and is_at_average(cost.current, before.pooled.current, quantity, before.pooled_quantity)
+    and cost.is_final == before.is_final()
+}
+
+spec fn has_arrived(before: Holding, after: Holding, quantity: Int, cost: Cost) -> Bool {
+  after.quantity == before.quantity + quantity
+    and after.pooled_quantity == after.quantity
+    and after.estimated() == before.estimated() + cost.estimated
+    and after.current() == before.current() + cost.current
+    and after.is_final() == (before.is_final() and cost.is_final)
+}
+
+// Makes the movement, and returns the cost of the units that moved.
+pub fn Stock.apply(edit self, movement: Movement) -> Cost {
+  spec before = old self
+  spec route = movement.route
+
+  // It's refused exactly when the warehouse holds too few units.
+  claim fails == (route.source() is some(from) and before.at(from).quantity < movement.quantity)
+
+  // No cent is lost or made up.
+  claim if succeeds {
+    @estimated() == before.estimated() + net_change(route, result.estimated)
+      and @current() == before.current() + net_change(route, result.current)
+  }
+
+  claim if succeeds and route is :receipt(_, cost) { result == cost }
+
+  // Units leave at their own warehouse's average, and that average stays as it was.
+  claim if succeeds and route.source() is some(from) {
+    has_left(before.at(from), @at(from), movement.quantity, result)
+  }
+
+  claim if succeeds and route.destination() is some(to) {
+    has_arrived(before.at(to), @at(to), movement.quantity, result)
+  }
+
+  claim every other: Int {
+    if route.source() != other and route.destination() != other { @at(other) == before.at(other) }
+  }
+
+  match movement.route {
+    :receipt(to, cost) => {
+      @add(to, movement.quantity, cost)
+      cost
+    }
+    :transfer(from, to) => {
+      cost = @remove(from, movement.quantity)
+      @add(to, movement.quantity, cost)
+      cost
+    }
+    :sale(from) => @remove(from, movement.quantity)
+  }
+}
+
+// A late bill is carried by replaying the movements with the receipt at its new cost. This is the
+// harm that replaying has to avoid: when `sold` units of a shipment have gone before its bill
+// comes, the rest take only their own part of the bill, to the cent.
+pub proof fn sold_units_keep_their_part(
+  received: Count,
+  sold: Count,
+  unbilled: Cost,
+  billed: Cost,
+) {
+  require 0 < sold <= received
+  claim is_at_average(
+    left_after_sale(received, sold, billed) - left_after_sale(received, sold, unbilled),
+    billed.current - unbilled.current,
+    received - sold,
+    received,
+  )
+}
+
+fn left_after_sale(received: Count, sold: Count, cost: Cost) -> Amount {
+  require 0 < sold <= received
+
+  var holding = Holding {}.after_arrival(received, cost)
+  _ = holding.give_out(sold)
+  holding.cost().current
+}

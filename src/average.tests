@@ -19,3 +19,28 @@ test "the last unit takes the last cent" {
   expect [1, 1, 1].map(quantity => holding.give_out(quantity).current) == [34, 33, 33]
   expect holding.cost() == no_cost
 }
+
+const east = 1
+const west = 2
+
+test "a transfer takes its source's average into its destination's" {
+  var stock = Stock {}
+  _ = stock.apply(Movement { quantity: 10, route: :receipt(east, cents(1000)) })
+  _ = stock.apply(Movement { quantity: 5, route: :receipt(west, cents(2000)) })
+  expect stock.apply(Movement { quantity: 5, route: :transfer(east, west) }).current == 500
+  expect stock.apply(Movement { quantity: 2, route: :sale(west) }).current == 500
+  expect stock.apply(Movement { quantity: 2, route: :sale(east) }).current == 200
+  expect stock.apply(Movement { quantity: 4, route: :sale(east) }) fails Shortage {
+    warehouse_id: east,
+    held: 3,
+  }
+}
+
+test "a warehouse that has been emptied forgets the shipments that it held" {
+  var stock = Stock {}
+  _ = stock.apply(Movement { quantity: 1, route: :receipt(east, cents(100)) })
+  expect not stock.apply(Movement { quantity: 1, route: :sale(east) }).is_final
+  closed = Cost { ..cents(300), is_final: true }
+  _ = stock.apply(Movement { quantity: 1, route: :receipt(east, closed) })
+  expect stock.apply(Movement { quantity: 1, route: :sale(east) }) == closed
+}
