@@ -40,36 +40,34 @@ pub fn sign_in(request: http.SignInRequest, admin_token: keys.Key) -> auth.SignI
   })
 }
 
+pub trait Roles { const roles: [Role] }
+
 // An admin may do what any role may.
 fn is_among(role: Role, allowed: [Role]) -> Bool { role == :admin or allowed.has(role) }
 
-fn refused_roles(allowed: [Role]) -> List<Str> {
-  Role.all.filter(role => not is_among(role, allowed)).map(role => role.name)
-}
+// A caller who has one of R's roles.
+pub check OneOf<R> {}
 
-fn require_role(caller: SignedIn<Text>, allowed: [Role]) {
-  if not is_among(Role.all[caller.role], allowed) { fail error.forbidden() }
-}
-
-pub check Receiver {}
-
-pub Receiver is verbs.Caller<Text> {
-  checks = refused_roles([:receiver])
-  fn admit(take by: SignedIn<Text>, _given: (), edit _tx: NoDatabase) -> Receiver {
-    require_role(by, [:receiver])
-    Receiver {}
+pub OneOf<R: Roles> is verbs.Caller<Text> {
+  checks = Role.all.filter(role => not is_among(role, R.roles)).map(role => role.name)
+  fn admit(take by: SignedIn<Text>, _given: (), edit _tx: NoDatabase) -> OneOf<R> {
+    if not is_among(Role.all[by.role], R.roles) { fail error.forbidden() }
+    OneOf<R> {}
   }
 }
 
-pub check Manager {}
+pub type Receivers {}
+pub Receivers is Roles { roles = [:receiver] }
+pub type Receiver = OneOf<Receivers>
 
-pub Manager is verbs.Caller<Text> {
-  checks = refused_roles([:manager])
-  fn admit(take by: SignedIn<Text>, _given: (), edit _tx: NoDatabase) -> Manager {
-    require_role(by, [:manager])
-    Manager {}
-  }
-}
+pub type Managers {}
+pub Managers is Roles { roles = [:manager] }
+pub type Manager = OneOf<Managers>
+
+// Sellers are left out, since a shipment shows what its goods cost.
+pub type ShipmentReaders {}
+pub ShipmentReaders is Roles { roles = [:receiver, :bookkeeper, :manager] }
+pub type ShipmentReader = OneOf<ShipmentReaders>
 
 // ## Tables
 // The service keeps one importer's books, so the rows have no owner, apart from the accounts.
@@ -109,3 +107,20 @@ pub Products is row_ids.Table {
 
 pub fn products() -> Rows<Products> { Products.rows().read_only() }
 pub fn products_to_change(_: Receiver) -> Writable<Products, Everyone> { Products.rows() }
+
+pub type Shipments {}
+Shipments is tables.Shared { name = "shipment" }
+
+pub Shipments is row_ids.Table {
+  Key = Int
+  fn column() -> row_ids.Column { Shipments.whole().ids_in("id") }
+}
+
+pub fn shipments() -> Rows<Shipments> { Shipments.rows().read_only() }
+pub fn shipments_to_change(_: Receiver) -> Writable<Shipments, Everyone> { Shipments.rows() }
+
+pub type Lines {}
+Lines is tables.Shared { name = "line" }
+
+pub fn lines() -> Rows<Lines> { Lines.rows().read_only() }
+pub fn lines_to_change(_: Receiver) -> Writable<Lines, Everyone> { Lines.rows() }

@@ -53,3 +53,16 @@ fn list_products(_: SignedIn<Text>, filter: ProductFilter, paging: Paging) -> Pa
   if filter.sku is some(sku) { rows = rows.where("sku = {sku}") }
   db.page<Product>(rows, "id", paging.page())
 }
+
+pub fn require_warehouse(edit tx: Tx, id: Int) {
+  if tx.find<Warehouse>(access.warehouses(), id) is none {
+    fail error.bad_request("there's no warehouse {id}", code: "unknown_warehouse")
+  }
+}
+
+pub fn require_products(edit tx: Tx, ids: [Int]) {
+  known = Set.of(tx.all<Int>("select id from {access.products()} where id = any({ids})"))
+  if ids.first_where(id => not known.has(id)) is some(id) {
+    fail error.bad_request("there's no product {id}", code: "unknown_product")
+  }
+}

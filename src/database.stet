@@ -32,5 +32,24 @@ pub Migrations is db.Schema {
       "create_product",
       "create table product (id bigserial primary key, sku text not null unique, name text not null)",
     ),
+    db.step(
+      "create_shipment",
+      """
+        create table shipment (
+          id bigserial primary key,
+          reference text not null unique,
+          warehouse_id bigint not null references warehouse,
+          received_on date not null);
+        create table line (
+          id bigserial primary key,
+          shipment_id bigint not null references shipment on delete cascade,
+          product_id bigint not null references product,
+          quantity bigint not null check (quantity > 0),
+          value_cents bigint not null check (value_cents >= 0),
+          weight_grams bigint not null check (weight_grams > 0),
+          volume_cm3 bigint not null check (volume_cm3 > 0));
+        create index line_by_shipment on line (shipment_id, id)
+        """,
+    ),
   ]
 }

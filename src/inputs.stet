@@ -1,7 +1,20 @@
 // The values that requests may hold. The library refuses any that's out of range, with 400.
+import error
+import time { Date }
 import server/owned
 
 pub type Name = Text where 1 <= it.char_count() <= 200
+pub type Cents = Int where 0 <= it <= 100_000_000_000
+pub type Quantity = Int where 1 <= it <= 1_000_000_000
+pub type Measure = Int where 1 <= it <= 1_000_000_000_000  // Grams or cubic centimeters.
+pub type Day = Date where it.year >= 1                     // Postgres has no year 0.
 
 // Reads a list's `after` and `limit` from the query string.
 pub type Paging = owned.Wanted<100>
+
+// A day is refused until it has begun somewhere. The earliest time zone is 14 hours ahead of UTC.
+pub fn require_begun(field: Str, day: Date) {
+  if day > time.date(Clock.now() + 14h) {
+    fail error.with_field(error.bad_request("is in the future", code: "future_date"), field)
+  }
+}

@@ -1,6 +1,6 @@
 // Helpers for tests that run the real server beside an empty database, on a simulated network and
 // clock. A scene begins on 2027-03-01.
-import json
+import json { Json }
 import keys { FakeKeys }
 import server/db { Schema }
 import server/scenarios { Reply, TestClient, as_user }
@@ -34,4 +34,57 @@ pub fn hire(role: Role) -> TestClient {
   body = json.object().put("name", role.name).put("role", role).finish()
   id = added(admin().post("/accounts", body))
   with_token(role.name, admin().post("/accounts/{id}/token", "").text_at("token"))
+}
+
+pub const east = 1
+pub const west = 2
+pub const anvil = 1
+pub const pillow = 2
+
+// Runs a scene on a server that has the warehouses and the products above.
+pub fn with_catalog(scene: fn()) {
+  with_server(() => {
+    for name in ["East", "West"] {
+      _ = added(admin().post("/warehouses", json.object().put("name", name).finish()))
+    }
+
+    for name in ["Anvil", "Pillow"] {
+      _ = added(
+        admin().post("/products", json.object().put("sku", name).put("name", name).finish())
+      )
+    }
+
+    scene()
+  })
+}
+
+pub data Goods {
+  product_id: Int = anvil,
+  quantity: Int,
+  value_cents: Int,
+  weight_grams: Int = 1,
+  volume_cm3: Int = 1,
+}
+
+pub Goods is Json
+
+// Days are those of January 2027.
+pub fn january(day: Int) -> Text { "2027-01-{day.zero_pad(2)}" }
+
+pub fn shipment_body(
+  reference: Str,
+  lines: [Goods],
+  to: Int = east,
+  on: Str = "2027-01-01",
+) -> Text {
+  json.object()
+    .put("reference", reference)
+    .put("warehouse_id", to)
+    .put("received_on", on)
+    .put("lines", lines)
+    .finish()
+}
+
+pub fn receive(reference: Str, lines: [Goods], to: Int = east, day: Int = 1) -> Int {
+  added(admin().post("/shipments", shipment_body(reference, lines, to, january(day))))
 }

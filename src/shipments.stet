@@ -1,0 +1,83 @@
+// Receivers log the shipments that arrive.
+import error
+import format
+import json { Json }
+import sql { Row }
+import time { Date }
+import server/db { Page, Tx }
+import server/http { Created }
+import server/row_ids { Id }
+import server/verbs { Verbs }
+import ./access { Receiver, ShipmentReader, Shipments }
+import ./catalog
+import ./inputs { Cents, Day, Measure, Name, Paging, Quantity }
+
+pub fn add_routes(edit router: http.Router<Text>) {
+  router.change("POST /shipments", add_shipment)
+  router.read("GET /shipments", list_shipments)
+  router.query("GET /shipments/:id", show_shipment)
+}
+
+// The value, the weight and the volume are those of the whole line, and not of one unit.
+data Goods is Json, Row {
+  product_id: Int,
+  quantity: Quantity,
+  value_cents: Cents,
+  weight_grams: Measure,
+  volume_cm3: Measure,
+}
+
+type Contents = List<Goods> where 1 <= it.size <= 1000
+data NewShipment is Json { reference: Name, warehouse_id: Int, received_on: Day, lines: Contents }
+data NewLine is Row { shipment_id: Int, goods: Goods }
+
+data Shipment is Json, Row {
+  id: Id<Shipments>,
+  reference: Text,
+  warehouse_id: Int,
+  received_on: Date,
+}
+
+data Line is Json, Row {
+  id: Int,
+  product_id: Int,
+  quantity: Int,
+  value_cents: Int,
+  weight_grams: Int,
+  volume_cm3: Int,
+}
+
+data WithLines is Json { shipment: format.Flat<Shipment>, lines: List<Line> }
+
+fn with_lines(edit tx: Tx, id: Int) -> WithLines {
+  shipment = error.found(tx.find<Shipment>(access.shipments(), id))
+  lines = tx.all<Line>("select * from {access.lines()} where shipment_id = {id} order by id")
+  WithLines { shipment: format.Flat(shipment), lines }
+}
+
+fn add_shipment(receiver: Receiver, edit tx: Tx, new: NewShipment) -> Created<WithLines> {
+  inputs.require_begun("received_on", new.received_on)
+  catalog.require_warehouse(edit tx, new.warehouse_id)
+  catalog.require_products(edit tx, new.lines.map(line => line.product_id))
+
+  id = tx.execute_one<Int>("""
+    insert into {access.shipments_to_change(receiver)} (reference, warehouse_id, received_on)
+    values ({new.reference}, {new.warehouse_id}, {new.received_on})
+    on conflict (reference) do nothing returning id
+    """)
+    else fail error.conflict("another shipment has that reference", code: "reference_taken")
+
+  lines = new.lines.map(goods => NewLine { shipment_id: id, goods })
+  _ = tx.insert_all(access.lines_to_change(receiver), lines)
+  Created(with_lines(edit tx, id))
+}
+
+data Filter is http.Query { reference: Name? = none }
+
+fn list_shipments(_: ShipmentReader, filter: Filter, paging: Paging) -> Page<Shipment> {
+  var rows = access.shipments()
+  if filter.reference is some(reference) { rows = rows.where("reference = {reference}") }
+  db.page<Shipment>(rows, "id", paging.page())
+}
+
+fn show_shipment(_: ShipmentReader, edit tx: Tx, id: Int) -> WithLines { with_lines(edit tx, id) }
