@@ -69,6 +69,10 @@ pub type ShipmentReaders {}
 pub ShipmentReaders is Roles { roles = [:receiver, :bookkeeper, :manager] }
 pub type ShipmentReader = OneOf<ShipmentReaders>
 
+pub type CostReaders {}
+pub CostReaders is Roles { roles = [:bookkeeper, :manager] }
+pub type CostReader = OneOf<CostReaders>
+
 // ## Tables
 // The service keeps one importer's books, so the rows have no owner, apart from the accounts.
 //
@@ -124,3 +128,17 @@ Lines is tables.Shared { name = "line" }
 
 pub fn lines() -> Rows<Lines> { Lines.rows().read_only() }
 pub fn lines_to_change(_: Receiver) -> Writable<Lines, Everyone> { Lines.rows() }
+
+pub type Movements {}
+Movements is tables.Shared { name = "movement" }
+
+pub type Postings {}
+Postings is tables.Shared { name = "posting" }
+
+pub fn movements() -> Rows<Movements> { Movements.rows().read_only() }
+pub fn postings() -> Rows<Postings> { Postings.rows().read_only() }
+
+// package.stet lets only ledger.stet call these.
+pub fn products_to_lock() -> Writable<Products, Everyone> { Products.rows() }
+pub fn movements_to_change() -> Writable<Movements, Everyone> { Movements.rows() }
+pub fn postings_to_change() -> Writable<Postings, Everyone> { Postings.rows() }

@@ -51,5 +51,36 @@ pub Migrations is db.Schema {
         create index line_by_shipment on line (shipment_id, id)
         """,
     ),
+    db.step(
+      "create_movement",
+      """
+        create table movement (
+          id bigserial primary key,
+          product_id bigint not null references product,
+          day date not null,
+          quantity bigint not null check (quantity > 0),
+          from_warehouse_id bigint references warehouse,
+          to_warehouse_id bigint references warehouse,
+          line_id bigint unique references line,
+          constraint goes_somewhere check (from_warehouse_id is distinct from to_warehouse_id),
+          constraint receipt_has_line check ((from_warehouse_id is null) = (line_id is not null)));
+        create index movement_in_order on movement (product_id, day, id);
+        create table posting (
+          movement_id bigint not null references movement on delete cascade,
+          warehouse_id bigint not null,
+          product_id bigint not null,
+          day date not null,
+          estimated_cents bigint not null,
+          current_cents bigint not null,
+          is_final boolean not null,
+          held_quantity bigint not null check (held_quantity >= 0),
+          pooled_quantity bigint not null,
+          pooled_estimated_cents bigint not null,
+          pooled_current_cents bigint not null,
+          pooled_is_final boolean not null,
+          primary key (movement_id, warehouse_id));
+        create index posting_in_order on posting (product_id, warehouse_id, day, movement_id)
+        """,
+    ),
   ]
 }

@@ -88,3 +88,10 @@ pub fn shipment_body(
 pub fn receive(reference: Str, lines: [Goods], to: Int = east, day: Int = 1) -> Int {
   added(admin().post("/shipments", shipment_body(reference, lines, to, january(day))))
 }
+
+// The quantity that a warehouse holds, and its cost.
+pub fn stock_at(warehouse_id: Int, product_id: Int = anvil) -> (Int, Int) {
+  reply = admin().get("/stock/costs?warehouse_id={warehouse_id}&product_id={product_id}")
+  if reply.int_at("items.size") == 0 { return (0, 0) }
+  (reply.int_at("items.0.quantity"), reply.int_at("items.0.cost_cents"))
+}

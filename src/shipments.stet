@@ -11,6 +11,7 @@ import server/verbs { Verbs }
 import ./access { Receiver, ShipmentReader, Shipments }
 import ./catalog
 import ./inputs { Cents, Day, Measure, Name, Paging, Quantity }
+import ./ledger
 
 pub fn add_routes(edit router: http.Router<Text>) {
   router.change("POST /shipments", add_shipment)
@@ -69,7 +70,18 @@ fn add_shipment(receiver: Receiver, edit tx: Tx, new: NewShipment) -> Created<Wi
 
   lines = new.lines.map(goods => NewLine { shipment_id: id, goods })
   _ = tx.insert_all(access.lines_to_change(receiver), lines)
-  Created(with_lines(edit tx, id))
+
+  added = with_lines(edit tx, id)
+  receipts = added.lines.map(line => ledger.NewMovement {
+    product_id: line.product_id,
+    day: new.received_on,
+    quantity: line.quantity,
+    to_warehouse_id: new.warehouse_id,
+    line_id: line.id,
+  })
+
+  ledger.record_receipts(edit tx, id, receipts)
+  Created(added)
 }
 
 data Filter is http.Query { reference: Name? = none }

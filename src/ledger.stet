@@ -1,0 +1,202 @@
+// The movements of stock, and what each one cost. A movement says only what happened. Its costs are
+// in its postings, one for each warehouse that it touches, which are worked out again from the
+// first movement that a change can affect. Only this module writes either table.
+//
+// Every write first locks its products, in the order of their ids, and then reads what it needs.
+// A request that locks shipments too does that before it comes here.
+import error
+import sql { Row }
+import time { Date }
+import server/db { Tx }
+import ./access
+import ./average { Amount, Cost, Count, Holding, Stock }
+
+// A product's movements are in order of their days, and then of their ids.
+data Place is Row { product_id: Int, day: Date, id: Int }
+
+// A receipt has no source, and a sale has no destination.
+pub data NewMovement is Row {
+  product_id: Int,
+  day: Date,
+  quantity: Int,
+  from_warehouse_id: Int? = none,
+  to_warehouse_id: Int? = none,
+  line_id: Int? = none,
+}
+
+pub fn record_receipts(edit tx: Tx, shipment_id: Int, receipts: [NewMovement]) {
+  lock_products(edit tx, receipts.map(receipt => receipt.product_id))
+  _ = tx.insert_all(access.movements_to_change(), receipts)
+  for place in first_receipts(edit tx, [shipment_id]) { replay_from(edit tx, place) }
+}
+
+fn lock_products(edit tx: Tx, ids: [Int]) {
+  _ = tx.all<Int>(
+    "select id from {access.products_to_lock()} where id = any({ids}) order by id for no key update"
+  )
+}
+
+// Where each product's movements first meet one of these shipments.
+fn first_receipts(edit tx: Tx, shipment_ids: [Int]) -> List<Place> {
+  tx.all<Place>("""
+    select distinct on (movement.product_id) movement.product_id, movement.day, movement.id
+    from {access.lines()} join {access.movements()} on movement.line_id = line.id
+    where line.shipment_id = any({shipment_ids})
+    order by movement.product_id, movement.day, movement.id
+    """)
+}
+
+// ## Replaying
+
+data Logged is Row {
+  place: Place,
+  quantity: Count,
+  from_warehouse_id: Int?,
+  to_warehouse_id: Int?,
+  line_id: Int?,
+}
+
+fn Logged.warehouse_ids(self) -> List<Int> {
+  [@from_warehouse_id, @to_warehouse_id].filter_map(id => id)
+}
+
+// A Holding, as a posting's columns have it.
+pub data Held is Row {
+  warehouse_id: Int,
+  held_quantity: Count,
+  pooled_quantity: Count,
+  pooled_estimated_cents: Amount,
+  pooled_current_cents: Amount,
+  pooled_is_final: Bool,
+}
+
+fn Held.of(warehouse_id: Int, holding: Holding) -> Held {
+  claim result.warehouse_id == warehouse_id and result.holding() == holding
+
+  Held {
+    warehouse_id,
+    held_quantity: holding.quantity,
+    pooled_quantity: holding.pooled_quantity,
+    pooled_estimated_cents: holding.pooled.estimated,
+    pooled_current_cents: holding.pooled.current,
+    pooled_is_final: holding.pooled.is_final,
+  }
+}
+
+pub fn Held.holding(self) -> Holding {
+  pooled = Cost {
+    estimated: @pooled_estimated_cents,
+    current: @pooled_current_cents,
+    is_final: @pooled_is_final,
+  }
+
+  Holding { quantity: @held_quantity, pooled_quantity: @pooled_quantity, pooled }
+}
+
+// The cost of the units that moved, and what one warehouse held afterward.
+data Posting is Row {
+  movement_id: Int,
+  product_id: Int,
+  day: Date,
+  estimated_cents: Int,
+  current_cents: Int,
+  is_final: Bool,
+  held: Held,
+}
+
+// A long history is replayed in batches, so that it's never all in memory.
+const batch_size = 1000
+
+// Works out the postings of a product's movements from `start` on.
+fn replay_from(edit tx: Tx, start: Place) {
+  var next = start
+  loop {
+    batch = tx.all<Logged>("""
+      select * from {access.movements()}
+      where product_id = {next.product_id} and (day, id) >= ({next.day}, {next.id})
+      order by day, id limit {batch_size}
+      """)
+    last = batch.last() else return
+    opening = stock_before(edit tx, next, Set.of(batch.flat_map(one => one.warehouse_ids())).keys())
+    line_costs = costs_of_lines(edit tx, batch.filter_map(one => one.line_id))
+    save(edit tx, post(opening, batch, line_costs))
+    if batch.size < batch_size { return }
+    next = Place { ..last.place, id: last.place.id + 1 }
+  }
+}
+
+fn stock_before(edit tx: Tx, place: Place, warehouse_ids: [Int]) -> Stock {
+  rows = tx.all<Held>("""
+    select latest.* from unnest({warehouse_ids}::bigint[]) as wanted (id) cross join lateral (
+      select * from {access.postings()}
+      where product_id = {place.product_id} and warehouse_id = wanted.id
+        and (day, movement_id) < ({place.day}, {place.id})
+      order by day desc, movement_id desc limit 1) as latest
+    """)
+  Stock { holdings: Map.of(rows, held => (held.warehouse_id, held.holding())) }
+}
+
+data Priced is Row { id: Int, value_cents: Amount }
+
+fn costs_of_lines(edit tx: Tx, line_ids: [Int]) -> Map<Int, Cost> {
+  if line_ids.is_empty() { return Map() }
+  lines = tx.all<Priced>("select * from {access.lines()} where id = any({line_ids})")
+  Map.of(lines, line => {
+    (line.id, Cost { estimated: line.value_cents, current: line.value_cents, is_final: false })
+  })
+}
+
+fn Logged.route(self, line_costs: Map<Int, Cost>) -> average.Route {
+  match (@from_warehouse_id, @to_warehouse_id, @line_id) {
+    (none, some(to), some(line_id)) => :receipt(to, line_costs[line_id])
+    (some(from), some(to), none) => :transfer(from, to)
+    (some(from), none, none) => :sale(from)
+    else => panic("the table's checks allow no other movement")
+  }
+}
+
+fn not_enough_stock(logged: Logged, shortage: average.Shortage) -> error.Error {
+  day = logged.place.day
+  what: error.Sentence =
+    "{logged.quantity - shortage.held} short of product {logged.place.product_id}"
+  error.conflict(
+    "warehouse {shortage.warehouse_id} would be {what} on {day.year}-{day.month}-{day.day}",
+    code: "not_enough_stock",
+  )
+}
+
+fn post(take opening: Stock, batch: [Logged], line_costs: Map<Int, Cost>) -> List<Posting> {
+  var stock = opening, postings = List<Posting>()
+  for logged in batch {
+    Place { product_id, day, id } = logged.place
+    movement = average.Movement { quantity: logged.quantity, route: logged.route(line_costs) }
+    cost = stock.apply(movement) catch shortage { fail not_enough_stock(logged, shortage) }
+    for warehouse_id in logged.warehouse_ids() {
+      postings.push(Posting {
+        movement_id: id,
+        product_id,
+        day,
+        estimated_cents: cost.estimated,
+        current_cents: cost.current,
+        is_final: cost.is_final,
+        held: Held.of(warehouse_id, stock.at(warehouse_id)),
+      })
+    }
+  }
+
+  postings
+}
+
+fn save(edit tx: Tx, postings: [Posting]) {
+  _ = tx.insert_all(access.postings_to_change(), postings, on_conflict: """
+    (movement_id, warehouse_id) do update set
+      estimated_cents = excluded.estimated_cents,
+      current_cents = excluded.current_cents,
+      is_final = excluded.is_final,
+      held_quantity = excluded.held_quantity,
+      pooled_quantity = excluded.pooled_quantity,
+      pooled_estimated_cents = excluded.pooled_estimated_cents,
+      pooled_current_cents = excluded.pooled_current_cents,
+      pooled_is_final = excluded.pooled_is_final
+    """)
+}

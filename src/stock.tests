@@ -1,0 +1,30 @@
+import keys
+import server/scenarios
+import ./scene { Goods, admin, east, pillow, receive, stock_at, west, with_catalog }
+
+with scenarios, Keys, keys.KeyChecks = scene.secrets()
+
+test "shipments add up in their own warehouses, in the order of their days" {
+  with_catalog(() => {
+    _ = receive("S-1", [Goods { quantity: 10, value_cents: 1000 }], day: 5)
+    _ = receive("S-2", [
+      Goods { quantity: 1, value_cents: 70 },
+      Goods { quantity: 2, value_cents: 30 },
+    ])
+    _ = receive("S-3", [Goods { quantity: 4, value_cents: 900 }], to: west)
+    expect stock_at(east) == (13, 1100) and stock_at(west) == (4, 900)
+    expect admin().get("/stock?on=2027-01-04").int_at("items.0.quantity") == 3
+    expect admin().get("/stock?product_id={pillow}").int_at("items.size") == 0
+  })
+}
+
+test "stock is listed a page at a time" {
+  with_catalog(() => {
+    for to in [east, west] {
+      _ = receive("S-{to}", [Goods { quantity: 1, value_cents: 1 }], to)
+    }
+
+    next = admin().get("/stock?limit=1").text_at("next")
+    expect admin().get("/stock?after={next}").int_at("items.0.warehouse_id") == west
+  })
+}
