@@ -60,6 +60,10 @@ pub type Receivers {}
 pub Receivers is Roles { roles = [:receiver] }
 pub type Receiver = OneOf<Receivers>
 
+pub type Sellers {}
+pub Sellers is Roles { roles = [:seller] }
+pub type Seller = OneOf<Sellers>
+
 pub type Managers {}
 pub Managers is Roles { roles = [:manager] }
 pub type Manager = OneOf<Managers>
@@ -72,6 +76,11 @@ pub type ShipmentReader = OneOf<ShipmentReaders>
 pub type CostReaders {}
 pub CostReaders is Roles { roles = [:bookkeeper, :manager] }
 pub type CostReader = OneOf<CostReaders>
+
+// Only a manager is both this and a CostReader, so nobody else can work out a margin.
+pub type SaleReaders {}
+pub SaleReaders is Roles { roles = [:seller, :manager] }
+pub type SaleReader = OneOf<SaleReaders>
 
 // ## Tables
 // The service keeps one importer's books, so the rows have no owner, apart from the accounts.

@@ -82,5 +82,14 @@ pub Migrations is db.Schema {
         create index posting_in_order on posting (product_id, warehouse_id, day, movement_id)
         """,
     ),
+    db.step(
+      "add_revenue",
+      """
+        alter table movement
+          add revenue_cents bigint check (revenue_cents >= 0),
+          add constraint sale_has_revenue
+            check ((to_warehouse_id is null) = (revenue_cents is not null))
+        """,
+    ),
   ]
 }

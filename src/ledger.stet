@@ -8,6 +8,7 @@ import error
 import sql { Row }
 import time { Date }
 import server/db { Tx }
+import server/row
 import ./access
 import ./average { Amount, Cost, Count, Holding, Stock }
 
@@ -22,6 +23,22 @@ pub data NewMovement is Row {
   from_warehouse_id: Int? = none,
   to_warehouse_id: Int? = none,
   line_id: Int? = none,
+  revenue_cents: Int? = none,
+}
+
+// Records a transfer or a sale, and returns its id. It fails if a warehouse would go short, on that
+// day or on a later one.
+pub fn record(edit tx: Tx, new: NewMovement) -> Int {
+  lock_products(edit tx, [new.product_id])
+  place = row.required(tx.execute_one<Place>("""
+    insert into {access.movements_to_change()}
+      (product_id, day, quantity, from_warehouse_id, to_warehouse_id, revenue_cents)
+    values ({new.product_id}, {new.day}, {new.quantity}, {new.from_warehouse_id},
+      {new.to_warehouse_id}, {new.revenue_cents})
+    returning *
+    """))
+  replay_from(edit tx, place)
+  place.id
 }
 
 pub fn record_receipts(edit tx: Tx, shipment_id: Int, receipts: [NewMovement]) {

@@ -13,14 +13,18 @@ import ./access { Role }
 import ./accounts
 import ./catalog
 import ./database
+import ./sales
 import ./shipments
 import ./stock
+import ./transfers
 
 fn add_routes(edit router: http.Router<Text>) {
   accounts.add_routes(edit router)
   catalog.add_routes(edit router)
   shipments.add_routes(edit router)
   stock.add_routes(edit router)
+  transfers.add_routes(edit router)
+  sales.add_routes(edit router)
   router.health("/healthz", () => true)
 }
 

@@ -95,3 +95,36 @@ pub fn stock_at(warehouse_id: Int, product_id: Int = anvil) -> (Int, Int) {
   if reply.int_at("items.size") == 0 { return (0, 0) }
   (reply.int_at("items.0.quantity"), reply.int_at("items.0.cost_cents"))
 }
+
+pub fn transfer(
+  quantity: Int,
+  from: Int,
+  to: Int,
+  day: Int = 10,
+  product_id: Int = anvil,
+) -> Reply {
+  body = json.object()
+    .put("product_id", product_id)
+    .put("quantity", quantity)
+    .put("from_warehouse_id", from)
+    .put("to_warehouse_id", to)
+    .put("moved_on", january(day))
+  admin().post("/transfers", body.finish())
+}
+
+pub fn sell(
+  quantity: Int,
+  revenue_cents: Int,
+  from: Int = east,
+  day: Int = 20,
+  product_id: Int = anvil,
+  by: TestClient = admin(),
+) -> Reply {
+  body = json.object()
+    .put("product_id", product_id)
+    .put("quantity", quantity)
+    .put("warehouse_id", from)
+    .put("revenue_cents", revenue_cents)
+    .put("sold_on", january(day))
+  by.post("/sales", body.finish())
+}

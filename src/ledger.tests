@@ -1,0 +1,61 @@
+import keys
+import tasks
+import server/scenarios
+import ./scene { Goods, added, admin, east, receive, sell, stock_at, transfer, west, with_catalog }
+
+with scenarios, Keys, keys.KeyChecks = scene.secrets()
+
+const ten_anvils = Goods { quantity: 10, value_cents: 1000 }
+
+test "transfers and sales leave at their warehouse's running average" {
+  with_catalog(() => {
+    _ = receive("S-1", [ten_anvils])
+    _ = receive("S-2", [Goods { quantity: 5, value_cents: 2000 }], to: west)
+    _ = added(transfer(5, east, west))
+    _ = added(sell(2, 900, from: west))
+    expect stock_at(east) == (5, 500) and stock_at(west) == (8, 2000)
+    expect admin().get("/transfers").int_at("items.size") == 1
+    expect admin().get("/sales").int_at("items.size") == 1
+    expect transfer(1, east, east).text_at("code") == "same_warehouse"
+  })
+}
+
+test "a shipment that's logged late joins the average on its own day" {
+  with_catalog(() => {
+    _ = receive("S-1", [ten_anvils])
+    _ = added(sell(10, 5000, day: 9))
+    _ = receive("S-2", [Goods { quantity: 10, value_cents: 3000 }], day: 5)
+    expect stock_at(east) == (10, 2000)
+  })
+}
+
+test "nothing leaves before it has come, or if a later day would go short" {
+  with_catalog(() => {
+    _ = receive("S-1", [ten_anvils], day: 5)
+    expect sell(1, 100, day: 4).text_at("code") == "not_enough_stock"
+    expect sell(1, 100, from: west).text_at("code") == "not_enough_stock"
+    _ = added(sell(8, 100, day: 20))
+    expect transfer(3, east, west, day: 10).text_at("error")
+      == "warehouse 1 would be 1 short of product 1 on 2027-1-20"
+    expect stock_at(east) == (2, 200) and stock_at(west) == (0, 0)
+  })
+}
+
+test "sellers who race for the last units can't oversell" {
+  with_catalog(() => {
+    _ = receive("S-1", [ten_anvils])
+    statuses = tasks.map_index(4, _ => sell(4, 100).status())
+    expect statuses.sorted() == [201, 201, 409, 409]
+    expect stock_at(east) == (2, 200)
+  })
+}
+
+test "a retry doesn't sell twice, even if a reply is lost" {
+  with_catalog(() => {
+    _ = receive("S-1", [ten_anvils])
+    seller = admin().with_header("idempotency-key", "k")
+    _ = simulate(only: [:lost_reply], () => sell(4, 100, by: seller))
+    _ = added(sell(4, 100, by: seller))
+    expect stock_at(east) == (6, 600)
+  })
+}
