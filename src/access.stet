@@ -64,6 +64,10 @@ pub type Sellers {}
 pub Sellers is Roles { roles = [:seller] }
 pub type Seller = OneOf<Sellers>
 
+pub type Bookkeepers {}
+pub Bookkeepers is Roles { roles = [:bookkeeper] }
+pub type Bookkeeper = OneOf<Bookkeepers>
+
 pub type Managers {}
 pub Managers is Roles { roles = [:manager] }
 pub type Manager = OneOf<Managers>
@@ -132,11 +136,31 @@ pub Shipments is row_ids.Table {
 pub fn shipments() -> Rows<Shipments> { Shipments.rows().read_only() }
 pub fn shipments_to_change(_: Receiver) -> Writable<Shipments, Everyone> { Shipments.rows() }
 
+// package.stet lets only shipments.stet call this.
+pub fn shipments_to_lock() -> Writable<Shipments, Everyone> { Shipments.rows() }
+
 pub type Lines {}
 Lines is tables.Shared { name = "line" }
 
 pub fn lines() -> Rows<Lines> { Lines.rows().read_only() }
 pub fn lines_to_change(_: Receiver) -> Writable<Lines, Everyone> { Lines.rows() }
+
+pub type Bills {}
+Bills is tables.Shared { name = "bill" }
+
+pub Bills is row_ids.Table {
+  Key = Int
+  fn column() -> row_ids.Column { Bills.whole().ids_in("id") }
+}
+
+pub fn bills() -> Rows<Bills> { Bills.rows().read_only() }
+pub fn bills_to_change(_: Bookkeeper) -> Writable<Bills, Everyone> { Bills.rows() }
+
+pub type Shares {}
+Shares is tables.Shared { name = "share" }
+
+pub fn shares() -> Rows<Shares> { Shares.rows().read_only() }
+pub fn shares_to_change(_: Bookkeeper) -> Writable<Shares, Everyone> { Shares.rows() }
 
 pub type Movements {}
 Movements is tables.Shared { name = "movement" }

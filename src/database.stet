@@ -1,5 +1,6 @@
 // The tables. `stet test` checks every statement in the program against them.
 import server/db
+import server/db_rules
 import server/idempotency_sql
 
 pub type Migrations {}
@@ -90,6 +91,32 @@ pub Migrations is db.Schema {
           add constraint sale_has_revenue
             check ((to_warehouse_id is null) = (revenue_cents is not null))
         """,
+    ),
+    db.step(
+      "create_bill",
+      """
+        create table bill (
+          id bigserial primary key,
+          kind text not null,
+          basis text not null,
+          amount_cents bigint not null check (amount_cents >= 0),
+          vendor text not null,
+          reference text not null);
+        create unique index entered_once on bill (lower(btrim(vendor)), lower(btrim(reference)), kind);
+        create table share (
+          bill_id bigint not null references bill on delete cascade,
+          shipment_id bigint not null,
+          line_id bigint not null references line,
+          cents bigint not null check (cents >= 0),
+          primary key (bill_id, line_id));
+        create index share_by_line on share (line_id);
+        create index share_by_shipment on share (shipment_id, bill_id)
+        """,
+    ),
+    db_rules.always(
+      "shares_add_up",
+      "bill",
+      "amount_cents = (select sum(cents) from share where bill_id = bill.id)",
     ),
   ]
 }

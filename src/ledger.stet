@@ -10,6 +10,7 @@ import time { Date }
 import server/db { Tx }
 import server/row
 import ./access
+import ./allocation { Charge }
 import ./average { Amount, Cost, Count, Holding, Stock }
 
 // A product's movements are in order of their days, and then of their ids.
@@ -45,6 +46,14 @@ pub fn record_receipts(edit tx: Tx, shipment_id: Int, receipts: [NewMovement]) {
   lock_products(edit tx, receipts.map(receipt => receipt.product_id))
   _ = tx.insert_all(access.movements_to_change(), receipts)
   for place in first_receipts(edit tx, [shipment_id]) { replay_from(edit tx, place) }
+}
+
+// Carries a change in these shipments' costs through all that has happened to their goods since.
+// The caller has locked the shipments.
+pub fn recost_shipments(edit tx: Tx, shipment_ids: [Int]) {
+  places = first_receipts(edit tx, shipment_ids)
+  lock_products(edit tx, places.map(place => place.product_id))
+  for place in places { replay_from(edit tx, place) }
 }
 
 fn lock_products(edit tx: Tx, ids: [Int]) {
@@ -154,13 +163,25 @@ fn stock_before(edit tx: Tx, place: Place, warehouse_ids: [Int]) -> Stock {
 }
 
 data Priced is Row { id: Int, value_cents: Amount }
+data LineCharge is Row { line_id: Int, charge: Charge }
 
 fn costs_of_lines(edit tx: Tx, line_ids: [Int]) -> Map<Int, Cost> {
   if line_ids.is_empty() { return Map() }
+
+  var charges = Map.of(line_ids, id => (id, List<Charge>()))
+  for found in tx.all<LineCharge>("""
+    select line_id, kind, false as is_estimate, cents
+    from {access.shares()} join {access.bills()} on bill.id = share.bill_id
+    where line_id = any({line_ids})
+    """) {
+    charges[found.line_id].push(found.charge)
+  }
+
   lines = tx.all<Priced>("select * from {access.lines()} where id = any({line_ids})")
-  Map.of(lines, line => {
-    (line.id, Cost { estimated: line.value_cents, current: line.value_cents, is_final: false })
-  })
+  Map.of(
+    lines,
+    line => (line.id, allocation.landed_cost(line.value_cents, charges[line.id], false)),
+  )
 }
 
 fn Logged.route(self, line_costs: Map<Int, Cost>) -> average.Route {

@@ -11,6 +11,7 @@ import server/db { Db, Tx }
 import server/http
 import ./access { Role }
 import ./accounts
+import ./bills
 import ./catalog
 import ./database
 import ./sales
@@ -25,6 +26,7 @@ fn add_routes(edit router: http.Router<Text>) {
   stock.add_routes(edit router)
   transfers.add_routes(edit router)
   sales.add_routes(edit router)
+  bills.add_routes(edit router)
   router.health("/healthz", () => true)
 }
 

@@ -128,3 +128,16 @@ pub fn sell(
     .put("sold_on", january(day))
   by.post("/sales", body.finish())
 }
+
+pub data Bill {
+  kind: Text = "freight",
+  basis: Text = "weight",
+  amount_cents: Int,
+  vendor: Text = "Oceanic",
+  reference: Text = "F-1",
+  shipment_ids: List<Int>,
+}
+
+pub Bill is Json
+
+pub fn attach(bill: Bill) -> Reply { admin().post("/bills", json.encode(bill)) }

@@ -93,3 +93,13 @@ fn list_shipments(_: ShipmentReader, filter: Filter, paging: Paging) -> Page<Shi
 }
 
 fn show_shipment(_: ShipmentReader, edit tx: Tx, id: Int) -> WithLines { with_lines(edit tx, id) }
+
+// Locks shipments, in the order of their ids. Whatever changes their bills does this first.
+pub fn lock(edit tx: Tx, ids: [Int]) {
+  found = tx.all<Int>(
+    "select id from {access.shipments_to_lock()} where id = any({ids}) order by id for no key update"
+  )
+  if ids.first_where(id => not found.has(id)) is some(id) {
+    fail error.bad_request("there's no shipment {id}", code: "unknown_shipment")
+  }
+}

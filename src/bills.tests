@@ -1,0 +1,78 @@
+import keys
+import server/scenarios
+import server/test_db
+import ./scene {
+  Bill, Goods, added, admin, anvil, attach, east, pillow, receive, sell, stock_at, transfer, west,
+  with_catalog,
+}
+
+with scenarios, Keys, keys.KeyChecks = scene.secrets()
+
+const anvils = Goods { quantity: 10, value_cents: 1000, weight_grams: 900, volume_cm3: 100 }
+const pillows = Goods { ..anvils, product_id: pillow, weight_grams: 100, volume_cm3: 300 }
+
+test "a bill is divided over the lines of all its shipments" {
+  with_catalog(() => {
+    shipment_ids = [receive("S-1", [anvils, pillows]), receive("S-2", [anvils], to: west)]
+    id = added(attach(Bill { amount_cents: 1001, basis: "volume", shipment_ids }))
+    bill = admin().get("/bills/{id}")
+    expect bill.int_at("shipments.0.cents") == 801 and bill.int_at("shipments.1.cents") == 200
+    expect admin().get("/bills/{id}/shares").int_at("items.1.cents") == 601
+    expect stock_at(east, anvil) == (10, 1200) and stock_at(east, pillow) == (10, 1601)
+    expect admin().get("/bills?shipment_id=2").int_at("items.0.id") == id
+    expect admin().get("/bills?shipment_id=3").int_at("items.size") == 0
+  })
+}
+
+test "a late bill follows its units, and those that were sold keep their part" {
+  with_catalog(() => {
+    id = receive("S-1", [anvils])
+    _ = added(transfer(6, east, west))
+    _ = added(sell(5, 900, from: west))
+    _ = added(attach(Bill { amount_cents: 500, shipment_ids: [id] }))
+    expect stock_at(east) == (4, 600) and stock_at(west) == (1, 150)
+  })
+}
+
+test "the bill of a shipment that sold out leaves the next shipment alone" {
+  with_catalog(() => {
+    id = receive("S-1", [anvils], day: 20)
+    _ = added(sell(10, 900, day: 20))
+    _ = receive("S-2", [anvils], day: 20)
+    _ = added(attach(Bill { amount_cents: 500, shipment_ids: [id] }))
+    expect stock_at(east) == (10, 1000)
+  })
+}
+
+test "an invoice is entered once for each kind of charge on it" {
+  with_catalog(() => {
+    bill = Bill { amount_cents: 500, reference: "inv-7", shipment_ids: [receive("S-1", [anvils])] }
+    _ = added(attach(bill))
+    expect attach(Bill { ..bill, reference: "INV-7 " }).text_at("code") == "duplicate_bill"
+    _ = added(attach(Bill { ..bill, kind: "handling" }))
+    expect stock_at(east) == (10, 2000)
+  })
+}
+
+test "a bill that can't be divided is refused" {
+  with_catalog(() => {
+    id = receive("S-1", [Goods { ..anvils, value_cents: 0 }])
+    bill = Bill { amount_cents: 500, shipment_ids: [id] }
+    expect attach(Bill { ..bill, basis: "value" }).text_at("code") == "no_basis"
+    expect attach(Bill { ..bill, shipment_ids: [id, id] }).text_at("code") == "repeated_shipment"
+    expect attach(Bill { ..bill, shipment_ids: [id, 99] }).text_at("code") == "unknown_shipment"
+    expect attach(Bill { ..bill, shipment_ids: [] }).status() == 400
+    expect attach(Bill { ..bill, amount_cents: -1 }).status() == 400
+    expect admin().get("/bills").int_at("items.size") == 0
+  })
+}
+
+test "the database refuses shares that don't add up to their bill" {
+  with_catalog(() => {
+    _ = added(attach(Bill { amount_cents: 500, shipment_ids: [receive("S-1", [anvils])] }))
+    with db.Pool = db.new_pool(), db.Db = test_db.of_scene() {
+      expect db.execute("update share set cents = 499") fails error.Error { .. }
+      expect db.execute("update share set cents = 500") == 1
+    }
+  })
+}
