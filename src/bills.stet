@@ -22,12 +22,14 @@ pub fn add_routes(edit router: http.Router<Text>) {
 
 type ShipmentIds = List<Int> where 1 <= it.size <= 100
 
+// A real bill needs its vendor and reference, by which it's kept from being entered twice.
 data NewBill is Json {
+  is_estimate: Bool = false,
   kind: Kind,
   basis: Basis,
   amount_cents: Cents,
-  vendor: Name,
-  reference: Name,
+  vendor: Name? = none,
+  reference: Name? = none,
   shipment_ids: ShipmentIds,
 }
 
@@ -36,11 +38,19 @@ fn add_bill(bookkeeper: Bookkeeper, edit tx: Tx, new: NewBill) -> Created<WithSh
     fail error.bad_request("a shipment is listed twice", code: "repeated_shipment")
   }
 
+  if not new.is_estimate {
+    _ = error.check_field("vendor", new.vendor, "is needed for a real bill")
+    _ = error.check_field("reference", new.reference, "is needed for a real bill")
+  }
+
   shipments.lock(edit tx, new.shipment_ids)
+  if new.is_estimate { require_none_of_kind(edit tx, new.kind, new.shipment_ids) }
 
   id = tx.execute_one<Int>("""
-    insert into {access.bills_to_change(bookkeeper)} (kind, basis, amount_cents, vendor, reference)
-    values ({new.kind}, {new.basis}, {new.amount_cents}, {new.vendor}, {new.reference})
+    insert into {access.bills_to_change(bookkeeper)}
+      (is_estimate, kind, basis, amount_cents, vendor, reference)
+    values
+      ({new.is_estimate}, {new.kind}, {new.basis}, {new.amount_cents}, {new.vendor}, {new.reference})
     on conflict do nothing returning id
     """)
     else fail error.conflict("that bill has already been entered", code: "duplicate_bill")
@@ -48,6 +58,26 @@ fn add_bill(bookkeeper: Bookkeeper, edit tx: Tx, new: NewBill) -> Created<WithSh
   add_shares(bookkeeper, edit tx, id, new)
   ledger.recost_shipments(edit tx, new.shipment_ids)
   Created(with_shipments(edit tx, id))
+}
+
+data Attached is Row { shipment_id: Int, is_estimate: Bool }
+
+// An estimate that came after a real bill would never count, and a second would count twice.
+fn require_none_of_kind(edit tx: Tx, kind: Kind, shipment_ids: [Int]) {
+  found = tx.one<Attached>("""
+    select shipment_id, is_estimate
+    from {access.shares()} join {access.bills()} on bill.id = share.bill_id
+    where shipment_id = any({shipment_ids}) and kind = {kind}
+    order by is_estimate, shipment_id limit 1
+    """)
+    else return
+
+  id = found.shipment_id
+  if found.is_estimate {
+    fail error.conflict("shipment {id} already has a {kind} estimate", code: "already_estimated")
+  }
+
+  fail error.conflict("shipment {id} already has a real {kind} bill", code: "already_billed")
 }
 
 data Covered is Row { id: Int, shipment_id: Int, measures: Measures }
@@ -71,21 +101,29 @@ fn add_shares(bookkeeper: Bookkeeper, edit tx: Tx, bill_id: Int, new: NewBill) {
 
 data Bill is Json, Row {
   id: Id<Bills>,
+  is_estimate: Bool,
   kind: Kind,
   basis: Basis,
   amount_cents: Int,
-  vendor: Text,
-  reference: Text,
+  vendor: Text?,
+  reference: Text?,
 }
 
-data Subtotal is Json, Row { shipment_id: Int, cents: Int }
+// A shipment's part of a bill. An estimate's part no longer counts once it's replaced.
+data Subtotal is Json, Row { shipment_id: Int, cents: Int, is_replaced: Bool }
 data WithShipments is Json { bill: format.Flat<Bill>, shipments: List<Subtotal> }
 
 fn with_shipments(edit tx: Tx, id: Int) -> WithShipments {
   bill = error.found(tx.find<Bill>(access.bills(), id))
   subtotals = tx.all<Subtotal>("""
-    select shipment_id, sum(cents)::bigint as cents from {access.shares()}
-    where bill_id = {id} group by shipment_id order by shipment_id
+    select shipment_id, cents, {bill.is_estimate} and exists (
+      select from {access.shares()} join {access.bills()} on bill.id = share.bill_id
+      where share.shipment_id = part.shipment_id and kind = {bill.kind} and not is_estimate
+      ) as is_replaced
+    from (
+      select shipment_id, sum(cents)::bigint as cents from {access.shares()}
+      where bill_id = {id} group by shipment_id) as part
+    order by shipment_id
     """)
   WithShipments { bill: format.Flat(bill), shipments: subtotals }
 }

@@ -1,9 +1,10 @@
 import keys
+import tasks
 import server/scenarios
 import server/test_db
 import ./scene {
-  Bill, Goods, added, admin, anvil, attach, east, pillow, receive, sell, stock_at, transfer, west,
-  with_catalog,
+  Bill, Goods, added, admin, anvil, attach, east, estimate, pillow, receive, sell, stock_at,
+  transfer, west, with_catalog,
 }
 
 with scenarios, Keys, keys.KeyChecks = scene.secrets()
@@ -74,5 +75,48 @@ test "the database refuses shares that don't add up to their bill" {
       expect db.execute("update share set cents = 499") fails error.Error { .. }
       expect db.execute("update share set cents = 500") == 1
     }
+  })
+}
+
+test "a real bill replaces the estimate of its kind, even if it's divided in another way" {
+  with_catalog(() => {
+    shipment_ids = [receive("S-1", [anvils, pillows])]
+    _ = added(estimate(1000, shipment_ids))
+    _ = added(estimate(10, shipment_ids, "handling"))
+    expect stock_at(east, anvil) == (10, 1909) and stock_at(east, pillow) == (10, 1101)
+    _ = added(attach(Bill { amount_cents: 800, basis: "volume", shipment_ids }))
+    expect stock_at(east, anvil) == (10, 1209) and stock_at(east, pillow) == (10, 1601)
+    expect admin().get("/stock/costs").int_at("items.0.estimated_cost_cents") == 1909
+  })
+}
+
+test "an estimate still counts on the shipments that the real bill doesn't cover" {
+  with_catalog(() => {
+    (first, second) = (receive("S-1", [anvils]), receive("S-2", [anvils], to: west))
+    id = added(estimate(400, [first, second]))
+    _ = added(attach(Bill { amount_cents: 350, shipment_ids: [first] }))
+    expect stock_at(east) == (10, 1350) and stock_at(west) == (10, 1200)
+    parts = admin().get("/bills/{id}")
+    expect parts.json_at("shipments.0.is_replaced") == "true"
+    expect parts.json_at("shipments.1.is_replaced") == "false"
+  })
+}
+
+test "a shipment has one estimate of a kind, which has to come before the real bill" {
+  with_catalog(() => {
+    shipment_ids = [receive("S-1", [anvils])]
+    expect tasks.map_index(2, _ => estimate(400, shipment_ids).status()).sorted() == [201, 409]
+    expect estimate(400, shipment_ids).text_at("code") == "already_estimated"
+    _ = added(attach(Bill { kind: "insurance", amount_cents: 5, shipment_ids }))
+    expect estimate(400, shipment_ids, "insurance").text_at("code") == "already_billed"
+    expect stock_at(east) == (10, 1405)
+  })
+}
+
+test "a real bill needs its vendor and reference" {
+  with_catalog(() => {
+    _ = receive("S-1", [anvils])
+    body = `{"kind":"freight","basis":"weight","amount_cents":1,"shipment_ids":[1],"vendor":"V"}`
+    expect admin().post("/bills", body).text_at("field") == "reference"
   })
 }

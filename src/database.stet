@@ -118,5 +118,19 @@ pub Migrations is db.Schema {
       "bill",
       "amount_cents = (select sum(cents) from share where bill_id = bill.id)",
     ),
+    db.step(
+      "add_estimates",
+      """
+        alter table bill
+          add is_estimate boolean not null default false,
+          alter vendor drop not null,
+          alter reference drop not null,
+          add constraint real_bill_is_named
+            check (is_estimate or (vendor is not null and reference is not null));
+        drop index entered_once;
+        create unique index entered_once on bill (lower(btrim(vendor)), lower(btrim(reference)), kind)
+          where not is_estimate
+        """,
+    ),
   ]
 }

@@ -170,7 +170,7 @@ fn costs_of_lines(edit tx: Tx, line_ids: [Int]) -> Map<Int, Cost> {
 
   var charges = Map.of(line_ids, id => (id, List<Charge>()))
   for found in tx.all<LineCharge>("""
-    select line_id, kind, false as is_estimate, cents
+    select line_id, kind, is_estimate, cents
     from {access.shares()} join {access.bills()} on bill.id = share.bill_id
     where line_id = any({line_ids})
     """) {

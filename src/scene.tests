@@ -130,6 +130,7 @@ pub fn sell(
 }
 
 pub data Bill {
+  is_estimate: Bool = false,
   kind: Text = "freight",
   basis: Text = "weight",
   amount_cents: Int,
@@ -141,3 +142,13 @@ pub data Bill {
 pub Bill is Json
 
 pub fn attach(bill: Bill) -> Reply { admin().post("/bills", json.encode(bill)) }
+
+pub fn estimate(amount_cents: Int, shipment_ids: [Int], kind: Str = "freight") -> Reply {
+  body = json.object()
+    .put("is_estimate", true)
+    .put("kind", kind)
+    .put("basis", "weight")
+    .put("amount_cents", amount_cents)
+    .put("shipment_ids", shipment_ids)
+  admin().post("/bills", body.finish())
+}
