@@ -135,6 +135,7 @@ pub Shipments is row_ids.Table {
 
 pub fn shipments() -> Rows<Shipments> { Shipments.rows().read_only() }
 pub fn shipments_to_change(_: Receiver) -> Writable<Shipments, Everyone> { Shipments.rows() }
+pub fn shipments_to_close(_: Bookkeeper) -> Writable<Shipments, Everyone> { Shipments.rows() }
 
 // package.stet lets only shipments.stet call this.
 pub fn shipments_to_lock() -> Writable<Shipments, Everyone> { Shipments.rows() }

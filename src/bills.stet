@@ -43,7 +43,7 @@ fn add_bill(bookkeeper: Bookkeeper, edit tx: Tx, new: NewBill) -> Created<WithSh
     _ = error.check_field("reference", new.reference, "is needed for a real bill")
   }
 
-  shipments.lock(edit tx, new.shipment_ids)
+  shipments.lock_open(edit tx, new.shipment_ids)
   if new.is_estimate { require_none_of_kind(edit tx, new.kind, new.shipment_ids) }
 
   id = tx.execute_one<Int>("""

@@ -132,5 +132,6 @@ pub Migrations is db.Schema {
           where not is_estimate
         """,
     ),
+    db.step("add_closing", "alter table shipment add is_closed boolean not null default false"),
   ]
 }

@@ -162,7 +162,7 @@ fn stock_before(edit tx: Tx, place: Place, warehouse_ids: [Int]) -> Stock {
   Stock { holdings: Map.of(rows, held => (held.warehouse_id, held.holding())) }
 }
 
-data Priced is Row { id: Int, value_cents: Amount }
+data Priced is Row { id: Int, value_cents: Amount, is_closed: Bool }
 data LineCharge is Row { line_id: Int, charge: Charge }
 
 fn costs_of_lines(edit tx: Tx, line_ids: [Int]) -> Map<Int, Cost> {
@@ -177,10 +177,14 @@ fn costs_of_lines(edit tx: Tx, line_ids: [Int]) -> Map<Int, Cost> {
     charges[found.line_id].push(found.charge)
   }
 
-  lines = tx.all<Priced>("select * from {access.lines()} where id = any({line_ids})")
+  lines = tx.all<Priced>("""
+    select line.id, value_cents, is_closed
+    from {access.lines()} join {access.shipments()} on shipment.id = line.shipment_id
+    where line.id = any({line_ids})
+    """)
   Map.of(
     lines,
-    line => (line.id, allocation.landed_cost(line.value_cents, charges[line.id], false)),
+    line => (line.id, allocation.landed_cost(line.value_cents, charges[line.id], line.is_closed)),
   )
 }
 

@@ -13,7 +13,9 @@ import ./access { Role }
 import ./accounts
 import ./bills
 import ./catalog
+import ./closing
 import ./database
+import ./margins
 import ./sales
 import ./shipments
 import ./stock
@@ -27,6 +29,8 @@ fn add_routes(edit router: http.Router<Text>) {
   transfers.add_routes(edit router)
   sales.add_routes(edit router)
   bills.add_routes(edit router)
+  closing.add_routes(edit router)
+  margins.add_routes(edit router)
   router.health("/healthz", () => true)
 }
 

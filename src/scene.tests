@@ -152,3 +152,5 @@ pub fn estimate(amount_cents: Int, shipment_ids: [Int], kind: Str = "freight") -
     .put("shipment_ids", shipment_ids)
   admin().post("/bills", body.finish())
 }
+
+pub fn close(shipment_id: Int) -> Reply { admin().post("/shipments/{shipment_id}/close", "") }

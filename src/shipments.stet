@@ -37,6 +37,7 @@ data Shipment is Json, Row {
   reference: Text,
   warehouse_id: Int,
   received_on: Date,
+  is_closed: Bool,
 }
 
 data Line is Json, Row {
@@ -84,22 +85,30 @@ fn add_shipment(receiver: Receiver, edit tx: Tx, new: NewShipment) -> Created<Wi
   Created(added)
 }
 
-data Filter is http.Query { reference: Name? = none }
+data Filter is http.Query { reference: Name? = none, is_closed: Bool? = none }
 
 fn list_shipments(_: ShipmentReader, filter: Filter, paging: Paging) -> Page<Shipment> {
   var rows = access.shipments()
   if filter.reference is some(reference) { rows = rows.where("reference = {reference}") }
+  if filter.is_closed is some(is_closed) { rows = rows.where("is_closed = {is_closed}") }
   db.page<Shipment>(rows, "id", paging.page())
 }
 
 fn show_shipment(_: ShipmentReader, edit tx: Tx, id: Int) -> WithLines { with_lines(edit tx, id) }
 
-// Locks shipments, in the order of their ids. Whatever changes their bills does this first.
-pub fn lock(edit tx: Tx, ids: [Int]) {
-  found = tx.all<Int>(
-    "select id from {access.shipments_to_lock()} where id = any({ids}) order by id for no key update"
+data Locked is Row { id: Int, is_closed: Bool }
+
+// Locks shipments in the order of their ids, and fails unless they're all open. Whatever changes
+// their costs does this first.
+pub fn lock_open(edit tx: Tx, ids: [Int]) {
+  found = tx.all<Locked>(
+    "select * from {access.shipments_to_lock()} where id = any({ids}) order by id for no key update"
   )
-  if ids.first_where(id => not found.has(id)) is some(id) {
-    fail error.bad_request("there's no shipment {id}", code: "unknown_shipment")
+  for id in ids {
+    shipment = found.first_where(one => one.id == id)
+      else fail error.bad_request("there's no shipment {id}", code: "unknown_shipment")
+    if shipment.is_closed {
+      fail error.conflict("shipment {id} is closed", code: "shipment_closed")
+    }
   }
 }

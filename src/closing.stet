@@ -1,0 +1,70 @@
+// A bookkeeper closes a shipment when all of its bills are in, which makes its costs final.
+import error
+import json { Json }
+import sql { Row }
+import server/db { Tx }
+import server/http
+import server/verbs { Verbs }
+import ./access { Bookkeeper, CostReader }
+import ./allocation { Kind }
+import ./ledger
+
+pub fn add_routes(edit router: http.Router<Text>) {
+  router.change("POST /shipments/:id/close", close_shipment)
+  router.change("POST /shipments/:id/reopen", reopen_shipment)
+  router.query("GET /shipments/:id/costs", show_costs)
+}
+
+fn close_shipment(bookkeeper: Bookkeeper, edit tx: Tx, id: Int) {
+  set_closed(bookkeeper, edit tx, id, true)
+  if awaited_kinds(edit tx, id).first() is some(kind) {
+    fail error.conflict("its {kind} estimate has no real bill yet", code: "still_estimated")
+  }
+
+  ledger.recost_shipments(edit tx, [id])
+}
+
+fn reopen_shipment(bookkeeper: Bookkeeper, edit tx: Tx, id: Int) {
+  set_closed(bookkeeper, edit tx, id, false)
+  ledger.recost_shipments(edit tx, [id])
+}
+
+// The update also locks the shipment, so its bills stay as they are until the commit.
+fn set_closed(bookkeeper: Bookkeeper, edit tx: Tx, id: Int, is_closed: Bool) {
+  tx.must_change(
+    "update {access.shipments_to_close(bookkeeper)} set is_closed = {is_closed} where id = {id}"
+  )
+}
+
+// The kinds of charge for which a shipment has only an estimate.
+fn awaited_kinds(edit tx: Tx, id: Int) -> List<Kind> {
+  tx.all<Kind>("""
+    select kind from {access.shares()} join {access.bills()} on bill.id = share.bill_id
+    where shipment_id = {id} group by kind having bool_and(is_estimate) order by kind
+    """)
+}
+
+data LineCost is Json, Row {
+  line_id: Int,
+  product_id: Int,
+  quantity: Int,
+  value_cents: Int,
+  estimated_cost_cents: Int,
+  cost_cents: Int,
+}
+
+data Costs is Json { is_closed: Bool, awaited_bills: List<Kind>, lines: List<LineCost> }
+
+fn show_costs(_: CostReader, edit tx: Tx, id: Int) -> Costs {
+  is_closed =
+    error.found(tx.one<Bool>("select is_closed from {access.shipments()} where id = {id}"))
+  lines = tx.all<LineCost>("""
+    select line.id as line_id, line.product_id, line.quantity, line.value_cents,
+      posting.estimated_cents as estimated_cost_cents, posting.current_cents as cost_cents
+    from {access.lines()}
+      join {access.movements()} on movement.line_id = line.id
+      join {access.postings()} on posting.movement_id = movement.id
+    where line.shipment_id = {id} order by line.id
+    """)
+  Costs { is_closed, awaited_bills: awaited_kinds(edit tx, id), lines }
+}

@@ -1,0 +1,75 @@
+import keys
+import server/scenarios { Reply }
+import ./scene {
+  Bill, Goods, added, admin, attach, close, east, estimate, pillow, receive, sell, transfer, west,
+  with_catalog,
+}
+
+with scenarios, Keys, keys.KeyChecks = scene.secrets()
+
+const anvils = Goods { quantity: 10, value_cents: 1000, weight_grams: 900 }
+const pillows = Goods { ..anvils, product_id: pillow, weight_grams: 100 }
+
+// The estimated, current and final margins of a report's first row.
+fn first_margins(report: Reply) -> Text {
+  ["estimated_margin_cents", "margin_cents", "final_margin_cents"]
+    .map(field => report.json_at("items.0.{field}"))
+    .join(" ")
+}
+
+test "a product that looked profitable turns out to lose money" {
+  with_catalog(() => {
+    id = receive("S-1", [anvils, pillows])
+    _ = added(estimate(200, [id]))
+    _ = added(transfer(6, east, west))
+    _ = added(sell(5, 700, from: west))
+    _ = added(sell(5, 700, product_id: pillow))
+    expect first_margins(admin().get("/margins/products")) == "110 110 null"
+    expect admin().get("/margins/products?is_loss=true").int_at("items.size") == 0
+
+    _ = added(attach(Bill { amount_cents: 1000, shipment_ids: [id] }))
+    expect first_margins(admin().get("/margins/products")) == "110 -250 null"
+
+    expect close(id).status() == 204
+    for report in ["products", "sales"] {
+      losses = admin().get("/margins/{report}?is_loss=true")
+      expect losses.int_at("items.size") == 1 and first_margins(losses) == "110 -250 -250"
+      expect losses.json_at("items.0.is_unexpected_loss") == "true"
+      expect first_margins(admin().get("/margins/{report}?is_loss=false")) == "190 150 150"
+    }
+  })
+}
+
+test "a product's margin adds up the sales that are asked for" {
+  with_catalog(() => {
+    expect close(receive("S-1", [anvils])).status() == 204
+    _ = receive("S-2", [anvils], to: west)
+    _ = added(sell(1, 101, day: 10))
+    _ = added(sell(1, 120, day: 11))
+    _ = added(sell(1, 400, from: west, day: 12))
+    for (query, margins) in [
+      ("", "321 321 null"),
+      ("is_final=true", "21 21 21"),
+      ("warehouse_id={west}", "300 300 null"),
+      ("from=2027-01-11&to=2027-01-11", "20 20 20"),
+    ] {
+      expect first_margins(admin().get("/margins/products?{query}")) == margins
+    }
+
+    expect admin().get("/margins/products?product_id={pillow}").int_at("items.size") == 0
+  })
+}
+
+test "breaking even isn't a loss, and a loss that was estimated isn't unexpected" {
+  even = Sold {
+    quantity: 1,
+    revenue_cents: 5,
+    estimated_cost_cents: 5,
+    cost_cents: 5,
+    is_final: true,
+  }
+
+  expect not even.margins().is_loss and not even.margins().is_unexpected_loss
+  expect Sold { ..even, cost_cents: 6 }.margins().is_unexpected_loss
+  expect not Sold { ..even, estimated_cost_cents: 6, cost_cents: 7 }.margins().is_unexpected_loss
+}
