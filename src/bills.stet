@@ -18,6 +18,7 @@ pub fn add_routes(edit router: http.Router<Text>) {
   router.read("GET /bills", list_bills)
   router.query("GET /bills/:id", show_bill)
   router.query("GET /bills/:id/shares", list_shares)
+  router.change("DELETE /bills/:id", delete_bill)
 }
 
 type ShipmentIds = List<Int> where 1 <= it.size <= 100
@@ -95,6 +96,14 @@ fn add_shares(bookkeeper: Bookkeeper, edit tx: Tx, bill_id: Int, new: NewBill) {
   })
 
   _ = tx.insert_all(access.shares_to_change(bookkeeper), shares)
+}
+
+// If it was the only real bill of its kind, the estimate that it replaced counts again.
+fn delete_bill(bookkeeper: Bookkeeper, edit tx: Tx, id: Int) {
+  shipment_ids = with_shipments(edit tx, id).shipments.map(part => part.shipment_id)
+  shipments.lock_open(edit tx, shipment_ids)
+  tx.must_change("delete from {access.bills_to_change(bookkeeper)} where id = {id}")
+  ledger.recost_shipments(edit tx, shipment_ids)
 }
 
 // ## Reading

@@ -120,3 +120,16 @@ test "a real bill needs its vendor and reference" {
     expect admin().post("/bills", body).text_at("field") == "reference"
   })
 }
+
+test "deleting a real bill brings its estimate back, unless the shipment is closed" {
+  with_catalog(() => {
+    shipment_ids = [receive("S-1", [anvils])]
+    _ = added(estimate(200, shipment_ids))
+    id = added(attach(Bill { amount_cents: 9000, shipment_ids }))
+    expect scene.close(1).status() == 204
+    expect admin().delete("/bills/{id}").text_at("code") == "shipment_closed"
+    expect admin().post("/shipments/1/reopen", "").status() == 204
+    expect admin().delete("/bills/{id}").status() == 204 and stock_at(east) == (10, 1200)
+    expect admin().delete("/bills/{id}").status() == 404
+  })
+}

@@ -42,10 +42,40 @@ pub fn record(edit tx: Tx, new: NewMovement) -> Int {
   place.id
 }
 
+// Erases a transfer or a sale, unless a later movement needs the units that it brought.
+pub fn erase(edit tx: Tx, product_id: Int, id: Int) {
+  lock_products(edit tx, [product_id])
+  place = error.found(
+    tx.execute_one<Place>("delete from {access.movements_to_change()} where id = {id} returning *")
+  )
+  replay_from(edit tx, place)
+}
+
 pub fn record_receipts(edit tx: Tx, shipment_id: Int, receipts: [NewMovement]) {
   lock_products(edit tx, receipts.map(receipt => receipt.product_id))
   _ = tx.insert_all(access.movements_to_change(), receipts)
   for place in first_receipts(edit tx, [shipment_id]) { replay_from(edit tx, place) }
+}
+
+// The caller has locked the shipment.
+pub fn erase_receipts(edit tx: Tx, shipment_id: Int) {
+  places = first_receipts(edit tx, [shipment_id])
+  lock_products(edit tx, places.map(place => place.product_id))
+  tx.execute("""
+    delete from {access.movements_to_change()}
+    where line_id in (select line.id from {access.lines()} where line.shipment_id = {shipment_id})
+    """)
+  for place in places { replay_from(edit tx, place) }
+}
+
+// The receipt keeps its place among the movements. The caller has locked its shipment.
+pub fn correct_receipt(edit tx: Tx, product_id: Int, line_id: Int, quantity: Int) {
+  lock_products(edit tx, [product_id])
+  place = row.required(tx.execute_one<Place>("""
+    update {access.movements_to_change()} set quantity = {quantity} where line_id = {line_id}
+    returning *
+    """))
+  replay_from(edit tx, place)
 }
 
 // Carries a change in these shipments' costs through all that has happened to their goods since.

@@ -59,3 +59,18 @@ test "a retry doesn't sell twice, even if a reply is lost" {
     expect stock_at(east) == (6, 600)
   })
 }
+
+test "a transfer or a sale is deleted by its own route, once nothing needs it" {
+  with_catalog(() => {
+    _ = receive("S-1", [ten_anvils])
+    (moved, sold) = (added(transfer(5, east, west)), added(sell(2, 900, from: west)))
+    expect admin().delete("/transfers/{moved}").text_at("code") == "not_enough_stock"
+    for path in ["/sales/{moved}", "/transfers/{sold}", "/sales/1", "/transfers/1"] {
+      expect admin().delete(path).status() == 404
+    }
+
+    expect admin().delete("/sales/{sold}").status() == 204 and stock_at(west) == (5, 500)
+    expect admin().delete("/transfers/{moved}").status() == 204
+    expect stock_at(east) == (10, 1000) and stock_at(west) == (0, 0)
+  })
+}

@@ -1,4 +1,5 @@
 // Sellers log sales. They don't see what the goods cost.
+import error
 import json { Json }
 import sql { Row }
 import time { Date }
@@ -14,6 +15,7 @@ import ./ledger
 pub fn add_routes(edit router: http.Router<Text>) {
   router.change("POST /sales", add_sale)
   router.read("GET /sales", list_sales)
+  router.change("DELETE /sales/:id", delete_sale)
 }
 
 // The revenue is that of the whole sale, and not of one unit.
@@ -55,6 +57,11 @@ fn add_sale(_: Seller, edit tx: Tx, new: NewSale) -> Created<Sale> {
   })
 
   Created(row.required(tx.find<Sale>(sales(), id)))
+}
+
+fn delete_sale(_: Seller, edit tx: Tx, id: Int) {
+  sale = error.found(tx.find<Sale>(sales(), id))
+  ledger.erase(edit tx, sale.product_id, id)
 }
 
 data Filter is http.Query { product_id: Int? = none }

@@ -17,6 +17,8 @@ pub fn add_routes(edit router: http.Router<Text>) {
   router.change("POST /shipments", add_shipment)
   router.read("GET /shipments", list_shipments)
   router.query("GET /shipments/:id", show_shipment)
+  router.change("PUT /shipments/:id/lines/:line_id", correct_line)
+  router.change("DELETE /shipments/:id", delete_shipment)
 }
 
 // The value, the weight and the volume are those of the whole line, and not of one unit.
@@ -95,6 +97,41 @@ fn list_shipments(_: ShipmentReader, filter: Filter, paging: Paging) -> Page<Shi
 }
 
 fn show_shipment(_: ShipmentReader, edit tx: Tx, id: Int) -> WithLines { with_lines(edit tx, id) }
+
+data Correction is Json {
+  quantity: Quantity,
+  value_cents: Cents,
+  weight_grams: Measure,
+  volume_cm3: Measure,
+}
+
+fn correct_line(receiver: Receiver, edit tx: Tx, id: Int, line_id: Int, new: Correction) -> Line {
+  lock_unbilled(edit tx, id)
+  line = error.found(tx.execute_one<Line>("""
+    update {access.lines_to_change(receiver)}
+    set quantity = {new.quantity}, value_cents = {new.value_cents},
+      weight_grams = {new.weight_grams}, volume_cm3 = {new.volume_cm3}
+    where id = {line_id} and shipment_id = {id} returning *
+    """))
+  ledger.correct_receipt(edit tx, line.product_id, line.id, line.quantity)
+  line
+}
+
+fn delete_shipment(receiver: Receiver, edit tx: Tx, id: Int) {
+  lock_unbilled(edit tx, id)
+  ledger.erase_receipts(edit tx, id)
+  tx.must_change("delete from {access.shipments_to_change(receiver)} where id = {id}")
+}
+
+// A bill's shares were worked out from the lines, so those can't change under it.
+fn lock_unbilled(edit tx: Tx, id: Int) {
+  _ = error.found(tx.find<Shipment>(access.shipments(), id))
+  lock_open(edit tx, [id])
+  bill = tx.one<Int>("select bill_id from {access.shares()} where shipment_id = {id} limit 1")
+  if bill is some(bill_id) {
+    fail error.conflict("bill {bill_id} is attached to that shipment", code: "shipment_billed")
+  }
+}
 
 data Locked is Row { id: Int, is_closed: Bool }
 

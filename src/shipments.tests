@@ -1,6 +1,8 @@
 import keys
 import server/scenarios
-import ./scene { admin, east, pillow, receive, shipment_body, with_catalog }
+import ./scene {
+  added, admin, east, estimate, pillow, receive, sell, shipment_body, stock_at, with_catalog,
+}
 
 with scenarios, Keys, keys.KeyChecks = scene.secrets()
 
@@ -33,5 +35,35 @@ test "a shipment that makes no sense is refused" {
     }
 
     expect admin().get("/shipments").int_at("items.size") == 0
+  })
+}
+
+fn correction(quantity: Int, value_cents: Int) -> Text {
+  json.encode(Correction { quantity, value_cents, weight_grams: 1, volume_cm3: 1 })
+}
+
+test "a corrected line changes the cost of what was sold from it" {
+  with_catalog(() => {
+    (id, other) = (receive("S-1", [anvils]), receive("S-2", [anvils], to: scene.west))
+    _ = added(sell(4, 900))
+    path = "/shipments/{id}/lines/1"
+    expect admin().put(path, correction(3, 1000)).text_at("code") == "not_enough_stock"
+    expect admin().put("/shipments/{other}/lines/1", correction(8, 1600)).status() == 404
+    expect admin().put(path, correction(8, 1600)).status() == 200 and stock_at(east) == (4, 800)
+    _ = added(estimate(5, [id]))
+    expect admin().put(path, correction(9, 1600)).text_at("code") == "shipment_billed"
+  })
+}
+
+test "a shipment is deleted only if no bill or sale needs it" {
+  with_catalog(() => {
+    id = receive("S-1", [scene.Goods { ..anvils, value_cents: 9999 }])
+    _ = added(sell(4, 900))
+    expect admin().delete("/shipments/{id}").text_at("code") == "not_enough_stock"
+    other = receive("S-2", [anvils])
+    expect admin().delete("/shipments/{id}").status() == 204 and stock_at(east) == (6, 600)
+    expect admin().delete("/shipments/{id}").status() == 404
+    _ = added(estimate(5, [other]))
+    expect admin().delete("/shipments/{other}").text_at("code") == "shipment_billed"
   })
 }

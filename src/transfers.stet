@@ -15,6 +15,7 @@ import ./ledger
 pub fn add_routes(edit router: http.Router<Text>) {
   router.change("POST /transfers", add_transfer)
   router.read("GET /transfers", list_transfers)
+  router.change("DELETE /transfers/:id", delete_transfer)
 }
 
 data NewTransfer is Json {
@@ -60,6 +61,11 @@ fn add_transfer(_: Receiver, edit tx: Tx, new: NewTransfer) -> Created<Transfer>
   })
 
   Created(row.required(tx.find<Transfer>(transfers(), id)))
+}
+
+fn delete_transfer(_: Receiver, edit tx: Tx, id: Int) {
+  transfer = error.found(tx.find<Transfer>(transfers(), id))
+  ledger.erase(edit tx, transfer.product_id, id)
 }
 
 data Filter is http.Query { product_id: Int? = none }
