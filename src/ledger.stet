@@ -38,7 +38,7 @@ pub fn record(edit tx: Tx, new: NewMovement) -> Int {
       {new.to_warehouse_id}, {new.revenue_cents})
     returning *
     """))
-  replay_from(edit tx, place)
+  replay(edit tx, [place])
   place.id
 }
 
@@ -48,13 +48,14 @@ pub fn erase(edit tx: Tx, product_id: Int, id: Int) {
   place = error.found(
     tx.execute_one<Place>("delete from {access.movements_to_change()} where id = {id} returning *")
   )
-  replay_from(edit tx, place)
+  replay(edit tx, [place])
 }
 
 pub fn record_receipts(edit tx: Tx, shipment_id: Int, receipts: [NewMovement]) {
   lock_products(edit tx, receipts.map(receipt => receipt.product_id))
   _ = tx.insert_all(access.movements_to_change(), receipts)
-  for place in first_receipts(edit tx, [shipment_id]) { replay_from(edit tx, place) }
+  places = first_receipts(edit tx, [shipment_id])
+  replay(edit tx, places)
 }
 
 // The caller has locked the shipment.
@@ -65,7 +66,7 @@ pub fn erase_receipts(edit tx: Tx, shipment_id: Int) {
     delete from {access.movements_to_change()}
     where line_id in (select line.id from {access.lines()} where line.shipment_id = {shipment_id})
     """)
-  for place in places { replay_from(edit tx, place) }
+  replay(edit tx, places)
 }
 
 // The receipt keeps its place among the movements. The caller has locked its shipment.
@@ -75,7 +76,7 @@ pub fn correct_receipt(edit tx: Tx, product_id: Int, line_id: Int, quantity: Int
     update {access.movements_to_change()} set quantity = {quantity} where line_id = {line_id}
     returning *
     """))
-  replay_from(edit tx, place)
+  replay(edit tx, [place])
 }
 
 // Carries a change in these shipments' costs through all that has happened to their goods since.
@@ -83,7 +84,7 @@ pub fn correct_receipt(edit tx: Tx, product_id: Int, line_id: Int, quantity: Int
 pub fn recost_shipments(edit tx: Tx, shipment_ids: [Int]) {
   places = first_receipts(edit tx, shipment_ids)
   lock_products(edit tx, places.map(place => place.product_id))
-  for place in places { replay_from(edit tx, place) }
+  replay(edit tx, places)
 }
 
 fn lock_products(edit tx: Tx, ids: [Int]) {
@@ -160,36 +161,77 @@ data Posting is Row {
   held: Held,
 }
 
-// A long history is replayed in batches, so that it's never all in memory.
+// The most movements that are in memory at once.
 const batch_size = 1000
 
-// Works out the postings of a product's movements from `start` on.
-fn replay_from(edit tx: Tx, start: Place) {
-  var next = start
-  loop {
-    batch = tx.all<Logged>("""
-      select * from {access.movements()}
-      where product_id = {next.product_id} and (day, id) >= ({next.day}, {next.id})
-      order by day, id limit {batch_size}
-      """)
-    last = batch.last() else return
-    opening = stock_before(edit tx, next, Set.of(batch.flat_map(one => one.warehouse_ids())).keys())
-    line_costs = costs_of_lines(edit tx, batch.filter_map(one => one.line_id))
-    save(edit tx, post(opening, batch, line_costs))
-    if batch.size < batch_size { return }
-    next = Place { ..last.place, id: last.place.id + 1 }
+// Works out each product's postings from its place on. A product has only one of `starts`.
+//
+// Products share their round trips to the database, since a shipment can have a thousand. Each gets
+// an equal part of a batch, and those that fill their part go round again.
+fn replay(edit tx: Tx, starts: [Place]) {
+  for group in starts.chunks(batch_size / 2) {
+    var pending = copy group
+    while not pending.is_empty() {
+      part = batch_size / pending.size
+      batch = movements_from(edit tx, pending, part)
+      runs = batch.group_by(logged => logged.place.product_id).values()
+      var stocks = stocks_before(edit tx, runs)
+      line_costs = costs_of_lines(edit tx, batch.filter_map(logged => logged.line_id))
+      save(edit tx, post(edit stocks, batch, line_costs))
+      pending = runs.filter(run => run.size == part).map(run => run[part - 1].place.next())
+    }
   }
 }
 
-fn stock_before(edit tx: Tx, place: Place, warehouse_ids: [Int]) -> Stock {
-  rows = tx.all<Held>("""
-    select latest.* from unnest({warehouse_ids}::bigint[]) as wanted (id) cross join lateral (
-      select * from {access.postings()}
-      where product_id = {place.product_id} and warehouse_id = wanted.id
-        and (day, movement_id) < ({place.day}, {place.id})
-      order by day desc, movement_id desc limit 1) as latest
+fn Place.next(self) -> Place { Place { ..self, id: @id + 1 } }
+
+// Up to `most` movements from each place on, with each product's in order.
+fn movements_from(edit tx: Tx, starts: [Place], most: Int) -> List<Logged> {
+  tx.all<Logged>("""
+    select later.*
+    from unnest(
+        {starts.map(place => place.product_id)}::bigint[],
+        {starts.map(place => place.day)}::date[],
+        {starts.map(place => place.id)}::bigint[]) as start (product_id, day, id)
+      cross join lateral (
+        select * from {access.movements()}
+        where product_id = start.product_id and (day, id) >= (start.day, start.id)
+        order by day, id limit {most}) as later
+    order by later.day, later.id
     """)
-  Stock { holdings: Map.of(rows, held => (held.warehouse_id, held.holding())) }
+}
+
+pub data InStock is Row { product_id: Int, held: Held }
+
+// Each run is one product's movements. This returns what their warehouses held before the first of
+// them, by product.
+fn stocks_before(edit tx: Tx, runs: [List<Logged>]) -> Map<Int, Stock> {
+  var wanted = List<(Place, Int)>(), stocks = Map<Int, Stock>()
+  for run in runs {
+    stocks[run[0].place.product_id] = Stock {}
+    for id in Set.of(run.flat_map(logged => logged.warehouse_ids())) {
+      wanted.push((run[0].place, id))
+    }
+  }
+
+  rows = tx.all<InStock>("""
+    select latest.*
+    from unnest(
+        {wanted.map(pair => pair.0.product_id)}::bigint[],
+        {wanted.map(pair => pair.0.day)}::date[],
+        {wanted.map(pair => pair.0.id)}::bigint[],
+        {wanted.map(pair => pair.1)}::bigint[]) as wanted (product_id, day, id, warehouse_id)
+      cross join lateral (
+        select * from {access.postings()}
+        where product_id = wanted.product_id and warehouse_id = wanted.warehouse_id
+          and (day, movement_id) < (wanted.day, wanted.id)
+        order by day desc, movement_id desc limit 1) as latest
+    """)
+  for found in rows {
+    stocks[found.product_id].holdings[found.held.warehouse_id] = found.held.holding()
+  }
+
+  stocks
 }
 
 data Priced is Row { id: Int, value_cents: Amount, is_closed: Bool }
@@ -237,10 +279,15 @@ fn not_enough_stock(logged: Logged, shortage: average.Shortage) -> error.Error {
   )
 }
 
-fn post(take opening: Stock, batch: [Logged], line_costs: Map<Int, Cost>) -> List<Posting> {
-  var stock = opening, postings = List<Posting>()
+fn post(
+  edit stocks: Map<Int, Stock>,
+  batch: [Logged],
+  line_costs: Map<Int, Cost>,
+) -> List<Posting> {
+  var postings = List<Posting>()
   for logged in batch {
     Place { product_id, day, id } = logged.place
+    edit stock = stocks[product_id]
     movement = average.Movement { quantity: logged.quantity, route: logged.route(line_costs) }
     cost = stock.apply(movement) catch shortage { fail not_enough_stock(logged, shortage) }
     for warehouse_id in logged.warehouse_ids() {

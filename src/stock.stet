@@ -6,7 +6,7 @@ import server/http { SignedIn }
 import server/verbs { Verbs }
 import ./access { CostReader }
 import ./inputs { Day, Paging }
-import ./ledger { Held }
+import ./ledger { InStock }
 
 pub fn add_routes(edit router: http.Router<Text>) {
   router.read("GET /stock", list_quantities)
@@ -15,7 +15,6 @@ pub fn add_routes(edit router: http.Router<Text>) {
 
 // With `on`, it's the stock at the end of that day.
 data Filter is http.Query { product_id: Int? = none, warehouse_id: Int? = none, on: Day? = none }
-data InStock is Row { product_id: Int, held: Held }
 
 // A warehouse's latest posting for a product says what it holds.
 fn in_stock(filter: Filter, paging: Paging) -> Page<InStock> {
@@ -57,12 +56,12 @@ data Costed is Json {
   is_final: Bool,
 }
 
-fn InStock.costed(self) -> Costed {
-  cost = @held.holding().cost()
+fn costed(row: InStock) -> Costed {
+  cost = row.held.holding().cost()
   Costed {
-    product_id: @product_id,
-    warehouse_id: @held.warehouse_id,
-    quantity: @held.held_quantity,
+    product_id: row.product_id,
+    warehouse_id: row.held.warehouse_id,
+    quantity: row.held.held_quantity,
     estimated_cost_cents: cost.estimated,
     cost_cents: cost.current,
     is_final: cost.is_final,
@@ -71,5 +70,5 @@ fn InStock.costed(self) -> Costed {
 
 fn list_costs(_: CostReader, filter: Filter, paging: Paging) -> Page<Costed> {
   page = in_stock(filter, paging)
-  Page { items: page.items.map(row => row.costed()), next: page.next }
+  Page { items: page.items.map(row => costed(row)), next: page.next }
 }
