@@ -21,21 +21,21 @@ import ./shipments
 import ./stock
 import ./transfers
 
-// A late bill or a backdated entry replays all that has happened to its products since. With the
-// usual limit of 30 s, one that reached a million movements could never be entered.
-const replaying = http.Options { time_limit: 15m, cpu: 2s }
+// A late bill or a backdated entry replays all that has happened to its products since, and a
+// report can add up every sale. The usual limit of 30 s would stop those at a million movements.
+const long_history = http.Options { time_limit: 15m, cpu: 2s }
 
 fn add_routes(edit router: http.Router<Text>) {
   accounts.add_routes(edit router)
   catalog.add_routes(edit router)
   stock.add_routes(edit router)
-  margins.add_routes(edit router)
-  router.with(replaying, group => {
+  router.with(long_history, group => {
     shipments.add_routes(edit group)
     transfers.add_routes(edit group)
     sales.add_routes(edit group)
     bills.add_routes(edit group)
     closing.add_routes(edit group)
+    margins.add_routes(edit group)
   })
 
   router.health("/healthz", () => true)

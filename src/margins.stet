@@ -72,11 +72,13 @@ data Filter is http.Query {
 
 data Sale is Row { id: Int, product_id: Int, warehouse_id: Int, sold_on: Date, sold: Sold }
 
+// Joining by product too lets one product's postings be found by their index.
 fn chosen_sales(filter: Filter) -> sql.Rows<Sale> {
   var rows: sql.Rows<Sale> = """
     select movement.id, movement.product_id, warehouse_id, movement.day as sold_on, quantity,
       revenue_cents, estimated_cents as estimated_cost_cents, current_cents as cost_cents, is_final
-    from {access.movements()} join {access.postings()} on posting.movement_id = movement.id
+    from {access.movements()} join {access.postings()}
+      on posting.movement_id = movement.id and posting.product_id = movement.product_id
     where revenue_cents is not null
     """
   if filter.product_id is some(id) { rows = rows.where("product_id = {id}") }
