@@ -19,5 +19,25 @@
 3. Cost belonging to units already sold is never loaded onto the units that remain.
 4. No cent is lost or made up: what the goods and their bills cost is all in stock or in sales.
 5. No warehouse gives out more units than it holds, on any day.
-6. A margin isn't called final while a bill can still change it.
-7. Only managers see margins, and only bookkeepers change bills.
+6. A margin isn't called final until every shipment behind it has had all of its bills.
+7. Apart from admins, only managers see margins, and only bookkeepers change bills.
+
+## Other rules
+- There's one importer and one currency. There are no returns, write-offs, credit notes or duties.
+- A bill's spare cents go to the lines that lost the most by rounding down, the earliest first.
+- Stock is valued by rounding down, so a spare cent goes with the units that leave.
+- A shipment has at most one estimate of each kind, and takes none once it has a real bill of that kind.
+- If a real bill covers only some of an estimate's shipments, the estimate still counts on the others.
+- A real bill may be for 0 cents, which is how to settle an estimate for a charge that never came.
+- A real bill is refused if another has its vendor, reference and kind, ignoring case and outer spaces.
+- A bill can't be divided by value if all of its lines are worth nothing.
+- A shipment can't be closed while an estimate on it hasn't been replaced.
+- No bill is added to a closed shipment or deleted from it, until it's reopened.
+- Deleting a shipment's only real bill of a kind makes its estimate count again.
+- A shipment is corrected or deleted only while it's open, and has no bill or estimate.
+- An entry, a correction or a deletion is refused if it would leave a warehouse short on a later day.
+- What's deleted is gone for good. Products and warehouses can't be deleted or renamed.
+- A date is refused until it has begun somewhere in the world.
+- An amount is at most $1 billion, a quantity 1 billion, and a weight or a volume 1 trillion. All but
+  amounts are at least 1.
+- A shipment has at most 1,000 lines, and a bill covers at most 100 shipments.
