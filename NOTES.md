@@ -6,7 +6,10 @@
   to. If a shipment expects two freight bills, the first replaces the whole freight estimate, and the
   second is added when it comes.
 - **When is a margin final?** The service can't know that no more bills will come, so a bookkeeper
-  closes each shipment. A sale's margin is final once every shipment in its average is closed.
+  closes each shipment. A sale's margin is final once every shipment in its average is closed. If its
+  cost has to be rounded, it also waits for the shipments behind that product's stock in the other
+  warehouses at the time, since their bills could still move it by a cent. Would you rather have it
+  final sooner, and let it move by that cent?
 - **What is the estimated margin?** The margin on the goods' value and the estimates alone, whenever
   those were entered. It stays as it is when real bills come, so that the two can be compared.
 - **In what order does the average run?** By date, and within a day in the order of logging. So an
@@ -25,7 +28,10 @@
 ## Other rules
 - There's one importer and one currency. There are no returns, write-offs, credit notes or duties.
 - A bill's spare cents go to the lines that lost the most by rounding down, the earliest first.
-- Stock is valued by rounding down, so a spare cent goes with the units that leave.
+- A product's stock is rounded down to cents as a whole, over all of its warehouses. So a spare cent
+  goes with the units that are sold, and a transfer never changes the total.
+- In a list of stock, a product's spare cents go to the warehouses that lost the most by rounding
+  down, the earliest first. So a warehouse's figure, even a final one, can move by a cent with another's.
 - A shipment has at most one estimate of each kind, and takes none once it has a real bill of that kind.
 - If a real bill covers only some of an estimate's shipments, the estimate still counts on the others.
 - A real bill may be for 0 cents, which is how to settle an estimate for a charge that never came.

@@ -1,4 +1,9 @@
 // The running average cost of one product in each warehouse. Nothing here reads or saves anything.
+//
+// Warehouses keep their costs in tiny parts of a cent, and a product's stock is rounded to cents
+// only once, as a whole. If each transfer moved whole cents, one of its two warehouses would get a
+// spare cent, and those would pile up in whichever didn't sell.
+import decimal
 
 pub type Amount = Int where 0 <= it
 pub type Count = Int where 0 <= it
@@ -10,56 +15,86 @@ pub data Cost {
   is_final: Bool,     // Every shipment that went into this cost has had all of its bills.
 }
 
-const no_cost = Cost { estimated: 0, current: 0, is_final: true }
+pub const parts_per_cent = 1_000_000_000_000_000_000
+pub type Parts = i128 where 0 <= it
+
+// A Cost, in parts of a cent.
+pub data FineCost { estimated: Parts, current: Parts, is_final: Bool }
+
+const no_cost = FineCost { estimated: 0, current: 0, is_final: true }
+
+fn Cost.in_parts(self) -> FineCost {
+  FineCost {
+    estimated: i128(@estimated) * parts_per_cent,
+    current: i128(@current) * parts_per_cent,
+    is_final: @is_final,
+  }
+}
+
+// ## One warehouse
 
 // What one warehouse holds of one product. The average is kept as an exact fraction, `pooled` over
-// `pooled_quantity`, which only an arrival changes. If it were worked out again from the cents left
-// after each sale, the rounding of many small sales would pile up on the units that remain.
-pub data Holding { quantity: Count = 0, pooled_quantity: Count = 0, pooled: Cost = no_cost }
+// `pooled_quantity`, which only an arrival changes.
+pub data Holding { quantity: Count = 0, pooled_quantity: Count = 0, pooled: FineCost = no_cost }
   where quantity <= pooled_quantity
 
-// The cents that `part` units out of `whole` carry, rounded down.
-spec fn portion(cents: Int, part: Int, whole: Int) -> Int {
-  if part <= 0 or whole <= 0 { 0 } else { cents * part / whole }
+// What `units` out of `whole` carry, rounded down.
+spec fn portion(parts: Int, units: Int, whole: Int) -> Int {
+  if units <= 0 or whole <= 0 { 0 } else { parts * units / whole }
 }
 
 spec fn Holding.estimated(self) -> Int { portion(@pooled.estimated, @quantity, @pooled_quantity) }
 spec fn Holding.current(self) -> Int { portion(@pooled.current, @quantity, @pooled_quantity) }
-spec fn Holding.is_final(self) -> Bool { @quantity == 0 or @pooled.is_final }
 
-fn Holding.remaining_part(self, cents: Amount) -> Amount {
+fn Holding.is_final(self) -> Bool { @quantity == 0 or @pooled.is_final }
+
+fn Holding.remaining_part(self, parts: Parts) -> Parts {
   require @quantity > 0
-  claim result == portion(cents, @quantity, @pooled_quantity)
+  claim result == portion(parts, @quantity, @pooled_quantity)
 
-  cents.mul_div(@quantity, @pooled_quantity, :floor) else never
+  parts.mul_div(@quantity, @pooled_quantity, :floor) else never
 }
 
 // The cost of the units that are in the warehouse.
-pub fn Holding.cost(self) -> Cost {
+fn Holding.cost(self) -> FineCost {
   claim result.estimated == @estimated() and result.current == @current()
-  claim result.is_final == @is_final()
+  claim result.is_final == (@quantity == 0 or @pooled.is_final)
 
-  // They never carry more than their own part of the pool, not even by a fraction of a cent.
+  // They never carry more than their own part of the pool.
   claim result.estimated * @pooled_quantity <= @pooled.estimated * @quantity
   claim result.current * @pooled_quantity <= @pooled.current * @quantity
 
   if @quantity == 0 { return no_cost }
-  Cost {
+  FineCost {
     estimated: @remaining_part(@pooled.estimated),
     current: @remaining_part(@pooled.current),
     is_final: @pooled.is_final,
   }
 }
 
-pub fn Holding.after_arrival(self, quantity: Count, cost: Cost) -> Holding {
+spec fn has_arrived(
+  before: Holding,
+  after: Holding,
+  quantity: Int,
+  estimated: Int,
+  current: Int,
+  is_final: Bool,
+) -> Bool {
+  after.quantity == before.quantity + quantity
+    and after.pooled_quantity == after.quantity
+    and after.pooled.estimated == before.estimated() + estimated
+    and after.pooled.current == before.current() + current
+    and after.pooled.is_final == (before.is_final() and is_final)
+}
+
+fn Holding.after_arrival(self, quantity: Count, cost: FineCost) -> Holding {
   require quantity > 0
-  claim result.quantity == @quantity + quantity and result.pooled_quantity == result.quantity
+  claim has_arrived(self, result, quantity, cost.estimated, cost.current, cost.is_final)
   claim result.estimated() == @estimated() + cost.estimated
   claim result.current() == @current() + cost.current
-  claim result.is_final() == (@is_final() and cost.is_final)
 
   held = @cost()
-  pooled = Cost {
+  pooled = FineCost {
     estimated: held.estimated + cost.estimated,
     current: held.current + cost.current,
     is_final: held.is_final and cost.is_final,
@@ -68,31 +103,44 @@ pub fn Holding.after_arrival(self, quantity: Count, cost: Cost) -> Holding {
   Holding { quantity: @quantity + quantity, pooled_quantity: @quantity + quantity, pooled }
 }
 
-// Is `cents` less than a cent away from the exact cost of `part` units out of `whole`?
-spec fn is_at_average(cents: Int, pooled: Int, part: Int, whole: Int) -> Bool {
-  (cents - 1) * whole < pooled * part < (cents + 1) * whole
+// Is `parts` less than `margin` away from the exact cost of `units` out of `whole`?
+spec fn is_within(margin: Int, parts: Int, pooled: Int, units: Int, whole: Int) -> Bool {
+  (parts - margin) * whole < pooled * units < (parts + margin) * whole
+}
+
+// Is `cost` less than one part from what that many units cost at the holding's average?
+spec fn is_part_of(cost: FineCost, quantity: Int, holding: Holding) -> Bool {
+  is_within(1, cost.estimated, holding.pooled.estimated, quantity, holding.pooled_quantity)
+    and is_within(1, cost.current, holding.pooled.current, quantity, holding.pooled_quantity)
+}
+
+// The units are gone, and the average is as it was.
+spec fn has_left(before: Holding, after: Holding, quantity: Int) -> Bool {
+  after.quantity == before.quantity - quantity
+    and after.pooled == before.pooled
+    and after.pooled_quantity == before.pooled_quantity
 }
 
 // Takes units out, and returns their cost.
-pub fn Holding.give_out(edit self, quantity: Count) -> Cost {
+fn Holding.give_out(edit self, quantity: Count) -> FineCost {
   require 0 < quantity <= @quantity
-  claim @quantity == old @quantity - quantity
-  claim @pooled == old @pooled and @pooled_quantity == old @pooled_quantity
+  claim has_left(old self, self, quantity)
   claim result.estimated + @estimated() == (old self).estimated()
   claim result.current + @current() == (old self).current()
-  claim result.is_final == (old self).is_final()
-  claim is_at_average(result.estimated, @pooled.estimated, quantity, @pooled_quantity)
-  claim is_at_average(result.current, @pooled.current, quantity, @pooled_quantity)
+  claim result.is_final == @pooled.is_final
+  claim is_part_of(result, quantity, old self)
 
   before = @cost()
   @quantity -= quantity
   after = @cost()
-  Cost {
+  FineCost {
     estimated: before.estimated - after.estimated,
     current: before.current - after.current,
     is_final: before.is_final,
   }
 }
+
+// ## All of a product's warehouses
 
 // Warehouses are named by their ids.
 pub type Route = receipt(to: Int, cost: Cost) | transfer(from: Int, to: Int) | sale(from: Int)
@@ -114,38 +162,102 @@ pub fn Route.destination(self) -> Int? {
   }
 }
 
-// One product's holdings, by warehouse. A warehouse that's left out holds nothing.
-pub data Stock { holdings: Map<Int, Holding> = Map() }
+// One product's holdings, by warehouse, and their total cost. A warehouse that's left out holds
+// nothing.
+pub type Stock {
+  pub readonly holdings: Map<Int, Holding> = Map(),
+  estimated: Parts = 0,
+  current: Parts = 0,
+}
+  claim @estimated == @holdings.values().sum(holding => holding.estimated())
+  claim @current == @holdings.values().sum(holding => holding.current())
 
 pub data Shortage { warehouse_id: Int, held: Count }
 
-spec fn Stock.estimated(self) -> Int { @holdings.values().sum(holding => holding.estimated()) }
-spec fn Stock.current(self) -> Int { @holdings.values().sum(holding => holding.current()) }
+// What the books say that the stock costs. It's rounded down, so a spare cent has gone with a sale.
+pub spec fn Stock.estimated_cents(self) -> Int { @estimated / parts_per_cent }
+pub spec fn Stock.current_cents(self) -> Int { @current / parts_per_cent }
+
+pub fn Stock.new() -> Stock { Stock {} }
 
 pub fn Stock.at(self, warehouse_id: Int) -> Holding { @holdings.get(warehouse_id) else Holding {} }
 
-fn Stock.add(edit self, to: Int, quantity: Count, cost: Cost) {
-  require quantity > 0
-  claim @estimated() == (old self).estimated() + cost.estimated
-  claim @current() == (old self).current() + cost.current
+pub fn Stock.put(edit self, warehouse_id: Int, holding: Holding) {
+  spec before = old self
+  claim @at(warehouse_id) == holding
+  claim every other: Int { other == warehouse_id or @at(other) == before.at(other) }
+  claim @estimated == before.estimated - before.at(warehouse_id).estimated() + holding.estimated()
+  claim @current == before.current - before.at(warehouse_id).current() + holding.current()
 
-  @holdings[to] = @at(to).after_arrival(quantity, cost)
+  (was, now) = (@at(warehouse_id).cost(), holding.cost())
+  @holdings[warehouse_id] = holding
+  @estimated = @estimated - was.estimated + now.estimated
+  @current = @current - was.current + now.current
 }
 
-fn Stock.remove(edit self, from: Int, quantity: Count) -> Cost {
+fn Stock.add(edit self, to: Int, quantity: Count, cost: FineCost) {
   require quantity > 0
-  claim if succeeds { @estimated() == (old self).estimated() - result.estimated }
-  claim if succeeds { @current() == (old self).current() - result.current }
+  spec before = old self
+  claim @estimated == before.estimated + cost.estimated
+    and @current == before.current + cost.current
+  claim has_arrived(before.at(to), @at(to), quantity, cost.estimated, cost.current, cost.is_final)
+  claim every other: Int { other == to or @at(other) == before.at(other) }
+
+  @put(to, @at(to).after_arrival(quantity, cost))
+}
+
+fn Stock.remove(edit self, from: Int, quantity: Count) -> FineCost {
+  require quantity > 0
+  spec before = old self
+  spec held = before.at(from)
+  claim fails == (held.quantity < quantity)
+  claim every other: Int { other == from or @at(other) == before.at(other) }
+  claim if succeeds {
+    has_left(held, @at(from), quantity)
+      and @estimated == before.estimated - result.estimated
+      and @current == before.current - result.current
+      and result.estimated == held.estimated() - @at(from).estimated()
+      and result.current == held.current() - @at(from).current()
+      and result.is_final == held.pooled.is_final
+  }
+
+  claim if succeeds { is_part_of(result, quantity, held) }
 
   var holding = @at(from)
   if holding.quantity < quantity { fail Shortage { warehouse_id: from, held: holding.quantity } }
   cost = holding.give_out(quantity)
-  @holdings[from] = holding
+  @put(from, holding)
   cost
 }
 
+fn whole_cents(parts: Parts) -> Amount { Int(parts / parts_per_cent) }
+
+// Is `cents` what `parts` comes to, rounded one way or the other?
+spec fn is_rounded(cents: Int, parts: Int) -> Bool {
+  (cents - 1) * parts_per_cent < parts < (cents + 1) * parts_per_cent
+}
+
+// How far the whole cents of a total fell when `gone` was taken from it, leaving `left`.
+fn fall_in_cents(left: Parts, gone: Parts) -> Amount {
+  claim result == (left + gone) / parts_per_cent - left / parts_per_cent
+  claim is_rounded(result, gone)
+
+  whole_cents(left % parts_per_cent + gone)
+}
+
+// Which way a sale's cost is rounded depends on the rest of the product's stock, wherever that is.
+// So unless there's nothing to round, it's final only once all of that is.
+fn Stock.sale_cost(self, gone: FineCost) -> Cost {
+  is_whole = gone.estimated % parts_per_cent == 0 and gone.current % parts_per_cent == 0
+  Cost {
+    estimated: fall_in_cents(@estimated, gone.estimated),
+    current: fall_in_cents(@current, gone.current),
+    is_final: gone.is_final and (is_whole or @holdings.all((_, holding) => holding.is_final())),
+  }
+}
+
 // How a movement changes the cost of all the stock, if the units that moved cost `cents`.
-spec fn net_change(route: Route, cents: Int) -> Int {
+pub spec fn net_change(route: Route, cents: Int) -> Int {
   match route {
     :receipt(_, _) => cents
     :transfer(_, _) => 0
@@ -153,21 +265,49 @@ spec fn net_change(route: Route, cents: Int) -> Int {
   }
 }
 
-spec fn has_left(before: Holding, after: Holding, quantity: Int, cost: Cost) -> Bool {
-  after.quantity == before.quantity - quantity
-    and after.pooled == before.pooled
-    and after.pooled_quantity == before.pooled_quantity
-    and is_at_average(cost.estimated, before.pooled.estimated, quantity, before.pooled_quantity)
-    and is_at_average(cost.current, before.pooled.current, quantity, before.pooled_quantity)
-    and cost.is_final == before.is_final()
+// Is `cost` less than a cent from what that many units cost at the holding's average?
+pub spec fn is_at_average(cost: Cost, quantity: Int, holding: Holding) -> Bool {
+  cent = parts_per_cent
+  whole = holding.pooled_quantity
+  is_within(cent, cost.estimated * cent, holding.pooled.estimated, quantity, whole)
+    and is_within(cent, cost.current * cent, holding.pooled.current, quantity, whole)
 }
 
-spec fn has_arrived(before: Holding, after: Holding, quantity: Int, cost: Cost) -> Bool {
-  after.quantity == before.quantity + quantity
-    and after.pooled_quantity == after.quantity
-    and after.estimated() == before.estimated() + cost.estimated
-    and after.current() == before.current() + cost.current
-    and after.is_final() == (before.is_final() and cost.is_final)
+proof fn rounding_stays_at_average(cost: Cost, fine: FineCost, quantity: Int, holding: Holding) {
+  require is_part_of(fine, quantity, holding)
+  require is_rounded(cost.estimated, fine.estimated) and is_rounded(cost.current, fine.current)
+  claim is_at_average(cost, quantity, holding)
+
+  whole = holding.pooled_quantity
+  mul_monotonic((cost.estimated - 1) * parts_per_cent, fine.estimated - 1, whole)
+  mul_monotonic(fine.estimated + 1, (cost.estimated + 1) * parts_per_cent, whole)
+  mul_monotonic((cost.current - 1) * parts_per_cent, fine.current - 1, whole)
+  mul_monotonic(fine.current + 1, (cost.current + 1) * parts_per_cent, whole)
+}
+
+// What the movement does to each warehouse. A transfer brings just the cost that it took away.
+spec fn has_moved(before: Stock, after: Stock, movement: Movement) -> Bool {
+  quantity = movement.quantity
+  match movement.route {
+    :receipt(to, cost) => has_arrived(
+      before.at(to),
+      after.at(to),
+      quantity,
+      cost.estimated * parts_per_cent,
+      cost.current * parts_per_cent,
+      cost.is_final,
+    )
+    :transfer(from, to) => has_left(before.at(from), after.at(from), quantity)
+      and has_arrived(
+        before.at(to),
+        after.at(to),
+        quantity,
+        before.at(from).estimated() - after.at(from).estimated(),
+        before.at(from).current() - after.at(from).current(),
+        before.at(from).is_final(),
+      )
+    :sale(from) => has_left(before.at(from), after.at(from), quantity)
+  }
 }
 
 // Makes the movement, and returns the cost of the units that moved.
@@ -180,37 +320,134 @@ pub fn Stock.apply(edit self, movement: Movement) -> Cost {
 
   // No cent is lost or made up.
   claim if succeeds {
-    @estimated() == before.estimated() + net_change(route, result.estimated)
-      and @current() == before.current() + net_change(route, result.current)
+    @estimated_cents() == before.estimated_cents() + net_change(route, result.estimated)
+      and @current_cents() == before.current_cents() + net_change(route, result.current)
   }
 
-  claim if succeeds and route is :receipt(_, cost) { result == cost }
-
-  // Units leave at their own warehouse's average, and that average stays as it was.
-  claim if succeeds and route.source() is some(from) {
-    has_left(before.at(from), @at(from), movement.quantity, result)
-  }
-
-  claim if succeeds and route.destination() is some(to) {
-    has_arrived(before.at(to), @at(to), movement.quantity, result)
-  }
-
+  claim if succeeds { has_moved(before, self, movement) }
   claim every other: Int {
     if route.source() != other and route.destination() != other { @at(other) == before.at(other) }
   }
 
+  claim if succeeds and route is :receipt(_, cost) { result == cost }
+
+  // Units leave at their own warehouse's average, and their cost isn't final unless that is.
+  claim if succeeds and route.source() is some(from) {
+    is_at_average(result, movement.quantity, before.at(from))
+      and (before.at(from).pooled.is_final or not result.is_final)
+  }
+
+  // It's always final if all of the stock's costs are.
+  claim if succeeds and route.source() is not none and every id: Int { before.at(id).is_final() } {
+    result.is_final
+  }
+
   match movement.route {
     :receipt(to, cost) => {
-      @add(to, movement.quantity, cost)
+      @add(to, movement.quantity, cost.in_parts())
       cost
     }
     :transfer(from, to) => {
-      cost = @remove(from, movement.quantity)
-      @add(to, movement.quantity, cost)
+      moved = @remove(from, movement.quantity)
+      @add(to, movement.quantity, moved)
+      cost = Cost {
+        estimated: whole_cents(moved.estimated),
+        current: whole_cents(moved.current),
+        is_final: moved.is_final,
+      }
+
+      proof rounding_stays_at_average(cost, moved, movement.quantity, before.at(from))
       cost
     }
-    :sale(from) => @remove(from, movement.quantity)
+    :sale(from) => {
+      gone = @remove(from, movement.quantity)
+      cost = @sale_cost(gone)
+      proof rounding_stays_at_average(cost, gone, movement.quantity, before.at(from))
+      cost
+    }
   }
+}
+
+// Rounds each amount down or up to a cent, so that they add up to their total, rounded down. Those
+// with the largest fractions go up, the earliest first.
+fn round_together(amounts: [Parts]) -> List<Amount> {
+  claim result.size == amounts.size and result.sum() == amounts.sum() / parts_per_cent
+  claim every i in 0..amounts.size { is_rounded(result[i], amounts[i]) }
+
+  fractions = amounts.map(parts => Int(parts % parts_per_cent))
+  spare_cents = spare_cents_of(fractions)
+  var rounded = List<Amount>()
+  for i, parts in amounts {
+    invariant rounded.size == i
+    invariant rounded.sum() * parts_per_cent + fractions[..i].sum()
+      == amounts[..i].sum() + spare_cents[..i].sum() * parts_per_cent
+    invariant every j in 0..i { is_rounded(rounded[j], amounts[j]) }
+
+    rounded.push(whole_cents(parts) + spare_cents[i])
+  }
+
+  rounded
+}
+
+// Hands out the whole cents that some fractions of a cent add up to.
+fn spare_cents_of(fractions: [Int]) -> List<Int> {
+  require fractions.all(fraction => 0 <= fraction < parts_per_cent)
+  spec whole = fractions.sum()
+  claim result.size == fractions.size and result.sum() == whole / parts_per_cent
+  claim every i in 0..fractions.size { result[i] == 0 or (result[i] == 1 and fractions[i] > 0) }
+
+  cents = whole_cents(fractions.sum(fraction => i128(fraction)))
+  shares = decimal.split_by_weights(cents, fractions) else return List.filled(fractions.size, 0)
+  prove every i in 0..fractions.size {
+    shares[i] == 0 or (shares[i] == 1 and fractions[i] > 0)
+  } by {
+    mul_monotonic(fractions[i], parts_per_cent, cents)
+    mul_nonnegative(cents, fractions[i])
+  }
+
+  shares
+}
+
+// Each warehouse's part of the stock's cost, in the order of `holdings`.
+pub fn Stock.costs(self) -> List<Cost> {
+  spec held = @holdings.values()
+  claim result.size == held.size
+  claim result.sum(cost => cost.estimated) == @estimated_cents()
+  claim result.sum(cost => cost.current) == @current_cents()
+  claim every i in 0..held.size { is_cost_of(result[i], held[i]) }
+
+  holdings = @holdings.values()
+  var estimated = List<Parts>(), current = List<Parts>()
+  for i, holding in holdings {
+    invariant estimated == holdings[..i].map(one => one.estimated())
+    invariant current == holdings[..i].map(one => one.current())
+
+    cost = holding.cost()
+    estimated.push(cost.estimated)
+    current.push(cost.current)
+  }
+
+  (estimated_cents, current_cents) = (round_together(estimated), round_together(current))
+  var costs = List<Cost>()
+  for i, holding in holdings {
+    invariant costs.size == i and every j in 0..i { is_cost_of(costs[j], holdings[j]) }
+    invariant costs.sum(cost => cost.estimated) == estimated_cents[..i].sum()
+    invariant costs.sum(cost => cost.current) == current_cents[..i].sum()
+
+    costs.push(Cost {
+      estimated: estimated_cents[i],
+      current: current_cents[i],
+      is_final: holding.is_final(),
+    })
+  }
+
+  costs
+}
+
+spec fn is_cost_of(cost: Cost, holding: Holding) -> Bool {
+  is_rounded(cost.estimated, holding.estimated())
+    and is_rounded(cost.current, holding.current())
+    and cost.is_final == holding.is_final()
 }
 
 // A late bill is carried by replaying the movements with the receipt at its new cost. This is the
@@ -223,7 +460,8 @@ pub proof fn sold_units_keep_their_part(
   billed: Cost,
 ) {
   require 0 < sold <= received
-  claim is_at_average(
+  claim is_within(
+    1,
     left_after_sale(received, sold, billed) - left_after_sale(received, sold, unbilled),
     billed.current - unbilled.current,
     received - sold,
@@ -233,8 +471,12 @@ pub proof fn sold_units_keep_their_part(
 
 fn left_after_sale(received: Count, sold: Count, cost: Cost) -> Amount {
   require 0 < sold <= received
+  claim result * received <= cost.current * (received - sold) < (result + 1) * received
 
-  var holding = Holding {}.after_arrival(received, cost)
+  var holding = Holding {}.after_arrival(received, cost.in_parts())
   _ = holding.give_out(sold)
-  holding.cost().current
+  left = holding.cost().current
+  prove Int(cost.current) * parts_per_cent * (received - sold) < (left + 1) * received
+  proof mul_monotonic(left + 1, (left / parts_per_cent + 1) * parts_per_cent, received)
+  whole_cents(left)
 }

@@ -133,5 +133,18 @@ pub Migrations is db.Schema {
         """,
     ),
     db.step("add_closing", "alter table shipment add is_closed boolean not null default false"),
+
+    // An older build would round to whole cents. With no defaults, it can't save a posting.
+    db.step(
+      "add_parts_of_a_cent",
+      """
+        alter table posting
+          add pooled_estimated_parts bigint not null default 0,
+          add pooled_current_parts bigint not null default 0;
+        alter table posting
+          alter pooled_estimated_parts drop default,
+          alter pooled_current_parts drop default
+        """,
+    ).block_rollback(),
   ]
 }

@@ -11,7 +11,7 @@ import server/db { Tx }
 import server/row
 import ./access
 import ./allocation { Charge }
-import ./average { Amount, Cost, Count, Holding, Stock }
+import ./average { Amount, Cost, Count, FineCost, Holding, Stock, parts_per_cent }
 
 // A product's movements are in order of their days, and then of their ids.
 data Place is Row { product_id: Int, day: Date, id: Int }
@@ -117,33 +117,40 @@ fn Logged.warehouse_ids(self) -> List<Int> {
   [@from_warehouse_id, @to_warehouse_id].filter_map(id => id)
 }
 
-// A Holding, as a posting's columns have it.
-pub data Held is Row {
+type Fraction = Int where 0 <= it < parts_per_cent
+
+// A Holding, as a posting's columns have it. Each cost is its cents, and its parts of one more.
+data Held is Row {
   warehouse_id: Int,
   held_quantity: Count,
   pooled_quantity: Count,
   pooled_estimated_cents: Amount,
+  pooled_estimated_parts: Fraction,
   pooled_current_cents: Amount,
+  pooled_current_parts: Fraction,
   pooled_is_final: Bool,
 }
 
 fn Held.of(warehouse_id: Int, holding: Holding) -> Held {
   claim result.warehouse_id == warehouse_id and result.holding() == holding
 
+  pooled = holding.pooled
   Held {
     warehouse_id,
     held_quantity: holding.quantity,
     pooled_quantity: holding.pooled_quantity,
-    pooled_estimated_cents: holding.pooled.estimated,
-    pooled_current_cents: holding.pooled.current,
-    pooled_is_final: holding.pooled.is_final,
+    pooled_estimated_cents: Int(pooled.estimated / parts_per_cent),
+    pooled_estimated_parts: Int(pooled.estimated % parts_per_cent),
+    pooled_current_cents: Int(pooled.current / parts_per_cent),
+    pooled_current_parts: Int(pooled.current % parts_per_cent),
+    pooled_is_final: pooled.is_final,
   }
 }
 
-pub fn Held.holding(self) -> Holding {
-  pooled = Cost {
-    estimated: @pooled_estimated_cents,
-    current: @pooled_current_cents,
+fn Held.holding(self) -> Holding {
+  pooled = FineCost {
+    estimated: i128(@pooled_estimated_cents) * parts_per_cent + @pooled_estimated_parts,
+    current: i128(@pooled_current_cents) * parts_per_cent + @pooled_current_parts,
     is_final: @pooled_is_final,
   }
 
@@ -175,7 +182,7 @@ fn replay(edit tx: Tx, starts: [Place]) {
       part = batch_size / pending.size
       batch = movements_from(edit tx, pending, part)
       runs = batch.group_by(logged => logged.place.product_id).values()
-      var stocks = stocks_before(edit tx, runs)
+      var stocks = stocks_before(edit tx, runs.map(run => run[0].place))
       line_costs = costs_of_lines(edit tx, batch.filter_map(logged => logged.line_id))
       save(edit tx, post(edit stocks, batch, line_costs))
       pending = runs.filter(run => run.size == part).map(run => run[part - 1].place.next())
@@ -201,37 +208,45 @@ fn movements_from(edit tx: Tx, starts: [Place], most: Int) -> List<Logged> {
     """)
 }
 
-pub data InStock is Row { product_id: Int, held: Held }
+data InStock is Row { product_id: Int, held: Held }
 
-// Each run is one product's movements. This returns what their warehouses held before the first of
-// them, by product.
-fn stocks_before(edit tx: Tx, runs: [List<Logged>]) -> Map<Int, Stock> {
-  var wanted = List<(Place, Int)>(), stocks = Map<Int, Stock>()
-  for run in runs {
-    stocks[run[0].place.product_id] = Stock {}
-    for id in Set.of(run.flat_map(logged => logged.warehouse_ids())) {
-      wanted.push((run[0].place, id))
-    }
-  }
-
+// What each product's warehouses held just before its place, in the order of their ids. The
+// recursion skips through the index to just those that have ever had the product.
+fn stocks_before(edit tx: Tx, places: [Place]) -> Map<Int, Stock> {
   rows = tx.all<InStock>("""
+    with recursive site (product_id, day, id, warehouse_id) as (
+      select *, 0::bigint from unnest(
+        {places.map(place => place.product_id)}::bigint[],
+        {places.map(place => place.day)}::date[],
+        {places.map(place => place.id)}::bigint[])
+      union all
+      select site.product_id, site.day, site.id, next.warehouse_id
+      from site cross join lateral (
+        select warehouse_id from {access.postings()}
+        where product_id = site.product_id and warehouse_id > site.warehouse_id
+        order by warehouse_id limit 1) as next)
     select latest.*
-    from unnest(
-        {wanted.map(pair => pair.0.product_id)}::bigint[],
-        {wanted.map(pair => pair.0.day)}::date[],
-        {wanted.map(pair => pair.0.id)}::bigint[],
-        {wanted.map(pair => pair.1)}::bigint[]) as wanted (product_id, day, id, warehouse_id)
-      cross join lateral (
-        select * from {access.postings()}
-        where product_id = wanted.product_id and warehouse_id = wanted.warehouse_id
-          and (day, movement_id) < (wanted.day, wanted.id)
-        order by day desc, movement_id desc limit 1) as latest
+    from site cross join lateral (
+      select * from {access.postings()}
+      where product_id = site.product_id and warehouse_id = site.warehouse_id
+        and (day, movement_id) < (site.day, site.id)
+      order by day desc, movement_id desc limit 1) as latest
+    where site.warehouse_id > 0
+    order by latest.warehouse_id
     """)
+
+  var stocks = Map.of(places, place => (place.product_id, Stock()))
   for found in rows {
-    stocks[found.product_id].holdings[found.held.warehouse_id] = found.held.holding()
+    stocks[found.product_id].put(found.held.warehouse_id, found.held.holding())
   }
 
   stocks
+}
+
+// Each product's stock at the end of a day.
+pub fn stocks_on(edit tx: Tx, product_ids: [Int], day: Date) -> Map<Int, Stock> {
+  places = product_ids.map(product_id => Place { product_id, day, id: Int.max_value() })
+  stocks_before(edit tx, places)
 }
 
 data Priced is Row { id: Int, value_cents: Amount, is_closed: Bool }
@@ -315,7 +330,9 @@ fn save(edit tx: Tx, postings: [Posting]) {
       held_quantity = excluded.held_quantity,
       pooled_quantity = excluded.pooled_quantity,
       pooled_estimated_cents = excluded.pooled_estimated_cents,
+      pooled_estimated_parts = excluded.pooled_estimated_parts,
       pooled_current_cents = excluded.pooled_current_cents,
+      pooled_current_parts = excluded.pooled_current_parts,
       pooled_is_final = excluded.pooled_is_final
     """)
 }

@@ -20,6 +20,20 @@ test "transfers and sales leave at their warehouse's running average" {
   })
 }
 
+test "the spare cents of transfers don't pile up on the units that remain" {
+  set_time_limit(2m)
+  with_catalog(() => {
+    for round in 0..200 {
+      _ = receive("S-{round}", [Goods { quantity: 100, value_cents: 1 }])
+      _ = added(transfer(1, east, west, day: 1))
+      _ = added(sell(99, 5, day: 1))
+    }
+
+    expect stock_at(east) == (0, 0) and stock_at(west) == (200, 2)
+    expect admin().get("/margins/products").int_at("items.0.cost_cents") == 198
+  })
+}
+
 test "a shipment that's logged late joins the average on its own day" {
   with_catalog(() => {
     _ = receive("S-1", [ten_anvils])

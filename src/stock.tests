@@ -28,3 +28,15 @@ test "stock is listed a page at a time" {
     expect admin().get("/stock?after={next}").int_at("items.0.warehouse_id") == west
   })
 }
+
+test "a warehouse's cost is the same whether it's listed alone or with the others, on any day" {
+  with_catalog(() => {
+    _ = receive("S-1", [Goods { quantity: 3, value_cents: 100 }])
+    _ = scene.added(scene.transfer(2, east, west, day: 10))
+    expect stock_at(east) == (1, 33) and stock_at(west) == (2, 67)
+    _ = scene.added(scene.sell(1, 50, day: 11))
+    expect stock_at(west) == (2, 66)
+    expect admin().get("/stock/costs?on=2027-01-10").int_at("items.1.cost_cents") == 67
+    expect admin().get("/stock/costs?on=2027-01-09").int_at("items.0.cost_cents") == 100
+  })
+}
