@@ -32,6 +32,8 @@
   goes with the units that are sold, and a transfer never changes the total.
 - In a list of stock, a product's spare cents go to the warehouses that lost the most by rounding
   down, the earliest first. So a warehouse's figure, even a final one, can move by a cent with another's.
+- Books that were kept in whole cents are costed afresh when this build first starts, which can move
+  even a final margin by the spare cents that had been misplaced.
 - A shipment has at most one estimate of each kind, and takes none once it has a real bill of that kind.
 - If a real bill covers only some of an estimate's shipments, the estimate still counts on the others.
 - A real bill may be for 0 cents, which is how to settle an estimate for a charge that never came.

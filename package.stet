@@ -8,6 +8,6 @@ limits src/main.stet
   // One file says which rows a statement can reach. Plain SQL can reach any (stet doc POSTGRES).
   only src/access may use server/tables
   only src/shipments may use src/access.shipments_to_lock
-  only src/ledger may use src/access.products_to_lock
+  only src/ledger may use src/access.products_to_lock, src/access.stale_products
   only src/ledger may use src/access.movements_to_change, src/access.postings_to_change
   nobody may use db.unchecked

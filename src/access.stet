@@ -172,7 +172,11 @@ Postings is tables.Shared { name = "posting" }
 pub fn movements() -> Rows<Movements> { Movements.rows().read_only() }
 pub fn postings() -> Rows<Postings> { Postings.rows().read_only() }
 
+pub type StaleProducts {}
+StaleProducts is tables.Shared { name = "stale_product" }
+
 // package.stet lets only ledger.stet call these.
+pub fn stale_products() -> Writable<StaleProducts, Everyone> { StaleProducts.rows() }
 pub fn products_to_lock() -> Writable<Products, Everyone> { Products.rows() }
 pub fn movements_to_change() -> Writable<Movements, Everyone> { Movements.rows() }
 pub fn postings_to_change() -> Writable<Postings, Everyone> { Postings.rows() }

@@ -146,5 +146,15 @@ pub Migrations is db.Schema {
           alter pooled_current_parts drop default
         """,
     ).block_rollback(),
+
+    // The server costs these products afresh before it serves, and takes each off the list.
+    db.step(
+      "recost_in_parts_of_a_cent",
+      """
+        create table stale_product (product_id bigint primary key references product);
+        insert into stale_product
+          select id from product where exists (select from movement where product_id = product.id)
+        """,
+    ),
   ]
 }

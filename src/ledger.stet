@@ -87,6 +87,26 @@ pub fn recost_shipments(edit tx: Tx, shipment_ids: [Int]) {
   replay(edit tx, places)
 }
 
+// Costs afresh some of the products that a migration has listed, and returns false if there were
+// none. A copy of the server that starts meanwhile waits for these, and so serves no stale cost.
+pub fn recost_stale_products(edit tx: Tx) -> Bool {
+  ids = tx.all<Int>(
+    "select product_id from {access.stale_products()} order by product_id limit 100 for update"
+  )
+  if ids.is_empty() { return false }
+
+  recost_products(edit tx, ids)
+  tx.execute("delete from {access.stale_products()} where product_id = any({ids})")
+  true
+}
+
+// Works out all of these products' postings again, from their first movements.
+fn recost_products(edit tx: Tx, ids: [Int]) {
+  lock_products(edit tx, ids)
+  first_day = Date { year: 1, month: 1, day: 1 }
+  replay(edit tx, ids.map(product_id => Place { product_id, day: first_day, id: 0 }))
+}
+
 fn lock_products(edit tx: Tx, ids: [Int]) {
   _ = tx.all<Int>(
     "select id from {access.products_to_lock()} where id = any({ids}) order by id for no key update"

@@ -15,6 +15,7 @@ import ./bills
 import ./catalog
 import ./closing
 import ./database
+import ./ledger
 import ./margins
 import ./sales
 import ./shipments
@@ -60,6 +61,9 @@ pub fn main() {
   // were serializable instead, a bill that replays a long history could keep losing to new sales.
   var opened = db.open_from_settings(db.all_read_committed())
   opened.migrate<database.Migrations>()
+  with Db = opened {
+    while db.transaction(tx => ledger.recost_stale_products(edit tx)) {}
+  }
 
   // Up to four cores serve requests. They share what's created above, and the database's
   // connections. Each has its own copy of anything that's created inside this call
