@@ -5,6 +5,8 @@
 // spare cent, and those would pile up in whichever didn't sell.
 import decimal
 
+part exact
+
 pub type Amount = Int where 0 <= it
 pub type Count = Int where 0 <= it
 
@@ -287,8 +289,14 @@ proof fn rounding_stays_at_average(cost: Cost, fine: FineCost, quantity: Int, ho
 
 // What the movement does to each warehouse. A transfer brings just the cost that it took away.
 spec fn has_moved(before: Stock, after: Stock, movement: Movement) -> Bool {
-  quantity = movement.quantity
-  match movement.route {
+  Movement { quantity, route } = movement
+  are_others_alone = every other: Int {
+    if route.source() != other and route.destination() != other {
+      after.at(other) == before.at(other)
+    }
+  }
+
+  are_others_alone and match route {
     :receipt(to, cost) => has_arrived(
       before.at(to),
       after.at(to),
@@ -325,6 +333,14 @@ pub fn Stock.apply(edit self, movement: Movement) -> Cost {
   }
 
   claim if succeeds { has_moved(before, self, movement) }
+
+  // Whatever has been sold or moved, the units that remain carry just their own cost.
+  claim every history: List<Movement> {
+    if succeeds and before.follows(history) { @follows(history + [movement]) }
+  } by {
+    if succeeds { movement_follows(before, self, history, movement) }
+  }
+
   claim every other: Int {
     if route.source() != other and route.destination() != other { @at(other) == before.at(other) }
   }
@@ -469,13 +485,15 @@ pub proof fn sold_units_keep_their_part(
   )
 }
 
-fn left_after_sale(received: Count, sold: Count, cost: Cost) -> Amount {
+fn left_after_sale(received: Count, sold: Count, cost: Cost) -> Amount fails nothing {
   require 0 < sold <= received
   claim result * received <= cost.current * (received - sold) < (result + 1) * received
 
-  var holding = Holding {}.after_arrival(received, cost.in_parts())
-  _ = holding.give_out(sold)
-  left = holding.cost().current
+  var stock = Stock()
+  _ = stock.apply(Movement { quantity: received, route: :receipt(1, cost) }) catch _ { never }
+  _ = stock.apply(Movement { quantity: sold, route: :sale(1) }) catch _ { never }
+  left = stock.current
+  prove left == stock.at(1).current()
   prove Int(cost.current) * parts_per_cent * (received - sold) < (left + 1) * received
   proof mul_monotonic(left + 1, (left / parts_per_cent + 1) * parts_per_cent, received)
   whole_cents(left)

@@ -1,0 +1,228 @@
+// What a unit's own cost is, in exact fractions and from the movements alone, and the proof that
+// the stock keeps to it. A sale doesn't change that cost, so none of it can belong to sold units.
+part of average
+
+pub type View = estimated | current
+
+spec fn Cost.by(self, view: View) -> Int {
+  if view == :estimated { @estimated } else { @current }
+}
+
+spec fn FineCost.by(self, view: View) -> Int {
+  if view == :estimated { @estimated } else { @current }
+}
+
+// A cost for each unit: `parts` of a cent for every `units`.
+spec data Rate { parts: Int, units: Int } where units > 0
+
+// The average of `a_units` at one rate and `b_units` at another.
+spec fn blend(a: Rate, a_units: Int, b: Rate, b_units: Int) -> Rate {
+  if a_units <= 0 or b_units <= 0 { return b }
+  Rate {
+    parts: a.parts * b.units * a_units + b.parts * a.units * b_units,
+    units: a.units * b.units * (a_units + b_units),
+  }
+}
+
+// What has come into a warehouse, less what has left it.
+pub spec fn units_after(history: [Movement], id: Int) -> Int {
+  last = history.last() else return 0
+  came = if last.route.destination() == id { last.quantity } else { 0 }
+  went = if last.route.source() == id { last.quantity } else { 0 }
+  units_after(history[..history.size - 1], id) + came - went
+}
+
+// The own cost of each unit in a warehouse. Only an arrival changes it.
+spec fn own_rate(history: [Movement], id: Int, view: View) -> Rate {
+  last = history.last() else return Rate { parts: 0, units: 1 }
+  earlier = history[..history.size - 1]
+  held = own_rate(earlier, id, view)
+  arriving = match last.route {
+    :receipt(to, cost) if to == id => Rate {
+      parts: cost.by(view) * parts_per_cent,
+      units: last.quantity,
+    }
+    :transfer(from, to) if to == id => own_rate(earlier, from, view)
+    else => return held
+  }
+
+  blend(held, units_after(earlier, id), arriving, last.quantity)
+}
+
+// Do these units cost `parts` at this rate, give or take `margin` parts for each?
+spec fn is_near(parts: Int, units: Int, rate: Rate, margin: Int) -> Bool {
+  opaque
+  (parts - margin * units) * rate.units <= rate.parts * units
+    and rate.parts * units <= (parts + margin * units) * rate.units
+}
+
+// The warehouse holds just the units that the history leaves it. Its average is their own cost, to
+// within one part in 10^18 of a cent for each movement.
+pub spec fn Holding.follows(self, history: [Movement], id: Int) -> Bool {
+  @quantity == units_after(history, id) and every view: View {
+    is_near(@pooled.by(view), @pooled_quantity, own_rate(history, id, view), history.size)
+  }
+}
+
+pub spec fn Stock.follows(self, history: [Movement]) -> Bool {
+  every id: Int { @at(id).follows(history, id) }
+}
+
+// A product's first replay starts from this.
+pub proof fn new_stock_follows_no_history() { claim Stock().follows([]) }
+
+// ## The steps of the proof
+
+proof fn wider_margin(parts: Int, units: Int, rate: Rate, margin: Int) {
+  require units >= 0 and is_near(parts, units, rate, margin)
+  claim is_near(parts, units, rate, margin + 1)
+
+  mul_nonnegative(units, rate.units)
+}
+
+// Some of a pool's units are as near as the pool is, but for one part of rounding.
+proof fn part_is_near(parts: Int, units: Int, pooled: Int, whole: Int, rate: Rate, margin: Int) {
+  require units > 0 and whole > 0
+  require is_near(pooled, whole, rate, margin) and is_within(1, parts, pooled, units, whole)
+  claim is_near(parts, units, rate, margin + 1)
+
+  mul_monotonic((pooled - margin * whole) * rate.units, rate.parts * whole, units)
+  mul_monotonic(rate.parts * whole, (pooled + margin * whole) * rate.units, units)
+  mul_monotonic((parts - 1) * whole, pooled * units, rate.units)
+  mul_monotonic(pooled * units, (parts + 1) * whole, rate.units)
+  cancel((parts - 1 - margin * units) * rate.units, rate.parts * units, whole)
+  cancel(rate.parts * units, (parts + 1 + margin * units) * rate.units, whole)
+  mul_monotonic(1, units, rate.units)
+}
+
+proof fn cancel(a: Int, b: Int, by: Int) {
+  require by > 0 and a * by <= b * by
+  claim a <= b
+}
+
+proof fn sum_is_near(
+  a_parts: Int,
+  a_units: Int,
+  a: Rate,
+  b_parts: Int,
+  b_units: Int,
+  b: Rate,
+  margin: Int,
+) {
+  require a_units > 0 and b_units > 0
+  require is_near(a_parts, a_units, a, margin) and is_near(b_parts, b_units, b, margin)
+  claim is_near(a_parts + b_parts, a_units + b_units, blend(a, a_units, b, b_units), margin)
+
+  units = a_units + b_units
+  exact = a.parts * b.units * a_units + b.parts * a.units * b_units
+  mul_monotonic((a_parts - margin * a_units) * a.units, a.parts * a_units, b.units)
+  mul_monotonic(a.parts * a_units, (a_parts + margin * a_units) * a.units, b.units)
+  mul_monotonic((b_parts - margin * b_units) * b.units, b.parts * b_units, a.units)
+  mul_monotonic(b.parts * b_units, (b_parts + margin * b_units) * b.units, a.units)
+  mul_monotonic((a_parts + b_parts - margin * units) * a.units * b.units, exact, units)
+  mul_monotonic(exact, (a_parts + b_parts + margin * units) * a.units * b.units, units)
+}
+
+proof fn arrival_is_near(
+  held: Holding,
+  view: View,
+  rate: Rate,
+  parts: Int,
+  units: Int,
+  arriving: Rate,
+  margin: Int,
+) {
+  require units > 0 and is_near(parts, units, arriving, margin + 1)
+  require is_near(held.pooled.by(view), held.pooled_quantity, rate, margin)
+
+  spec left = portion(held.pooled.by(view), held.quantity, held.pooled_quantity)
+  claim is_near(
+    left + parts,
+    held.quantity + units,
+    blend(rate, held.quantity, arriving, units),
+    margin + 1,
+  )
+
+  if held.quantity > 0 {
+    part_is_near(left, held.quantity, held.pooled.by(view), held.pooled_quantity, rate, margin)
+    sum_is_near(left, held.quantity, rate, parts, units, arriving, margin + 1)
+  }
+}
+
+proof fn receipt_is_near(parts: Int, units: Int, margin: Int) {
+  require units > 0 and margin >= 0
+  claim is_near(parts, units, Rate { parts, units }, margin)
+
+  mul_nonnegative(margin * units, units)
+}
+
+proof fn outflow_is_within(before: Holding, after: Holding, quantity: Int, view: View) {
+  require quantity > 0 and has_left(before, after, quantity)
+
+  spec pooled = before.pooled.by(view)
+  spec whole = before.pooled_quantity
+  claim is_within(
+    1,
+    portion(pooled, before.quantity, whole) - portion(pooled, after.quantity, whole),
+    pooled,
+    quantity,
+    whole,
+  )
+}
+
+proof fn average_follows(
+  before: Stock,
+  after: Stock,
+  history: [Movement],
+  movement: Movement,
+  id: Int,
+  view: View,
+) {
+  require before.follows(history) and has_moved(before, after, movement)
+
+  spec held = after.at(id)
+  claim is_near(
+    held.pooled.by(view),
+    held.pooled_quantity,
+    own_rate(history + [movement], id, view),
+    history.size + 1,
+  )
+
+  prove (history + [movement])[..history.size] == history
+  was = before.at(id)
+  prove was.follows(history, id)
+  rate = own_rate(history, id, view)
+  (quantity, margin) = (movement.quantity, history.size)
+  match movement.route {
+    :receipt(to, cost) if to == id => {
+      parts = cost.by(view) * parts_per_cent
+      receipt_is_near(parts, quantity, margin + 1)
+      arrival_is_near(was, view, rate, parts, quantity, Rate { parts, units: quantity }, margin)
+    }
+    :transfer(from, to) if to == id => {
+      (source, arriving) = (before.at(from), own_rate(history, from, view))
+      prove source.follows(history, from)
+      (pooled, whole) = (source.pooled.by(view), source.pooled_quantity)
+      parts =
+        portion(pooled, source.quantity, whole) - portion(pooled, after.at(from).quantity, whole)
+      outflow_is_within(source, after.at(from), quantity, view)
+      part_is_near(parts, quantity, pooled, whole, arriving, margin)
+      arrival_is_near(was, view, rate, parts, quantity, arriving, margin)
+    }
+    else => wider_margin(was.pooled.by(view), was.pooled_quantity, rate, margin)
+  }
+}
+
+proof fn movement_follows(before: Stock, after: Stock, history: [Movement], movement: Movement) {
+  require has_moved(before, after, movement)
+  claim if before.follows(history) { after.follows(history + [movement]) }
+
+  if before.follows(history) {
+    prove (history + [movement])[..history.size] == history
+    prove every id: Int { after.at(id).follows(history + [movement], id) } by {
+      prove before.at(id).follows(history, id)
+      average_follows(before, after, history, movement, id, :estimated)
+      average_follows(before, after, history, movement, id, :current)
+    }
+  }
+}
