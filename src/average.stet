@@ -288,7 +288,7 @@ proof fn rounding_stays_at_average(cost: Cost, fine: FineCost, quantity: Int, ho
 }
 
 // What the movement does to each warehouse. A transfer brings just the cost that it took away.
-spec fn has_moved(before: Stock, after: Stock, movement: Movement) -> Bool {
+pub spec fn has_moved(before: Stock, after: Stock, movement: Movement) -> Bool {
   Movement { quantity, route } = movement
   are_others_alone = every other: Int {
     if route.source() != other and route.destination() != other {

@@ -213,7 +213,12 @@ proof fn average_follows(
   }
 }
 
-proof fn movement_follows(before: Stock, after: Stock, history: [Movement], movement: Movement) {
+pub proof fn movement_follows(
+  before: Stock,
+  after: Stock,
+  history: [Movement],
+  movement: Movement,
+) {
   require has_moved(before, after, movement)
   claim if before.follows(history) { after.follows(history + [movement]) }
 

@@ -11,10 +11,8 @@ import server/db { Tx }
 import server/row
 import ./access
 import ./allocation { Charge }
-import ./average { Amount, Cost, Count, FineCost, Holding, Stock, parts_per_cent }
-
-// A product's movements are in order of their days, and then of their ids.
-data Place is Row { product_id: Int, day: Date, id: Int }
+import ./average { Amount, Cost, Count, Movement, Stock }
+import ./postings { Held, Place, Posting }
 
 // A receipt has no source, and a sale has no destination.
 pub data NewMovement is Row {
@@ -133,61 +131,6 @@ data Logged is Row {
   line_id: Int?,
 }
 
-fn Logged.warehouse_ids(self) -> List<Int> {
-  [@from_warehouse_id, @to_warehouse_id].filter_map(id => id)
-}
-
-type Fraction = Int where 0 <= it < parts_per_cent
-
-// A Holding, as a posting's columns have it. Each cost is its cents, and its parts of one more.
-data Held is Row {
-  warehouse_id: Int,
-  held_quantity: Count,
-  pooled_quantity: Count,
-  pooled_estimated_cents: Amount,
-  pooled_estimated_parts: Fraction,
-  pooled_current_cents: Amount,
-  pooled_current_parts: Fraction,
-  pooled_is_final: Bool,
-}
-
-fn Held.of(warehouse_id: Int, holding: Holding) -> Held {
-  claim result.warehouse_id == warehouse_id and result.holding() == holding
-
-  pooled = holding.pooled
-  Held {
-    warehouse_id,
-    held_quantity: holding.quantity,
-    pooled_quantity: holding.pooled_quantity,
-    pooled_estimated_cents: Int(pooled.estimated / parts_per_cent),
-    pooled_estimated_parts: Int(pooled.estimated % parts_per_cent),
-    pooled_current_cents: Int(pooled.current / parts_per_cent),
-    pooled_current_parts: Int(pooled.current % parts_per_cent),
-    pooled_is_final: pooled.is_final,
-  }
-}
-
-fn Held.holding(self) -> Holding {
-  pooled = FineCost {
-    estimated: i128(@pooled_estimated_cents) * parts_per_cent + @pooled_estimated_parts,
-    current: i128(@pooled_current_cents) * parts_per_cent + @pooled_current_parts,
-    is_final: @pooled_is_final,
-  }
-
-  Holding { quantity: @held_quantity, pooled_quantity: @pooled_quantity, pooled }
-}
-
-// The cost of the units that moved, and what one warehouse held afterward.
-data Posting is Row {
-  movement_id: Int,
-  product_id: Int,
-  day: Date,
-  estimated_cents: Int,
-  current_cents: Int,
-  is_final: Bool,
-  held: Held,
-}
-
 // The most movements that are in memory at once.
 const batch_size = 1000
 
@@ -204,13 +147,17 @@ fn replay(edit tx: Tx, starts: [Place]) {
       runs = batch.group_by(logged => logged.place.product_id).values()
       var stocks = stocks_before(edit tx, runs.map(run => run[0].place))
       line_costs = costs_of_lines(edit tx, batch.filter_map(logged => logged.line_id))
-      save(edit tx, post(edit stocks, batch, line_costs))
+      var posted = List<Posting>()
+      for run in runs {
+        edit stock = stocks[run[0].place.product_id]
+        for rows in post_run(edit stock, run, line_costs) { posted.extend(rows) }
+      }
+
+      save(edit tx, posted)
       pending = runs.filter(run => run.size == part).map(run => run[part - 1].place.next())
     }
   }
 }
-
-fn Place.next(self) -> Place { Place { ..self, id: @id + 1 } }
 
 // Up to `most` movements from each place on, with each product's in order.
 fn movements_from(edit tx: Tx, starts: [Place], most: Int) -> List<Logged> {
@@ -314,35 +261,18 @@ fn not_enough_stock(logged: Logged, shortage: average.Shortage) -> error.Error {
   )
 }
 
-fn post(
-  edit stocks: Map<Int, Stock>,
-  batch: [Logged],
-  line_costs: Map<Int, Cost>,
-) -> List<Posting> {
-  var postings = List<Posting>()
-  for logged in batch {
-    Place { product_id, day, id } = logged.place
-    edit stock = stocks[product_id]
-    movement = average.Movement { quantity: logged.quantity, route: logged.route(line_costs) }
-    cost = stock.apply(movement) catch shortage { fail not_enough_stock(logged, shortage) }
-    for warehouse_id in logged.warehouse_ids() {
-      postings.push(Posting {
-        movement_id: id,
-        product_id,
-        day,
-        estimated_cents: cost.estimated,
-        current_cents: cost.current,
-        is_final: cost.is_final,
-        held: Held.of(warehouse_id, stock.at(warehouse_id)),
-      })
-    }
+// A run is one product's movements, in order.
+fn post_run(edit stock: Stock, run: [Logged], line_costs: Map<Int, Cost>) -> List<List<Posting>> {
+  places = run.map(logged => logged.place)
+  movements =
+    run.map(logged => Movement { quantity: logged.quantity, route: logged.route(line_costs) })
+  postings.post(edit stock, places, movements) catch refused {
+    fail not_enough_stock(run[refused.at], refused.shortage)
   }
-
-  postings
 }
 
-fn save(edit tx: Tx, postings: [Posting]) {
-  _ = tx.insert_all(access.postings_to_change(), postings, on_conflict: """
+fn save(edit tx: Tx, rows: [Posting]) {
+  _ = tx.insert_all(access.postings_to_change(), rows, on_conflict: """
     (movement_id, warehouse_id) do update set
       estimated_cents = excluded.estimated_cents,
       current_cents = excluded.current_cents,
