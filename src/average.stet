@@ -258,6 +258,24 @@ fn Stock.sale_cost(self, gone: FineCost) -> Cost {
   }
 }
 
+// Later bills can change only the holdings that aren't final. However they do, a sale that was
+// final is rounded as it was.
+pub proof fn final_sale_is_rounded_for_good(now: Stock, later: Stock, gone: FineCost) {
+  spec held = now.holdings.values()
+  spec changed = later.holdings.values()
+
+  require held.size == changed.size
+  require every i in 0..held.size {
+    if held[i].is_final() {
+      changed[i].is_final()
+        and changed[i].estimated() == held[i].estimated()
+        and changed[i].current() == held[i].current()
+    }
+  }
+
+  claim if now.sale_cost(gone).is_final { later.sale_cost(gone) == now.sale_cost(gone) }
+}
+
 // How a movement changes the cost of all the stock, if the units that moved cost `cents`.
 pub spec fn net_change(route: Route, cents: Int) -> Int {
   match route {
