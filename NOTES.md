@@ -29,7 +29,8 @@
 - There's one importer and one currency. There are no returns, write-offs, credit notes or duties.
 - A bill's spare cents go to the lines that lost the most by rounding down, the earliest first.
 - A product's stock is rounded down to cents as a whole, over all of its warehouses. So a spare cent
-  goes with the units that are sold, and a transfer never changes the total.
+  goes with the units that are sold, and a transfer never changes the total. Costs are kept to 18
+  places of a cent, so stock that's worth exactly a whole number of cents can be shown as one less.
 - In a list of stock, a product's spare cents go to the warehouses that lost the most by rounding
   down, the earliest first. So a warehouse's figure, even a final one, can move by a cent with another's.
 - Books that were kept in whole cents are costed afresh when this build first starts, which can move

@@ -1,23 +1,26 @@
 // Compares the server with a plain model of an importer's books, which calls none of its code. The
-// model keeps every entry, and works out all costs from the start, in fractions of a cent.
-import json
+// model keeps every entry, and works out all costs from the start, in exact fractions.
+import json { Json }
 import keys
 import server/scenarios { Reply }
+import ./fraction { Fraction, whole }
 import ./scene { Goods, admin, with_catalog }
 
 with scenarios, Keys, keys.KeyChecks = scene.secrets()
 
-type Two = Int where 1 <= it <= 2  // A warehouse or a product.
+type Two = Int where 1 <= it <= 2  // A product, or how many warehouses further on.
+type Site = Int where 1 <= it <= 3
 type Day = Int where 1 <= it <= 4
 type Few = Int where 1 <= it <= 7
-type Kind = freight | handling
+type Kind = freight | insurance | handling
 type Basis = weight | volume | value
 
 // A Few that stands for an entry picks one of those that there are.
 type Action =
-  | receive(to: Two, day: Day, quantity: Few, price: Few)
-  | transfer(product: Two, from: Two, day: Day, quantity: Few)
-  | sell(product: Two, from: Two, day: Day, quantity: Few)
+  | receive(to: Site, day: Day, quantity: Few, price: Few)
+  | correct(line: Few, quantity: Few, price: Few)
+  | transfer(product: Two, from: Site, step: Two, day: Day, quantity: Few)
+  | sell(product: Two, from: Site, day: Day, quantity: Few)
   | bill(is_estimate: Bool, kind: Kind, basis: Basis, size: Few, first: Few, second: Few)
   | delete_bill(Few)
   | delete_entry(Few)
@@ -25,18 +28,53 @@ type Action =
 
 type Actions = List<Action> where it.size <= 16
 
-// Warehouse 0 is the outside world. Only a receipt has a shipment.
+// Warehouse 0 is the outside world. Only a receipt has a shipment, and its id is its line's.
 data Entry { id: Int, day: Int, from: Int, to: Int, goods: Goods, shipment: Int = 0 }
 data Bill { id: Int, is_estimate: Bool, kind: Kind, basis: Basis, cents: Int, shipments: Set<Int> }
 data Books { entries: List<Entry> = [], bills: List<Bill> = [], closed: Set<Int> = Set() }
 
 // Some units, with the shipments that went into their cost.
-data Lot { quantity: Int = 0, estimated: F64 = 0.0, cost: F64 = 0.0, sources: Set<Int> = Set() }
+data Lot {
+  quantity: Int = 0,
+  estimated: Fraction = whole(0),
+  cost: Fraction = whole(0),
+  sources: Set<Int> = Set(),
+}
+
+fn Lot.part(self, quantity: Int) -> Lot {
+  if quantity == 0 { return Lot {} }
+  Lot {
+    quantity,
+    estimated: @estimated.times(quantity, @quantity),
+    cost: @cost.times(quantity, @quantity),
+    sources: @sources,
+  }
+}
+
+fn Lot.plus(self, other: Lot) -> Lot {
+  Lot {
+    quantity: @quantity + other.quantity,
+    estimated: @estimated.plus(other.estimated),
+    cost: @cost.plus(other.cost),
+    sources: @sources.union(other.sources),
+  }
+}
+
+// Each check of a cost is made for both of these, which are named as the reports name them.
+type Column = estimated_cost_cents | cost_cents
+
+fn Lot.by(self, column: Column) -> Fraction {
+  if column == :cost_cents { @cost } else { @estimated }
+}
 
 fn Books.has_bill(self, shipment: Int, kind: Kind, is_estimate: Bool) -> Bool {
   @bills.any(bill => {
     bill.shipments.has(shipment) and bill.kind == kind and bill.is_estimate == is_estimate
   })
+}
+
+fn Books.may_change(self, shipment: Int) -> Bool {
+  not @closed.has(shipment) and not @bills.any(bill => bill.shipments.has(shipment))
 }
 
 fn measure(goods: Goods, basis: Basis) -> Int {
@@ -47,69 +85,70 @@ fn measure(goods: Goods, basis: Basis) -> Int {
   }
 }
 
-fn Books.landed(self, receipt: Entry) -> Lot {
-  value = F64(receipt.goods.value_cents)
-  var lot = Lot { quantity: receipt.goods.quantity, estimated: value, cost: value }
-  lot.sources.add(receipt.shipment)
-  for bill in @bills {
-    if not bill.shipments.has(receipt.shipment) { continue }
-    covered = @entries.filter(entry => bill.shipments.has(entry.shipment))
-    whole = covered.sum(entry => measure(entry.goods, bill.basis))
-    share = F64(bill.cents) * F64(measure(receipt.goods, bill.basis)) / F64(whole)
-    if bill.is_estimate { lot.estimated += share }
-    if not (bill.is_estimate and @has_bill(receipt.shipment, bill.kind, false)) {
-      lot.cost += share
-    }
-  }
-
-  lot
+// By line. Each is rounded down, and then each cent that's left goes to whichever has lost the
+// most.
+fn Books.shares(self, bill: Bill) -> Map<Int, Int> {
+  lines = @entries.filter(entry => bill.shipments.has(entry.shipment))
+  total = lines.sum(line => measure(line.goods, bill.basis))
+  var shares =
+    Map.of(lines, line => (line.id, bill.cents * measure(line.goods, bill.basis) / total))
+  by_loss =
+    lines.sorted_by(line => (-(bill.cents * measure(line.goods, bill.basis) % total), line.id))
+  for line in by_loss.first_items(bill.cents - shares.values().sum()) { shares[line.id] += 1 }
+  shares
 }
 
-// Stock is by product and warehouse, and sales by id.
-data Outcome { stock: Map<(Int, Int), Lot> = Map(), sales: Map<Int, Lot> = Map() }
-
-// Returns none if a warehouse goes short.
-fn Books.outcome(self) -> Outcome? {
-  var outcome = Outcome {}
-  for entry in @entries.sorted_by(entry => entry.day) {
-    (product, quantity) = (entry.goods.product_id, entry.goods.quantity)
-    var moved = @landed(entry)
-    if entry.from != 0 {
-      edit held = outcome.stock.get_or_insert((product, entry.from), Lot {})
-      if held.quantity < quantity { return none }
-      part = F64(quantity) / F64(held.quantity)
-      moved = Lot {
-        ..copy held,
-        quantity,
-        estimated: held.estimated * part,
-        cost: held.cost * part,
-      }
-
-      held.quantity -= quantity
-      held.estimated -= moved.estimated
-      held.cost -= moved.cost
-      if held.quantity == 0 { held = Lot {} }
-    }
-
-    if entry.to == 0 {
-      outcome.sales[entry.id] = moved
-      continue
-    }
-
-    edit held = outcome.stock.get_or_insert((product, entry.to), Lot {})
-    held.quantity += quantity
-    held.estimated += moved.estimated
-    held.cost += moved.cost
-    held.sources.add_all(moved.sources)
+fn Books.landed(self, receipt: Entry) -> Lot {
+  var estimated = receipt.goods.value_cents, cost = receipt.goods.value_cents
+  for bill in @bills {
+    share = @shares(bill).get(receipt.id) else continue
+    if bill.is_estimate { estimated += share }
+    if not (bill.is_estimate and @has_bill(receipt.shipment, bill.kind, false)) { cost += share }
   }
 
-  outcome
+  Lot {
+    quantity: receipt.goods.quantity,
+    estimated: whole(estimated),
+    cost: whole(cost),
+    sources: Set.of([receipt.shipment]),
+  }
+}
+
+// What one entry moved, and what all of its product's warehouses held afterward.
+data Step { entry: Entry, moved: Lot, stock: Map<Int, Lot>, is_inexact: Bool }
+
+fn Step.total(self) -> Lot {
+  var total = Lot {}
+  for _, lot in @stock { total = total.plus(lot) }
+  total
+}
+
+// One product's entries, in order. It's none if a warehouse goes short.
+fn Books.steps(self, product: Int) -> List<Step>? {
+  var steps = List<Step>(), stock = Map<Int, Lot>(), is_inexact = false
+  for entry in @entries.filter(one => one.goods.product_id == product).sorted_by(one => one.day) {
+    quantity = entry.goods.quantity
+    held = stock.get(entry.from) else Lot {}
+    if entry.from != 0 and held.quantity < quantity { return none }
+    moved = if entry.from == 0 { @landed(entry) } else { held.part(quantity) }
+    if entry.from != 0 { stock[entry.from] = held.part(held.quantity - quantity) }
+    if entry.to != 0 {
+      stock[entry.to] = (stock.get(entry.to) else Lot {}).plus(moved)
+    }
+
+    // The server keeps 18 places of a cent, so it can be a hair out once a cost has needed more.
+    is_inexact =
+      is_inexact or Column.all.any(column => not moved.by(column).times(10.pow(18), 1).is_whole())
+    steps.push(Step { entry, moved, stock, is_inexact })
+  }
+
+  steps
 }
 
 // Takes on `wanted` if the model allows it, and expects the server to have decided the same.
 fn Books.settle(edit self, take wanted: Books, is_allowed: Bool, reply: Reply) {
-  is_taken = is_allowed and wanted.outcome() is not none
-  expect if is_taken { reply.status() is 201 | 204 } else { reply.status() == 409 }
+  is_taken = is_allowed and [1, 2].all(product => wanted.steps(product) is not none)
+  expect if is_taken { reply.status() is 200 | 201 | 204 } else { reply.status() == 409 }
   if is_taken { self = wanted }
 }
 
@@ -127,14 +166,40 @@ fn Books.act(edit self, action: Action, serial: Int) {
         Goods { product_id: 2, quantity: 9, value_cents: 30_011, weight_grams: 7, volume_cm3: 50 },
       ]
       shipment = scene.receive("S-{serial}", lines, to, day)
-      for goods in lines {
-        @entries.push(Entry { id: 0, day, from: 0, to, goods, shipment })
+      saved = admin().get("/shipments/{shipment}")
+      for at, goods in lines {
+        @entries.push(Entry {
+          id: saved.int_at("lines.{at}.id"),
+          day,
+          from: 0,
+          to,
+          goods,
+          shipment,
+        })
       }
     }
-    :transfer(product_id, from, day, quantity) => {
-      reply = scene.transfer(quantity, from, 3 - from, day, product_id)
+    :correct(pick, quantity, price) => if not shipments.is_empty() {
+      receipts = @entries.filter(entry => entry.from == 0)
+      line = receipts[receipts.size - 1 - pick % receipts.size]
+      goods = Goods {
+        ..line.goods,
+        quantity,
+        value_cents: price,
+        weight_grams: 8 - price,
+        volume_cm3: pick,
+      }
+
+      for edit entry in wanted.entries {
+        if entry == line { entry.goods = goods }
+      }
+
+      @settle(wanted, @may_change(line.shipment), scene.correct(line.shipment, line.id, goods))
+    }
+    :transfer(product_id, from, step, day, quantity) => {
+      to = (from - 1 + step) % 3 + 1
+      reply = scene.transfer(quantity, from, to, day, product_id)
       goods = Goods { product_id, quantity, value_cents: 0 }
-      wanted.entries.push(Entry { id: id_of(reply), day, from, to: 3 - from, goods })
+      wanted.entries.push(Entry { id: id_of(reply), day, from, to, goods })
       @settle(wanted, true, reply)
     }
     :sell(product_id, from, day, quantity) => {
@@ -165,7 +230,10 @@ fn Books.act(edit self, action: Action, serial: Int) {
     }
     :delete_entry(pick) => if not @entries.is_empty() {
       entry = @entries[@entries.size - 1 - pick % @entries.size]
-      wanted.entries.retain(other => (other.id, other.shipment) != (entry.id, entry.shipment))
+      wanted.entries.retain(other => {
+        if entry.from == 0 { other.shipment != entry.shipment } else { other != entry }
+      })
+
       route = if entry.from == 0 {
         "shipments"
       } else if entry.to == 0 {
@@ -174,9 +242,8 @@ fn Books.act(edit self, action: Action, serial: Int) {
         "transfers"
       }
 
-      is_billed = @bills.any(bill => bill.shipments.has(entry.shipment))
-      reply = admin().delete("/{route}/{entry.id + entry.shipment}")
-      @settle(wanted, not is_billed and not @closed.has(entry.shipment), reply)
+      reply = admin().delete("/{route}/{if entry.from == 0 { entry.shipment } else { entry.id }}")
+      @settle(wanted, @may_change(entry.shipment), reply)
     }
     :set_closed(pick, is_closed) => if not shipments.is_empty() {
       id = shipments[pick % shipments.size]
@@ -189,71 +256,165 @@ fn Books.act(edit self, action: Action, serial: Int) {
   }
 }
 
-// Each share and each movement rounds by less than a cent, and the amounts here are in thousands.
-fn Books.expect_near(self, row: json.Node, lot: Lot) {
-  rounding = F64(2 * @bills.size * 2 + @entries.size)
-  expect row.at("quantity").int() == lot.quantity
-  expect (F64(row.at("estimated_cost_cents").int()) - lot.estimated).abs() <= rounding
-  expect (F64(row.at("cost_cents").int()) - lot.cost).abs() <= rounding
+// ## Comparing
+
+data Row is Json {
+  id: Int = 0,
+  line_id: Int = 0,
+  product_id: Int = 0,
+  warehouse_id: Int = 0,
+  quantity: Int = 0,
+  cents: Int = 0,
+  estimated_cost_cents: Int = 0,
+  cost_cents: Int = 0,
+  is_final: Bool = false,
+  final_margin_cents: Int? = none,
 }
 
-// The goods, the real bills, and the parts of estimates that the model says still count.
-fn Books.total_cents(self) -> Int {
-  var total = @entries.sum(entry => entry.goods.value_cents)
-  for bill in @bills {
-    total += bill.cents
-    replaced = bill.shipments.filter(id => bill.is_estimate and @has_bill(id, bill.kind, false))
-    if replaced.is_empty() { continue }
-    parts = json.parse(admin().get("/bills/{bill.id}").body)
-    for part in parts.at("shipments").items() {
-      if replaced.has(part.at("shipment_id").int()) { total -= part.at("cents").int() }
+fn Row.by(self, column: Column) -> Int {
+  if column == :cost_cents { @cost_cents } else { @estimated_cost_cents }
+}
+
+fn report(path: Str) -> List<Row> {
+  json.parse(admin().get(path).body).at("items").decode<List<Row>>()
+}
+
+// What the product's receipts cost, less what the server says that its sales did.
+fn cents_left(steps: [Step], sales: Map<Int, Row>, column: Column) -> Int {
+  steps.filter(step => step.entry.from == 0).sum(step => step.moved.by(column).floor())
+    - steps.filter(step => step.entry.to == 0).sum(step => sales[step.entry.id].by(column))
+}
+
+// Is `gap` under a cent? It can be just one, where the server was a hair under a whole number.
+fn Step.is_under_a_cent(self, gap: Fraction) -> Bool {
+  gap.floor() < 1 or (@is_inexact and gap == whole(1))
+}
+
+// The sale is the last of `steps`. It leaves the stock at its exact cost, rounded down.
+fn Books.expect_sale(self, steps: [Step], sales: Map<Int, Row>) {
+  step = steps[steps.size - 1]
+  (row, left) = (sales[step.entry.id], step.total())
+  expect row.quantity == step.moved.quantity and row.warehouse_id == step.entry.from
+  for column in Column.all {
+    gap = left.by(column).minus(whole(cents_left(steps, sales, column)))
+    expect gap.floor() >= 0 and step.is_under_a_cent(gap)
+  }
+
+  is_final = row.final_margin_cents is not none
+  is_whole = Column.all.all(column => step.moved.by(column).is_whole())
+  if not @closed.has_all(step.moved.sources) {
+    expect not is_final
+  } else if @closed.has_all(left.sources) {
+    expect is_final
+  } else {
+    expect is_final == is_whole or (step.is_inexact and not is_final)
+  }
+}
+
+// `rows` are the product's stock after `steps`.
+fn Books.expect_stock(self, steps: [Step], sales: Map<Int, Row>, rows: [Row]) {
+  step = steps.last() else {
+    expect rows.is_empty()
+    return
+  }
+
+  expect rows.size == step.stock.count((_, lot) => lot.quantity > 0)
+  for row in rows {
+    lot = step.stock[row.warehouse_id]
+    expect row.quantity == lot.quantity and row.is_final == @closed.has_all(lot.sources)
+  }
+
+  for column in Column.all {
+    expect rows.sum(row => row.by(column)) == cents_left(steps, sales, column)
+
+    // The spare cents went to those that had lost the most, the earliest first.
+    losses = rows.map(row => step.stock[row.warehouse_id].by(column).minus(whole(row.by(column))))
+    for at, loss in losses {
+      expect step.is_under_a_cent(loss) and whole(0).minus(loss).floor() < 1
+      for later in losses[at + 1..] {
+        expect step.is_under_a_cent(loss.minus(later)) and loss.minus(later).floor() >= -1
+      }
     }
   }
-
-  total
 }
 
-fn Books.expect_same(self) {
-  outcome = @outcome() else panic("the model only takes entries that leave no warehouse short")
-  stock = json.parse(admin().get("/stock/costs").body)
-  sales = json.parse(admin().get("/margins/sales").body)
-  var cents = 0, rows = 0
-  for row in stock.at("items").items() {
-    lot = outcome.stock[(row.at("product_id").int(), row.at("warehouse_id").int())]
-    @expect_near(row, lot)
-    expect row.at("is_final").bool() == @closed.has_all(lot.sources)
-    cents += row.at("cost_cents").int()
-    rows += 1
-  }
+// Compares the sales, and the stock at the end of `day`.
+fn Books.expect_same(self, day: Day = 4) {
+  sales = Map.of(report("/margins/sales"), row => (row.id, row))
+  stock = report(if day == 4 { "/stock/costs" } else { "/stock/costs?on={scene.january(day)}" })
+  totals = report("/margins/products")
+  expect sales.size == @entries.count(entry => entry.to == 0)
+  for product in 1..=2 {
+    steps = @steps(product) else panic("the model only takes entries that leave no warehouse short")
+    for at, step in steps {
+      if step.entry.to == 0 { @expect_sale(steps[..=at], sales) }
+    }
 
-  for row in sales.at("items").items() {
-    lot = outcome.sales[row.at("id").int()]
-    @expect_near(row, lot)
-    expect (row.at("final_margin_cents").opt_int() is not none) == @closed.has_all(lot.sources)
-    cents += row.at("cost_cents").int()
-    rows += 1
-  }
+    so_far = steps.filter(step => step.entry.day <= day)
+    @expect_stock(so_far, sales, stock.filter(row => row.product_id == product))
 
-  expect rows == outcome.stock.count((_, lot) => lot.quantity > 0) + outcome.sales.size
-  expect cents == @total_cents()
+    sold = sales.values().filter(row => row.product_id == product)
+    total = totals.first_where(row => row.product_id == product) else Row { final_margin_cents: 0 }
+    expect Column.all.all(column => total.by(column) == sold.sum(row => row.by(column)))
+    expect (total.final_margin_cents is none) == sold.any(row => row.final_margin_cents is none)
+  }
+}
+
+fn Books.expect_same_shares(self, bill: Bill) {
+  expect Map.of(report("/bills/{bill.id}/shares"), row => (row.line_id, row.cents)) == @shares(bill)
 }
 
 // With these first, few of the generated actions are refused for want of something to act on.
 const opening: List<Action> = [
   :receive(1, 1, 7, 3),
   :receive(2, 2, 6, 5),
-  :bill(true, :freight, :weight, 4, 1, 2),
-  :transfer(1, 1, 2, 3),
+  :receive(3, 1, 7, 2),
+  :bill(true, :freight, :weight, 4, 1, 3),
+  :transfer(1, 1, 1, 2, 3),
   :sell(1, 2, 3, 4),
 ]
 
-test "the server agrees with the model, and accounts for every cent" (actions: Actions) {
-  set_time_limit(5m)
+fn check(actions: [Action]) {
   with_catalog(() => {
+    _ = scene.added(admin().post("/warehouses", `{"name":"North"}`))
     var books = Books {}
     for serial, action in opening + actions {
+      finals = report("/margins/sales?is_final=true")
       books.act(action, serial)
       if serial >= opening.size - 1 { books.expect_same() }
+
+      // No bill changes a margin that was final, and nor does closing another shipment.
+      if action is :bill(..) | :delete_bill(_) | :set_closed(_, true) {
+        still = report("/margins/sales?is_final=true")
+        expect finals.all(row => still.has(row))
+      }
     }
+
+    for day in 1..4 { books.expect_same(day) }
+    for bill in books.bills { books.expect_same_shares(bill) }
   })
+}
+
+test "the server agrees with the model, and accounts for every cent" (actions: Actions) {
+  set_time_limit(5m)
+  check(actions)
+}
+
+// Generated actions seldom get this far, since a shipment has to be billed before it's closed.
+test "it agrees while bills come for one warehouse, after another's shipments have closed" {
+  check([
+    :correct(1, 6, 1),
+    :bill(false, :insurance, :volume, 1, 2, 2),
+    :set_closed(2, true),
+    :sell(1, 3, 1, 2),
+    :sell(2, 3, 3, 2),
+    :sell(1, 1, 3, 1),
+    :sell(1, 3, 4, 1),
+    :bill(false, :freight, :value, 5, 1, 3),
+    :set_closed(3, true),
+    :transfer(1, 3, 1, 4, 1),
+    :bill(false, :handling, :volume, 2, 1, 1),
+    :delete_bill(3),
+    :set_closed(1, true),
+  ])
 }

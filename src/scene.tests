@@ -154,3 +154,12 @@ pub fn estimate(amount_cents: Int, shipment_ids: [Int], kind: Str = "freight") -
 }
 
 pub fn close(shipment_id: Int) -> Reply { admin().post("/shipments/{shipment_id}/close", "") }
+
+pub fn correct(shipment_id: Int, line_id: Int, goods: Goods) -> Reply {
+  body = json.object()
+    .put("quantity", goods.quantity)
+    .put("value_cents", goods.value_cents)
+    .put("weight_grams", goods.weight_grams)
+    .put("volume_cm3", goods.volume_cm3)
+  admin().put("/shipments/{shipment_id}/lines/{line_id}", body.finish())
+}
