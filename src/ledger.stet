@@ -132,13 +132,15 @@ data Logged is Row {
 }
 
 // The most movements that are in memory at once.
-const batch_size = 1000
+const usual_batch_size = 1000
 
 // Works out each product's postings from its place on. A product has only one of `starts`.
 //
 // Products share their round trips to the database, since a shipment can have a thousand. Each gets
 // an equal part of a batch, and those that fill their part go round again.
-fn replay(edit tx: Tx, starts: [Place]) {
+fn replay(edit tx: Tx, starts: [Place], batch_size: Int = usual_batch_size) {
+  require batch_size >= 2
+
   for group in starts.chunks(batch_size / 2) {
     var pending = copy group
     while not pending.is_empty() {

@@ -1,5 +1,5 @@
 #!/usr/bin/env python3
-"""Runs the largest requests, and a history of several batches, through the built program.
+"""Runs the largest requests, and histories of several batches, through the built program.
 
 The first argument is how many shipments the bill covers, and the second how many products there
 are. slow/largest.sh passes the most that the limits allow.
@@ -7,10 +7,12 @@ are. slow/largest.sh passes the most that the limits allow.
 import http.client
 import json
 import os
+import random
 import subprocess
 import sys
 import time
 from concurrent.futures import ThreadPoolExecutor
+from fractions import Fraction
 
 SHIPMENTS, PRODUCTS = map(int, sys.argv[1:] or [5, 1000])
 LINES = 1000
@@ -18,14 +20,15 @@ MOST_CENTS = 10**11
 TOKEN = "an-admin-token-for-this-script"
 
 
-def call(method, path, body=None):
+def call(method, path, body=None, refused_with=None):
     connection = http.client.HTTPConnection("127.0.0.1", int(os.environ["PORT"]), timeout=900)
     headers = {"authorization": f"Bearer {TOKEN}", "content-type": "application/json"}
     connection.request(method, path, body and json.dumps(body), headers)
     reply = connection.getresponse()
     text = reply.read()
     connection.close()
-    assert reply.status < 300, (method, path, reply.status, text)
+    is_expected = reply.status == refused_with if refused_with else reply.status < 300
+    assert is_expected, (method, path, reply.status, text)
     return json.loads(text) if text.startswith(b"{") else None
 
 
@@ -108,6 +111,84 @@ def long_history():
     assert cost(f"/margins/products?product_id={product}") == 1_000
 
 
+def check_exactly(product, entries):
+    """Follows a product's entries in exact fractions, and expects the server's cents to keep up.
+
+    They're in the order of logging. Warehouse 0 is the outside world, and only a receipt has `cents`.
+    """
+    sales = {row["id"]: row["cost_cents"] for row in rows(f"/margins/sales?product_id={product}")}
+    units, exact, booked = [0] * 4, [Fraction(0)] * 4, 0
+    for entry in sorted(entries, key=lambda entry: entry["day"]):
+        source, to, quantity = entry["from"], entry["to"], entry["quantity"]
+        moved = exact[source] * quantity / units[source] if source else entry["cents"]
+        for warehouse, sign in [(source, -1), (to, 1)]:
+            units[warehouse] += sign * quantity
+            exact[warehouse] += sign * moved
+        booked += entry.get("cents", 0) - (0 if to else sales.pop(entry["id"]))
+        assert 0 <= sum(exact[1:]) - booked <= 1, entry
+
+    stock = list(rows(f"/stock/costs?product_id={product}"))
+    assert not sales and sum(row["cost_cents"] for row in stock) == booked
+    assert [row["quantity"] for row in stock] == units[1:]
+    assert all(abs(row["cost_cents"] - exact[row["warehouse_id"]]) <= 1 for row in stock)
+
+
+def mixed_history():
+    """Two products go through three warehouses for several batches, and then their past changes."""
+    entries = {add_product("nut"): [], add_product("bolt"): []}
+    nut, bolt = entries
+    rng = random.Random(1)
+
+    def date(day):
+        return f"2020-01-{day:02}"
+
+    def receive(to, day, quantity, cents):
+        lines = [{"product_id": product, "quantity": quantity, "value_cents": cents,
+                  "weight_grams": 1, "volume_cm3": 1} for product in entries]
+        body = shipment(f"mixed-{to}-{day}", lines) | {"warehouse_id": to, "received_on": date(day)}
+        shipment_id = call("POST", "/shipments", body)["id"]
+        for log in entries.values():
+            log.append({"day": day, "from": 0, "to": to, "quantity": quantity, "cents": cents})
+        return shipment_id
+
+    def move(product, day, source, to, quantity, refused_with=None):
+        path, body = (
+            ("/transfers", {"from_warehouse_id": source, "to_warehouse_id": to, "moved_on": date(day)})
+            if to else ("/sales", {"warehouse_id": source, "revenue_cents": 1, "sold_on": date(day)}))
+        reply = call("POST", path, body | {"product_id": product, "quantity": quantity}, refused_with)
+        if not refused_with:
+            entries[product].append(
+                {"id": reply["id"], "day": day, "from": source, "to": to, "quantity": quantity})
+
+    def check():
+        for product, log in entries.items():
+            check_exactly(product, log)
+
+    first, _, _ = [receive(to, 1, 5_003, 1_001 * to) for to in [1, 2, 3]]
+    for n in range(1_700):
+        source = rng.randint(1, 3)
+        to = rng.choice([other for other in range(4) if other != source])
+        move(bolt if n % 3 == 0 else nut, 3 + n // 70, source, to, rng.randint(1, 7))
+    check()
+
+    timed("POST", "/bills", bill("F-3", 2 * 777, [first]))
+    for log in entries.values():
+        log[0]["cents"] += 777
+    check()
+
+    receive(2, 2, 11, 9_001)
+    move(nut, 2, 1, 3, 13)
+    move(bolt, 4, 3, 0, 5)
+    check()
+
+    # Only the very last sale goes short, in the second batch.
+    held = next(rows(f"/stock?product_id={nut}&warehouse_id=1"))["quantity"]
+    move(nut, 31, 1, 0, held - 1)
+    move(nut, 2, 1, 0, 2, refused_with=409)
+    call("DELETE", f"/sales/{entries[bolt].pop()['id']}")
+    check()
+
+
 def wait_for_server():
     for _ in range(600):
         try:
@@ -122,9 +203,11 @@ with open("server.log", "w") as log:
         [os.environ["PROGRAM"]], env=os.environ | {"ADMIN_TOKEN": TOKEN}, stderr=log)
 try:
     wait_for_server()
-    call("POST", "/warehouses", {"name": "East"})
+    for name in ["East", "West", "North"]:
+        call("POST", "/warehouses", {"name": name})
     widest_bill()
     long_history()
+    mixed_history()
 finally:
     server.terminate()
     server.wait()
