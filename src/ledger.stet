@@ -180,14 +180,15 @@ fn movements_from(edit tx: Tx, starts: [Place], most: Int) -> List<Logged> {
 data InStock is Row { product_id: Int, held: Held }
 
 // What each product's warehouses held just before its place, in the order of their ids. The
-// recursion skips through the index to just those that have ever had the product.
+// recursion skips through the index to just those that have ever had the product. The arrays are
+// in subqueries so that Postgres doesn't see their size, and spend longer compiling than running.
 fn stocks_before(edit tx: Tx, places: [Place]) -> Map<Int, Stock> {
   rows = tx.all<InStock>("""
     with recursive site (product_id, day, id, warehouse_id) as (
       select *, 0::bigint from unnest(
-        {places.map(place => place.product_id)}::bigint[],
-        {places.map(place => place.day)}::date[],
-        {places.map(place => place.id)}::bigint[])
+        (select {places.map(place => place.product_id)}::bigint[]),
+        (select {places.map(place => place.day)}::date[]),
+        (select {places.map(place => place.id)}::bigint[]))
       union all
       select site.product_id, site.day, site.id, next.warehouse_id
       from site cross join lateral (
