@@ -1,4 +1,5 @@
 // The tables. `stet test` checks every statement in the program against them.
+import sql
 import server/db
 import server/db_rules
 import server/idempotency_sql
@@ -156,5 +157,83 @@ pub Migrations is db.Schema {
           select id from product where exists (select from movement where product_id = product.id)
         """,
     ),
+
+    // These check a whole shipment once, as a change to it commits. A db_rules step would run for
+    // every share and every posting, which doubles the time of a wide bill.
+    db.step("check_shipments", check_shipments),
+    db.step("guard_shipments", guard_shipments),
+    db_rules.on_delete("closed_shipment_is_kept", "shipment", "not old.is_closed"),
   ]
 }
+
+// Each line has to be posted at its value and its shares, where of each kind the current cost has
+// the real bills or else the estimate. That's worked out here afresh, with none of the server's
+// code.
+const check_shipments: Sql = """
+  create function check_shipment() returns trigger language plpgsql
+    set jit = off set plan_cache_mode = force_custom_plan as $$
+  declare
+    broken text;
+  begin
+    select rule into broken
+    from line join shipment on shipment.id = line.shipment_id
+      cross join lateral (
+        select line.value_cents + coalesce(sum(estimated), 0) as estimated,
+          line.value_cents + coalesce(sum(coalesce(billed, estimated)), 0) as counted,
+          max(estimates) as estimates, bool_or(billed is null) as is_awaited
+        from (
+          select sum(cents) filter (where is_estimate) as estimated,
+            sum(cents) filter (where not is_estimate) as billed,
+            count(*) filter (where is_estimate) as estimates
+          from share join bill on bill.id = share.bill_id
+          where share.line_id = line.id group by kind) as of_kind) as cost
+      left join lateral (
+        select quantity, estimated_cents, current_cents, is_final
+        from movement join posting on posting.movement_id = movement.id
+        where movement.line_id = line.id limit 1) as receipt on true
+      cross join lateral (select case
+        when estimates > 1 then 'one_estimate_of_a_kind'
+        when is_closed and is_awaited then 'closed_shipment_awaits_no_bill'
+        when (receipt.quantity, estimated_cents, current_cents, is_final)
+          is distinct from (line.quantity, estimated, counted, is_closed)
+          then 'line_is_posted_at_its_cost'
+        end as rule) as verdict
+    where line.shipment_id = new.id and rule is not null limit 1;
+
+    if broken is not null then
+      raise check_violation using message = 'the change would break the rule ' || broken;
+    end if;
+    return null;
+  end $$;
+  create constraint trigger check_shipment after update on shipment
+    deferrable initially deferred for each row execute function check_shipment()
+  """
+
+// A change to lines or shares also updates their shipments, which locks those and has them checked.
+const guard_shipments: Sql = """
+  create function guard_shipments() returns trigger language plpgsql as $$
+  declare
+    ids bigint[] := array(select distinct shipment_id from changed);
+  begin
+    update shipment set is_closed = is_closed where id = any(ids);
+    if exists (select from shipment where id = any(ids) and is_closed) then
+      raise check_violation using message = 'the change would break the rule closed_shipment_is_fixed';
+    end if;
+    if tg_table_name = 'line' and exists (select from share where shipment_id = any(ids)) then
+      raise check_violation using message = 'the change would break the rule billed_lines_are_fixed';
+    end if;
+    return null;
+  end $$;
+  create trigger guard_insert after insert on line
+    referencing new table as changed execute function guard_shipments();
+  create trigger guard_update after update on line
+    referencing old table as changed execute function guard_shipments();
+  create trigger guard_delete after delete on line
+    referencing old table as changed execute function guard_shipments();
+  create trigger guard_insert after insert on share
+    referencing new table as changed execute function guard_shipments();
+  create trigger guard_update after update on share
+    referencing old table as changed execute function guard_shipments();
+  create trigger guard_delete after delete on share
+    referencing old table as changed execute function guard_shipments()
+  """

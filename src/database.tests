@@ -3,7 +3,7 @@ import sql
 import server/scenarios
 import server/test_db
 import ./main
-import ./scene { admin, east, stock_at, west }
+import ./scene { Bill, Goods, added, admin, east, receive, stock_at, west }
 
 with scenarios, Keys, keys.KeyChecks = scene.secrets()
 
@@ -35,5 +35,90 @@ test "books that were kept in whole cents are put right before the server answer
     }
 
     expect test_db.rows("select * from stale_product").is_empty()
+  })
+}
+
+// Shipment 1 has a freight estimate of 20, which a real bill of 30 has replaced. Shipment 2 has
+// only an estimate, 3 has a real bill and is closed, 4 has nothing, and 5 has nothing and is
+// closed.
+fn with_shipments(scene_body: fn()) {
+  scene.with_catalog(() => {
+    for n in 1..=5 {
+      _ = receive("S-{n}", [Goods { quantity: 10, value_cents: 100 }])
+    }
+
+    _ = added(scene.estimate(40, [1, 2]))
+    _ = added(scene.attach(Bill { amount_cents: 30, shipment_ids: [1] }))
+    _ = added(scene.attach(Bill { amount_cents: 0, reference: "F-2", shipment_ids: [3] }))
+    expect scene.close(3).status() == 204 and scene.close(5).status() == 204
+    scene_body()
+  })
+}
+
+fn add_bill(edit tx: db.Tx, shipment_id: Int, cents: Int, is_estimate: Bool = false) {
+  tx.execute("insert into bill values (9, 'freight', 'weight', {cents}, 'V', 'R', {is_estimate})")
+  tx.execute("insert into share values (9, {shipment_id}, {shipment_id}, {cents})")
+}
+
+// What a later route might do wrong. Each has only the one fault.
+type Slip =
+  | bill_not_carried
+  | deleted_bill_not_carried
+  | estimate_counted_too
+  | second_estimate
+  | closed_too_soon
+  | final_after_reopening
+  | bill_on_closed_shipment
+  | bill_deleted_from_closed_shipment
+  | closed_line_changed
+  | closed_shipment_deleted
+  | billed_line_changed
+  | correction_not_carried
+  | line_not_received
+
+fn make(edit tx: db.Tx, slip: Slip) {
+  match slip {
+    :bill_not_carried => add_bill(edit tx, 4, 1)
+    :deleted_bill_not_carried => tx.execute("delete from bill where id = 2")
+    :estimate_counted_too => {
+      add_bill(edit tx, 2, 30)
+      tx.execute("update posting set current_cents = 150 where movement_id = 2")
+    }
+    :second_estimate => add_bill(edit tx, 2, 0, is_estimate: true)
+    :closed_too_soon => {
+      tx.execute("update shipment set is_closed = true where id = 2")
+      tx.execute("update posting set is_final = true where movement_id = 2")
+    }
+    :final_after_reopening => tx.execute("update shipment set is_closed = false where id = 3")
+    :bill_on_closed_shipment => add_bill(edit tx, 3, 0)
+    :bill_deleted_from_closed_shipment => tx.execute("delete from bill where id = 3")
+    :closed_line_changed => tx.execute("update line set weight_grams = 2 where id = 5")
+    :closed_shipment_deleted => {
+      tx.execute("delete from movement where line_id = 5")
+      tx.execute("delete from shipment where id = 5")
+    }
+    :billed_line_changed => tx.execute("update line set weight_grams = 2 where id = 1")
+    :correction_not_carried => tx.execute("update line set quantity = 9 where id = 4")
+    :line_not_received => tx.execute("insert into line values (9, 4, 1, 1, 0, 1, 1)")
+  }
+}
+
+test "the database refuses a write that breaks a shipment's rules, whoever sends it" {
+  with_shipments(() => {
+    with db.Pool = db.new_pool(), db.Db = test_db.of_scene() {
+      saved = Slip.all.filter(slip => {
+        db.transaction(tx => make(edit tx, slip)) catch _ { return false }
+        true
+      })
+
+      expect saved == []
+
+      // The same kinds of write are taken when they keep the rules.
+      db.transaction(tx => {
+        add_bill(edit tx, 2, 30)
+        tx.execute("update posting set current_cents = 130 where movement_id = 2")
+        tx.execute("update line set weight_grams = 2 where id = 4")
+      })
+    }
   })
 }
