@@ -1,5 +1,6 @@
-import server/scenarios { anonymous }
-import ./scene { hire, with_server }
+import server/scenarios { Reply, TestClient, anonymous, served_routes }
+import server/two_worlds
+import ./scene { Bill, Goods, added, admin, attach, east, hire, west, with_server }
 
 with scenarios, Keys, keys.KeyChecks = scene.secrets()
 
@@ -9,43 +10,51 @@ const everyone: List<Role> = [:receiver, :seller, :bookkeeper, :manager]
 const allowed: List<(Text, List<Role>)> = [
   ("POST /accounts", []),
   ("GET /accounts", []),
-  ("POST /accounts/99/token", []),
-  ("DELETE /accounts/99/token", []),
+  ("POST /accounts/:id/token", []),
+  ("DELETE /accounts/:id/token", []),
   ("POST /warehouses", [:manager]),
   ("GET /warehouses", everyone),
   ("POST /products", [:receiver]),
   ("GET /products", everyone),
   ("POST /shipments", [:receiver]),
   ("GET /shipments", [:receiver, :bookkeeper, :manager]),
-  ("GET /shipments/1", [:receiver, :bookkeeper, :manager]),
-  ("PUT /shipments/1/lines/1", [:receiver]),
-  ("DELETE /shipments/1", [:receiver]),
-  ("POST /shipments/1/close", [:bookkeeper]),
-  ("POST /shipments/1/reopen", [:bookkeeper]),
-  ("GET /shipments/1/costs", [:bookkeeper, :manager]),
+  ("GET /shipments/:id", [:receiver, :bookkeeper, :manager]),
+  ("PUT /shipments/:id/lines/:line_id", [:receiver]),
+  ("DELETE /shipments/:id", [:receiver]),
+  ("POST /shipments/:id/close", [:bookkeeper]),
+  ("POST /shipments/:id/reopen", [:bookkeeper]),
+  ("GET /shipments/:id/costs", [:bookkeeper, :manager]),
   ("POST /transfers", [:receiver]),
   ("GET /transfers", [:receiver, :bookkeeper, :manager]),
-  ("DELETE /transfers/1", [:receiver]),
+  ("DELETE /transfers/:id", [:receiver]),
   ("POST /sales", [:seller]),
   ("GET /sales", [:seller, :manager]),
-  ("DELETE /sales/1", [:seller]),
+  ("DELETE /sales/:id", [:seller]),
   ("POST /bills", [:bookkeeper]),
   ("GET /bills", [:bookkeeper, :manager]),
-  ("GET /bills/1", [:bookkeeper, :manager]),
-  ("GET /bills/1/shares", [:bookkeeper, :manager]),
-  ("DELETE /bills/1", [:bookkeeper]),
+  ("GET /bills/:id", [:bookkeeper, :manager]),
+  ("GET /bills/:id/shares", [:bookkeeper, :manager]),
+  ("DELETE /bills/:id", [:bookkeeper]),
   ("GET /stock", everyone),
   ("GET /stock/costs", [:bookkeeper, :manager]),
   ("GET /margins/sales", [:manager]),
   ("GET /margins/products", [:manager]),
 ]
 
+test "the list above has every route that the server has" {
+  with_server(() => {
+    served = served_routes().map(((method, pattern)) => "{method} {pattern}")
+    expect served.sorted() == (allowed.map(pair => pair.0) + ["GET /healthz"]).sorted()
+  })
+}
+
 test "each route is open to its own roles, and to nobody else" {
   with_server(() => {
     clients = everyone.map(role => hire(role))
     for (route, roles) in allowed {
       (method, rest) = route.cut(' ')
-      path = rest else panic("a route has a path")
+      pattern = rest else panic("a route has a path")
+      path = pattern.replace(":id", "99").replace(":line_id", "99")
       expect anonymous().call(method, path, "").status() == 401
       for at, role in everyone {
         status = clients[at].call(method, path, "").status()
@@ -53,4 +62,39 @@ test "each route is open to its own roles, and to nobody else" {
       }
     }
   })
+}
+
+// Two shipments come in, some units move and are sold, and then an estimate and a bill come. The
+// first shipment is closed, and the second can still be corrected.
+fn keep_books(value_cents: Int, bill_cents: Int, revenue_cents: Int) -> Reply {
+  goods = Goods { quantity: 7, value_cents }
+  (first, _) = (scene.receive("S-1", [goods]), scene.receive("S-2", [goods], day: 25))
+  _ = added(scene.transfer(3, east, west))
+  _ = added(scene.sell(2, revenue_cents, from: west))
+  _ = added(scene.estimate(bill_cents / 2, [first]))
+  _ = added(attach(Bill { amount_cents: bill_cents, shipment_ids: [first] }))
+  scene.close(first)
+}
+
+// Each pair of worlds has a sale that makes a profit in one, and a loss in the other.
+fn expect_hidden(from: [Role], first: (Int, Int, Int), second: (Int, Int, Int)) {
+  two_worlds.run(scene.with_catalog, worlds => {
+    _ = worlds.secretly_either(
+      owner: hire(:manager),
+      outsiders: from.map(role => hire(role)),
+      () => keep_books(first.0, first.1, first.2),
+      () => keep_books(second.0, second.1, second.2),
+    )
+    worlds.also_get(["/stock?on=2027-01-15", "/sales?product_id=1", "/margins/sales?is_loss=true"])
+  })
+}
+
+test "nothing that a seller is sent depends on what the goods or their bills cost" {
+  set_time_limit(5m)
+  expect_hidden([:seller], (0, 0, 5000), (90_001, 70_003, 5000))
+}
+
+test "nothing that a bookkeeper or a receiver is sent depends on revenue" {
+  set_time_limit(5m)
+  expect_hidden([:bookkeeper, :receiver], (1000, 300, 0), (1000, 300, 90_001))
 }

@@ -22,6 +22,16 @@ import ./shipments
 import ./stock
 import ./transfers
 
+// In every route, bills and shares change only after the transaction has locked some shipments and
+// found them open. That those are the right ones is left to the tests in races.tests.
+claim before access.bills_to_change(_) inside db.change { shipments.lock_open returned _ }
+claim before access.shares_to_change(_) inside db.change { shipments.lock_open returned _ }
+
+// Likewise, postings change only after the transaction has locked some products.
+claim before access.postings_to_change() inside db.change, ledger.recost_stale_products {
+  ledger.lock_products returned _
+}
+
 // A late bill or a backdated entry replays all that has happened to its products since, and a
 // report can add up every sale. The usual limit of 30 s would stop those at a million movements.
 const long_history = http.Options { time_limit: 15m, cpu: 2s }

@@ -1,0 +1,105 @@
+// Races two changes to the same goods, in each order that the simulation finds. Whichever wins, the
+// books have to be just as if the two had come one after the other.
+import keys
+import tasks
+import server/scenarios { Reply }
+import ./scene { Bill, Goods, added, admin, attach, east, receive, stock_at, west }
+
+with scenarios, Keys, keys.KeyChecks = scene.secrets()
+
+const anvils = Goods { quantity: 10, value_cents: 1000, weight_grams: 10 }
+
+// Shipment 1 is in the east and 2 in the west, where half of it has been sold. 2 has a freight
+// estimate of 100, and bill 2 is its real one, of 200.
+fn with_two_shipments(scene_body: fn()) {
+  scene.with_catalog(() => {
+    _ = receive("S-1", [anvils])
+    _ = receive("S-2", [anvils], to: west)
+    _ = added(scene.sell(5, 900, from: west))
+    _ = added(scene.estimate(100, [2]))
+    _ = added(attach(Bill { amount_cents: 200, shipment_ids: [2] }))
+    scene_body()
+  })
+}
+
+type Change =
+  | bill_both
+  | second_freight_bill
+  | correct_first
+  | delete_first
+  | delete_freight_bill
+  | close_second
+  | move_to_west
+
+fn send(change: Change) -> Reply {
+  match change {
+    :bill_both => attach(Bill { kind: "handling", amount_cents: 800, shipment_ids: [2, 1] })
+    :second_freight_bill => attach(Bill { amount_cents: 60, reference: "F-2", shipment_ids: [2] })
+    :correct_first =>
+      scene.correct(1, 1, Goods { quantity: 8, value_cents: 2000, weight_grams: 30 })
+    :delete_first => admin().delete("/shipments/1")
+    :delete_freight_bill => admin().delete("/bills/2")
+    :close_second => scene.close(2)
+    :move_to_west => scene.transfer(5, east, west)
+  }
+}
+
+// The two statuses, and the cost of what's in the east, in the west and sold.
+data Outcome { statuses: List<Int>, cents: (Int, Int, Int) }
+
+fn ended(first: Int, second: Int, cents: (Int, Int, Int)) -> Outcome {
+  Outcome { statuses: [first, second], cents }
+}
+
+fn race(first: Change, second: Change, allowed: [Outcome]) {
+  changes = [first, second]
+  with_two_shipments(() => {
+    sent = simulate(only: [:slow], () => tasks.map_index(2, i => send(changes[i]).status()))
+
+    // A transaction that's held up for seconds is rolled back with 503, and its client tries again.
+    statuses =
+      List.filled_by(2, i => if sent[i] == 503 { send(changes[i]).status() } else { sent[i] })
+    sold = admin().get("/margins/sales").int_at("items.0.cost_cents")
+    expect allowed.has(Outcome { statuses, cents: (stock_at(east).1, stock_at(west).1, sold) })
+  })
+}
+
+test "a bill that races with a line's correction is divided by the line that stays" {
+  set_time_limit(5m)
+  race(:bill_both, :correct_first, [
+    ended(201, 409, (1400, 800, 800)),
+    ended(201, 200, (2600, 700, 700)),
+  ])
+}
+
+test "of a bill and its shipment's deletion, only one gets through" {
+  set_time_limit(5m)
+  race(:bill_both, :delete_first, [
+    ended(201, 409, (1400, 800, 800)),
+    ended(400, 204, (0, 600, 600)),
+  ])
+}
+
+test "a bill that races with another's deletion still replaces the estimate" {
+  set_time_limit(5m)
+  race(:second_freight_bill, :delete_freight_bill, [ended(201, 204, (1000, 530, 530))])
+}
+
+test "a bill that's deleted twice at once goes once" {
+  set_time_limit(5m)
+  cents = (1000, 550, 550)
+  race(:delete_freight_bill, :delete_freight_bill, [ended(204, 404, cents), ended(404, 204, cents)])
+}
+
+test "a shipment isn't closed while the deletion of its bill brings an estimate back" {
+  set_time_limit(5m)
+  race(:close_second, :delete_freight_bill, [
+    ended(204, 409, (1000, 600, 600)),
+    ended(409, 204, (1000, 550, 550)),
+  ])
+}
+
+test "a backdated transfer that races with a correction carries the corrected cost" {
+  set_time_limit(5m)
+  race(:move_to_west, :correct_first, [ended(201, 200, (750, 1633, 817))])
+}
