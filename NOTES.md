@@ -23,7 +23,8 @@
 4. No cent is lost or made up: what the goods and their bills cost is all in stock or in sales.
 5. No warehouse gives out more units than it holds, on any day.
 6. A margin isn't called final until every shipment behind it has had all of its bills.
-7. Apart from admins, only managers see margins, and only bookkeepers change bills.
+7. Apart from admins, only managers see margins, and only bookkeepers change bills. So a seller learns
+   nothing of costs, and a bookkeeper or a receiver nothing of revenue.
 
 ## Other rules
 - There's one importer and one currency. There are no returns, write-offs, credit notes or duties.
