@@ -302,6 +302,8 @@ proof fn rounding_stays_at_average(cost: Cost, fine: FineCost, quantity: Int, ho
   mul_monotonic((cost.estimated - 1) * parts_per_cent, fine.estimated - 1, whole)
   mul_monotonic(fine.estimated + 1, (cost.estimated + 1) * parts_per_cent, whole)
   mul_monotonic((cost.current - 1) * parts_per_cent, fine.current - 1, whole)
+
+  // As for the other three.
   mul_monotonic(fine.current + 1, (cost.current + 1) * parts_per_cent, whole)
 }
 
@@ -431,15 +433,7 @@ fn spare_cents_of(fractions: [Int]) -> List<Int> {
   claim every i in 0..fractions.size { result[i] == 0 or (result[i] == 1 and fractions[i] > 0) }
 
   cents = whole_cents(fractions.sum(fraction => i128(fraction)))
-  shares = decimal.split_by_weights(cents, fractions) else return List.filled(fractions.size, 0)
-  prove every i in 0..fractions.size {
-    shares[i] == 0 or (shares[i] == 1 and fractions[i] > 0)
-  } by {
-    mul_monotonic(fractions[i], parts_per_cent, cents)
-    mul_nonnegative(cents, fractions[i])
-  }
-
-  shares
+  decimal.split_by_weights(cents, fractions) else List.filled(fractions.size, 0)
 }
 
 // Each warehouse's part of the stock's cost, in the order of `holdings`.

@@ -76,8 +76,6 @@ pub proof fn new_stock_follows_no_history() { claim Stock().follows([]) }
 proof fn wider_margin(parts: Int, units: Int, rate: Rate, margin: Int) {
   require units >= 0 and is_near(parts, units, rate, margin)
   claim is_near(parts, units, rate, margin + 1)
-
-  mul_nonnegative(units, rate.units)
 }
 
 // Some of a pool's units are as near as the pool is, but for one part of rounding.
@@ -85,42 +83,6 @@ proof fn part_is_near(parts: Int, units: Int, pooled: Int, whole: Int, rate: Rat
   require units > 0 and whole > 0
   require is_near(pooled, whole, rate, margin) and is_within(1, parts, pooled, units, whole)
   claim is_near(parts, units, rate, margin + 1)
-
-  mul_monotonic((pooled - margin * whole) * rate.units, rate.parts * whole, units)
-  mul_monotonic(rate.parts * whole, (pooled + margin * whole) * rate.units, units)
-  mul_monotonic((parts - 1) * whole, pooled * units, rate.units)
-  mul_monotonic(pooled * units, (parts + 1) * whole, rate.units)
-  cancel((parts - 1 - margin * units) * rate.units, rate.parts * units, whole)
-  cancel(rate.parts * units, (parts + 1 + margin * units) * rate.units, whole)
-  mul_monotonic(1, units, rate.units)
-}
-
-proof fn cancel(a: Int, b: Int, by: Int) {
-  require by > 0 and a * by <= b * by
-  claim a <= b
-}
-
-proof fn sum_is_near(
-  a_parts: Int,
-  a_units: Int,
-  a: Rate,
-  b_parts: Int,
-  b_units: Int,
-  b: Rate,
-  margin: Int,
-) {
-  require a_units > 0 and b_units > 0
-  require is_near(a_parts, a_units, a, margin) and is_near(b_parts, b_units, b, margin)
-  claim is_near(a_parts + b_parts, a_units + b_units, blend(a, a_units, b, b_units), margin)
-
-  units = a_units + b_units
-  exact = a.parts * b.units * a_units + b.parts * a.units * b_units
-  mul_monotonic((a_parts - margin * a_units) * a.units, a.parts * a_units, b.units)
-  mul_monotonic(a.parts * a_units, (a_parts + margin * a_units) * a.units, b.units)
-  mul_monotonic((b_parts - margin * b_units) * b.units, b.parts * b_units, a.units)
-  mul_monotonic(b.parts * b_units, (b_parts + margin * b_units) * b.units, a.units)
-  mul_monotonic((a_parts + b_parts - margin * units) * a.units * b.units, exact, units)
-  mul_monotonic(exact, (a_parts + b_parts + margin * units) * a.units * b.units, units)
 }
 
 proof fn arrival_is_near(
@@ -145,15 +107,7 @@ proof fn arrival_is_near(
 
   if held.quantity > 0 {
     part_is_near(left, held.quantity, held.pooled.by(view), held.pooled_quantity, rate, margin)
-    sum_is_near(left, held.quantity, rate, parts, units, arriving, margin + 1)
   }
-}
-
-proof fn receipt_is_near(parts: Int, units: Int, margin: Int) {
-  require units > 0 and margin >= 0
-  claim is_near(parts, units, Rate { parts, units }, margin)
-
-  mul_nonnegative(margin * units, units)
 }
 
 proof fn outflow_is_within(before: Holding, after: Holding, quantity: Int, view: View) {
@@ -196,12 +150,10 @@ proof fn average_follows(
   match movement.route {
     :receipt(to, cost) if to == id => {
       parts = cost.by(view) * parts_per_cent
-      receipt_is_near(parts, quantity, margin + 1)
       arrival_is_near(was, view, rate, parts, quantity, Rate { parts, units: quantity }, margin)
     }
     :transfer(from, to) if to == id => {
       (source, arriving) = (before.at(from), own_rate(history, from, view))
-      prove source.follows(history, from)
       (pooled, whole) = (source.pooled.by(view), source.pooled_quantity)
       parts =
         portion(pooled, source.quantity, whole) - portion(pooled, after.at(from).quantity, whole)
@@ -223,9 +175,7 @@ pub proof fn movement_follows(
   claim if before.follows(history) { after.follows(history + [movement]) }
 
   if before.follows(history) {
-    prove (history + [movement])[..history.size] == history
     prove every id: Int { after.at(id).follows(history + [movement], id) } by {
-      prove before.at(id).follows(history, id)
       average_follows(before, after, history, movement, id, :estimated)
       average_follows(before, after, history, movement, id, :current)
     }
