@@ -163,6 +163,9 @@ pub Migrations is db.Schema {
     db.step("check_shipments", check_shipments),
     db.step("guard_shipments", guard_shipments),
     db_rules.on_delete("closed_shipment_is_kept", "shipment", "not old.is_closed"),
+
+    // A change to a bill's own row wouldn't have its shipments checked.
+    db_rules.on_update("bill_is_fixed", "bill", "false"),
   ]
 }
 

@@ -66,6 +66,8 @@ type Slip =
   | deleted_bill_not_carried
   | estimate_counted_too
   | second_estimate
+  | shares_over_their_bill
+  | real_bill_made_an_estimate
   | closed_too_soon
   | final_after_reopening
   | bill_on_closed_shipment
@@ -85,6 +87,11 @@ fn make(edit tx: db.Tx, slip: Slip) {
       tx.execute("update posting set current_cents = 150 where movement_id = 2")
     }
     :second_estimate => add_bill(edit tx, 2, 0, is_estimate: true)
+    :shares_over_their_bill => {
+      tx.execute("update share set cents = 31 where bill_id = 2")
+      tx.execute("update posting set current_cents = 131 where movement_id = 1")
+    }
+    :real_bill_made_an_estimate => tx.execute("update bill set is_estimate = true where id = 2")
     :closed_too_soon => {
       tx.execute("update shipment set is_closed = true where id = 2")
       tx.execute("update posting set is_final = true where movement_id = 2")
