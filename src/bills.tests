@@ -55,6 +55,15 @@ test "an invoice is entered once for each kind of charge on it" {
   })
 }
 
+test "an invoice isn't counted again because its number was pasted with a tab after it" {
+  with_catalog(() => {
+    bill = Bill { amount_cents: 500, reference: "INV-7", shipment_ids: [receive("S-1", [anvils])] }
+    _ = added(attach(bill))
+    expect attach(Bill { ..bill, reference: "INV-7\t" }).status() == 409
+    expect stock_at(east) == (10, 1500)
+  })
+}
+
 test "a bill that can't be divided is refused" {
   with_catalog(() => {
     id = receive("S-1", [Goods { ..anvils, value_cents: 0 }])
