@@ -39,7 +39,8 @@
 - A shipment has at most one estimate of each kind, and takes none once it has a real bill of that kind.
 - If a real bill covers only some of an estimate's shipments, the estimate still counts on the others.
 - A real bill may be for 0 cents, which is how to settle an estimate for a charge that never came.
-- A real bill is refused if another has its vendor, reference and kind, ignoring case and outer spaces.
+- A real bill is refused if another has its vendor, reference and kind, ignoring case, outer spaces of
+  any kind, and how an accent is encoded. Repeats that an older build took count until they're deleted.
 - A bill can't be divided by value if all of its lines are worth nothing.
 - A shipment can't be closed while an estimate on it hasn't been replaced.
 - No bill is added to a closed shipment or deleted from it, until it's reopened.

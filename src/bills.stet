@@ -5,6 +5,7 @@ import json { Json }
 import sql { Row }
 import server/db { Page, Tx }
 import server/http { Created }
+import server/row
 import server/row_ids { Id }
 import server/verbs { Verbs }
 import ./access { Bills, Bookkeeper, CostReader }
@@ -47,15 +48,17 @@ fn add_bill(bookkeeper: Bookkeeper, edit tx: Tx, new: NewBill) -> Created<WithSh
   shipments.lock_open(edit tx, new.shipment_ids)
   if new.is_estimate { require_none_of_kind(edit tx, new.kind, new.shipment_ids) }
 
-  id = tx.execute_one<Int>("""
+  inserted = tx.execute_one<Int>("""
     insert into {access.bills_to_change(bookkeeper)}
       (is_estimate, kind, basis, amount_cents, vendor, reference)
     values
       ({new.is_estimate}, {new.kind}, {new.basis}, {new.amount_cents}, {new.vendor}, {new.reference})
-    on conflict do nothing returning id
-    """)
-    else fail error.conflict("that bill has already been entered", code: "duplicate_bill")
+    returning id
+    """) catch error.Error { cause: :duplicate("entered_once"), .. } {
+    fail error.conflict("that bill has already been entered", code: "duplicate_bill")
+  }
 
+  id = row.required(inserted)
   add_shares(bookkeeper, edit tx, id, new)
   ledger.recost_shipments(edit tx, new.shipment_ids)
   Created(with_shipments(edit tx, id))

@@ -166,8 +166,39 @@ pub Migrations is db.Schema {
 
     // A change to a bill's own row wouldn't have its shipments checked.
     db_rules.on_update("bill_is_fixed", "bill", "false"),
+    db.step("compare_invoices_by_name_key", compare_invoices_by_name_key),
   ]
 }
+
+// Names have the same key if they differ only in case, in spaces of any kind at their ends, or in
+// how an accent is encoded. The collation is named so that the database's locale doesn't matter.
+//
+// A unique index can't be built on books that already have an invoice twice, so a trigger keeps the
+// rule for new bills.
+const compare_invoices_by_name_key: Sql = """
+  create function name_key(name text) returns text language sql immutable strict
+    return normalize(lower(upper(lower(normalize(btrim(name,
+      U&'\\0009\\000a\\000b\\000c\\000d\\0020\\0085\\00a0\\1680\\2000\\2001\\2002\\2003'
+        || U&'\\2004\\2005\\2006\\2007\\2008\\2009\\200a\\2028\\2029\\202f\\205f\\3000'
+      ), nfd) collate "und-x-icu"))), nfc);
+  create index bill_by_reference on bill (name_key(reference));
+  create function refuse_repeated_invoice() returns trigger language plpgsql as $$
+  begin
+    perform pg_advisory_xact_lock(hashtext(current_schema() || ' ' || name_key(new.reference)));
+    if exists (
+      select from bill
+      where name_key(reference) = name_key(new.reference)
+        and name_key(vendor) = name_key(new.vendor) and kind = new.kind and not is_estimate)
+    then
+      raise unique_violation
+        using constraint = 'entered_once', message = 'the change would break the rule entered_once';
+    end if;
+    return new;
+  end $$;
+  create trigger entered_once before insert on bill
+    for each row when (not new.is_estimate) execute function refuse_repeated_invoice();
+  drop index entered_once
+  """
 
 // Each line has to be posted at its value and its shares, where of each kind the current cost has
 // the real bills or else the estimate. That's worked out here afresh, with none of the server's

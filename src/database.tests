@@ -38,6 +38,29 @@ test "books that were kept in whole cents are put right before the server answer
   })
 }
 
+const invoice_entered_twice: Sql = """
+  insert into warehouse (name) values ('East');
+  insert into product (sku, name) values ('A', 'Anvil');
+  insert into shipment (reference, warehouse_id, received_on) values ('S-1', 1, '2027-01-01');
+  insert into line (shipment_id, product_id, quantity, value_cents, weight_grams, volume_cm3)
+    values (1, 1, 10, 100, 1, 1);
+  insert into movement (product_id, day, quantity, to_warehouse_id, line_id)
+    values (1, '2027-01-01', 10, 1, 1);
+  with added as (
+    insert into bill (kind, basis, amount_cents, vendor, reference)
+    select 'freight', 'weight', 5, 'Oceanic', unnest(array['F-1', 'F-1' || chr(9)]) returning id)
+  insert into share select id, 1, 1, 5 from added
+  """
+
+test "books that have an invoice twice are upgraded, and either copy keeps a third out" {
+  deleted = each(1, 2)
+  test_db.run(main.main, Migrations.steps[..12], inserts: [invoice_entered_twice], () => {
+    expect admin().delete("/bills/{deleted}").status() == 204
+    again = scene.attach(Bill { amount_cents: 5, shipment_ids: [1] })
+    expect again.text_at("code") == "duplicate_bill" and stock_at(east) == (10, 105)
+  })
+}
+
 // Shipment 1 has a freight estimate of 20, which a real bill of 30 has replaced. Shipment 2 has
 // only an estimate, 3 has a real bill and is closed, 4 has nothing, and 5 has nothing and is
 // closed.
