@@ -4,32 +4,17 @@
 The first argument is how many shipments the bill covers, and the second how many products there
 are. slow/largest.sh passes the most that the limits allow.
 """
-import http.client
-import json
-import os
 import random
-import subprocess
 import sys
 import time
 from concurrent.futures import ThreadPoolExecutor
 from fractions import Fraction
 
+from harness import bill, call, serving, shipment
+
 SHIPMENTS, PRODUCTS = map(int, sys.argv[1:] or [5, 1000])
 LINES = 1000
 MOST_CENTS = 10**11
-TOKEN = "an-admin-token-for-this-script"
-
-
-def call(method, path, body=None, refused_with=None):
-    connection = http.client.HTTPConnection("127.0.0.1", int(os.environ["PORT"]), timeout=900)
-    headers = {"authorization": f"Bearer {TOKEN}", "content-type": "application/json"}
-    connection.request(method, path, body and json.dumps(body), headers)
-    reply = connection.getresponse()
-    text = reply.read()
-    connection.close()
-    is_expected = reply.status == refused_with if refused_with else reply.status < 300
-    assert is_expected, (method, path, reply.status, text)
-    return json.loads(text) if text.startswith(b"{") else None
 
 
 def timed(method, path, body=None):
@@ -58,15 +43,6 @@ def in_parallel(action, count):
 
 def add_product(sku):
     return call("POST", "/products", {"sku": str(sku), "name": "Thing"})["id"]
-
-
-def shipment(reference, lines):
-    return {"reference": reference, "warehouse_id": 1, "received_on": "2020-01-01", "lines": lines}
-
-
-def bill(reference, cents, shipment_ids):
-    return {"kind": "freight", "basis": "weight", "amount_cents": cents, "vendor": "Oceanic",
-            "reference": reference, "shipment_ids": shipment_ids}
 
 
 def sell(product_id, quantity):
@@ -189,25 +165,9 @@ def mixed_history():
     check()
 
 
-def wait_for_server():
-    for _ in range(600):
-        try:
-            return call("GET", "/healthz")
-        except (OSError, AssertionError):
-            time.sleep(0.1)
-    sys.exit("the server didn't start")
-
-
-with open("server.log", "w") as log:
-    server = subprocess.Popen(
-        [os.environ["PROGRAM"]], env=os.environ | {"ADMIN_TOKEN": TOKEN}, stderr=log)
-try:
-    wait_for_server()
+with serving():
     for name in ["East", "West", "North"]:
         call("POST", "/warehouses", {"name": name})
     widest_bill()
     long_history()
     mixed_history()
-finally:
-    server.terminate()
-    server.wait()
