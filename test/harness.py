@@ -22,6 +22,21 @@ def call(method, path, body=None, refused_with=None):
     return json.loads(text) if text.startswith(b"{") else None
 
 
+def psql():
+    return subprocess.Popen(["psql", "-XAtq", "-v", "ON_ERROR_STOP=1", os.environ["DATABASE_URL"]],
+                            stdin=subprocess.PIPE, stdout=subprocess.PIPE, text=True)
+
+
+def line(product_id):
+    return {"product_id": product_id, "quantity": 10**6, "value_cents": 10**6 + 7,
+            "weight_grams": 1, "volume_cm3": 1}
+
+
+def sale(product_id):
+    return {"product_id": product_id, "warehouse_id": 1, "quantity": 1, "revenue_cents": 5,
+            "sold_on": "2020-01-02"}
+
+
 def shipment(reference, lines):
     return {"reference": reference, "warehouse_id": 1, "received_on": "2020-01-01", "lines": lines}
 
