@@ -10,9 +10,11 @@ import time
 TOKEN = "an-admin-token-for-this-script"
 
 
-def call(method, path, body=None, refused_with=None):
+def call(method, path, body=None, refused_with=None, key=None):
     connection = http.client.HTTPConnection("127.0.0.1", int(os.environ["PORT"]), timeout=900)
     headers = {"authorization": f"Bearer {TOKEN}", "content-type": "application/json"}
+    if key:
+        headers["idempotency-key"] = key
     connection.request(method, path, body and json.dumps(body), headers)
     reply = connection.getresponse()
     text = reply.read()

@@ -2,9 +2,10 @@
 """Writes that wait for a long bill mustn't hold up anyone else, however many of them there are."""
 import contextlib
 import time
+import uuid
 from concurrent.futures import ThreadPoolExecutor, wait
 
-from harness import call, line, psql, sale, serving, shipment
+from harness import bill, call, line, psql, sale, serving, shipment
 
 BUSY, FREE = 1, 2  # Products.
 WAITERS = range(20)  # That's more than the server has connections.
@@ -29,23 +30,52 @@ def serve_others():
 
 
 def behind_long_bill(requests):
-    """Each request has to wait, and then get through. Returns their replies."""
+    """Each request has to wait, and then be done once. Returns the ids that they reply with."""
+    keys = [str(uuid.uuid4()) for _ in requests]
     with ThreadPoolExecutor(len(requests) + 1) as pool:
         with long_bill():
-            waiting = [pool.submit(call, *request) for request in requests]
+            waiting = [pool.submit(call, *request, key=key) for request, key in zip(requests, keys)]
             time.sleep(0.5)
             others = pool.submit(serve_others)
             assert wait([others], timeout=20).done, f"{requests[0][:2]} held others up"
             others.result()
             assert not any(request.done() for request in waiting)
-        return [request.result() for request in waiting]
+        replies = [request.result() for request in waiting]
+
+    assert call(*requests[0], key=keys[0]) == replies[0]
+    return [reply and reply["id"] for reply in replies]
+
+
+def busy_stock():
+    return call("GET", f"/stock/costs?product_id={BUSY}")
 
 
 with serving():
-    call("POST", "/warehouses", {"name": "East"})
+    for name in ["East", "West"]:
+        call("POST", "/warehouses", {"name": name})
     for product in [BUSY, FREE]:
         call("POST", "/products", {"sku": str(product), "name": "Thing"})
         call("POST", "/shipments", shipment(f"first-{product}", [line(product)]))
+    at_first = busy_stock()
 
-    behind_long_bill([("POST", "/sales", sale(BUSY)) for _ in WAITERS])
+    # Every route that changes the books has a turn, and the last ones undo the first.
+    sales = behind_long_bill([("POST", "/sales", sale(BUSY)) for _ in WAITERS])
     assert len(call("GET", f"/sales?product_id={BUSY}")["items"]) == len(WAITERS)
+
+    transfer = {"product_id": BUSY, "from_warehouse_id": 1, "to_warehouse_id": 2, "quantity": 1,
+                "moved_on": "2020-01-02"}
+    transfers = behind_long_bill([("POST", "/transfers", transfer) for _ in WAITERS])
+    shipments = behind_long_bill(
+        [("POST", "/shipments", shipment(f"S-{n}", [line(BUSY)])) for n in WAITERS])
+
+    correction = {"quantity": 3, "value_cents": 5, "weight_grams": 1, "volume_cm3": 1}
+    lines = {id: call("GET", f"/shipments/{id}")["lines"][0]["id"] for id in shipments}
+    behind_long_bill([("PUT", f"/shipments/{id}/lines/{lines[id]}", correction) for id in shipments])
+    bills = behind_long_bill([("POST", "/bills", bill(f"F-{id}", 9, [id])) for id in shipments])
+    for action in ["close", "reopen"]:
+        behind_long_bill([("POST", f"/shipments/{id}/{action}") for id in shipments])
+
+    for path, ids in [
+            ("bills", bills), ("shipments", shipments), ("transfers", transfers), ("sales", sales)]:
+        behind_long_bill([("DELETE", f"/{path}/{id}") for id in ids])
+    assert busy_stock() == at_first
