@@ -11,3 +11,6 @@ limits src/main.stet
   only src/ledger may use src/access.products_to_lock, src/access.stale_products
   only src/ledger may use src/access.movements_to_change, src/access.postings_to_change
   nobody may use db.unchecked
+
+  // A change to the books goes through src/turns, so that it holds no connection while it waits.
+  only src/accounts, src/catalog may use server/verbs.Verbs.change

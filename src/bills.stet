@@ -13,13 +13,14 @@ import ./allocation { Basis, Kind, Measures }
 import ./inputs { Cents, Name, Paging }
 import ./ledger
 import ./shipments
+import ./turns
 
 pub fn add_routes(edit router: http.Router<Text>) {
-  router.change("POST /bills", add_bill)
+  turns.change(edit router, "POST /bills", add_bill)
   router.read("GET /bills", list_bills)
   router.query("GET /bills/:id", show_bill)
   router.query("GET /bills/:id/shares", list_shares)
-  router.change("DELETE /bills/:id", delete_bill)
+  turns.change(edit router, "DELETE /bills/:id", delete_bill)
 }
 
 type ShipmentIds = List<Int> where 1 <= it.size <= 100

@@ -8,10 +8,11 @@ import server/verbs { Verbs }
 import ./access { Bookkeeper, CostReader }
 import ./allocation { Kind }
 import ./ledger
+import ./turns
 
 pub fn add_routes(edit router: http.Router<Text>) {
-  router.change("POST /shipments/:id/close", close_shipment)
-  router.change("POST /shipments/:id/reopen", reopen_shipment)
+  turns.change(edit router, "POST /shipments/:id/close", close_shipment)
+  turns.change(edit router, "POST /shipments/:id/reopen", reopen_shipment)
   router.query("GET /shipments/:id/costs", show_costs)
 }
 

@@ -13,6 +13,7 @@ import ./access
 import ./allocation { Charge }
 import ./average { Amount, Cost, Count, Movement, Stock }
 import ./postings { Held, Place, Posting }
+import ./turns
 
 // A receipt has no source, and a sale has no destination.
 pub data NewMovement is Row {
@@ -109,6 +110,7 @@ fn lock_products(edit tx: Tx, ids: [Int]) {
   _ = tx.all<Int>(
     "select id from {access.products_to_lock()} where id = any({ids}) order by id for no key update"
   )
+  turns.keep_turn(edit tx)
 }
 
 // Where each product's movements first meet one of these shipments.

@@ -11,11 +11,12 @@ import ./access { SaleReader, Seller }
 import ./catalog
 import ./inputs { Cents, Day, Paging, Quantity }
 import ./ledger
+import ./turns
 
 pub fn add_routes(edit router: http.Router<Text>) {
-  router.change("POST /sales", add_sale)
+  turns.change(edit router, "POST /sales", add_sale)
   router.read("GET /sales", list_sales)
-  router.change("DELETE /sales/:id", delete_sale)
+  turns.change(edit router, "DELETE /sales/:id", delete_sale)
 }
 
 // The revenue is that of the whole sale, and not of one unit.

@@ -12,13 +12,14 @@ import ./access { Receiver, ShipmentReader, Shipments }
 import ./catalog
 import ./inputs { Cents, Day, Measure, Name, Paging, Quantity }
 import ./ledger
+import ./turns
 
 pub fn add_routes(edit router: http.Router<Text>) {
-  router.change("POST /shipments", add_shipment)
+  turns.change(edit router, "POST /shipments", add_shipment)
   router.read("GET /shipments", list_shipments)
   router.query("GET /shipments/:id", show_shipment)
-  router.change("PUT /shipments/:id/lines/:line_id", correct_line)
-  router.change("DELETE /shipments/:id", delete_shipment)
+  turns.change(edit router, "PUT /shipments/:id/lines/:line_id", correct_line)
+  turns.change(edit router, "DELETE /shipments/:id", delete_shipment)
 }
 
 // The value, the weight and the volume are those of the whole line, and not of one unit.

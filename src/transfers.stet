@@ -11,11 +11,12 @@ import ./access { Receiver, ShipmentReader }
 import ./catalog
 import ./inputs { Day, Paging, Quantity }
 import ./ledger
+import ./turns
 
 pub fn add_routes(edit router: http.Router<Text>) {
-  router.change("POST /transfers", add_transfer)
+  turns.change(edit router, "POST /transfers", add_transfer)
   router.read("GET /transfers", list_transfers)
-  router.change("DELETE /transfers/:id", delete_transfer)
+  turns.change(edit router, "DELETE /transfers/:id", delete_transfer)
 }
 
 data NewTransfer is Json {

@@ -1,0 +1,60 @@
+// Changes to the books take turns by locking their shipments and then their products, and a turn
+// can last for minutes. If each change kept a connection while it waited, a few would leave none
+// for anyone else. So one that doesn't soon get its locks is rolled back, and tries again.
+import backoff
+import error
+import json
+import type_parts
+import server/db { Tx }
+import server/http { Input }
+import server/marks
+import server/repeats
+import server/row_ids
+import server/verbs { Caller, Outcome }
+
+// Like `router.change`, for a handler that locks shipments or products.
+pub fn change<W: Caller<Text>, A: record of Input, O: row_ids.Searchable + Outcome of db.Recorded>(
+  edit router: http.Router<Text>,
+  route: Route<W, A>,
+  handler: pure fn(W, edit Tx, ..A) -> O fails error.Error | json.Error allowing marks.InTx,
+) {
+  from handler
+
+  router.writes(route.planned, call => {
+    key = repeats.key_sent(call)
+    var pauses = backoff.Backoff.new(max_attempts: Int.max_value(), max_delay: 2s)
+    loop {
+      return verbs.change_once<http.Router<Text>, W, A, O, json.Error>(
+        call,
+        key,
+        :optional,
+        (caller, tx) => {
+          tx.execute("set local lock_timeout = '100ms'")
+          handler(caller, edit tx, ..call.inputs<A>())
+        },
+      ) catch error.Error(e) {
+        if e.code == lock_not_available and pauses.wait() { continue }
+        fail e
+      }
+    }
+  })
+}
+
+const lock_not_available: Str = "55P03"
+
+// Once a change has its turn, it isn't thrown away for one of Postgres's own short waits.
+pub fn keep_turn(edit tx: Tx) { tx.execute("set local lock_timeout = default") }
+
+// A method and a path, which is checked against the handler as the library's routes are.
+pub type Route<W: Caller<Text>, A> { planned: read http.Planned<http.Writes, W.By> }
+
+pub Route<W: Caller<Text>, A: record of Input> is FromLiteral<()> {
+  fn plan(pieces: [Str], _known: [type_parts.Nothing?]) -> http.Planned<http.Writes, W.By>
+      fails type_parts.Refused {
+    http.plan<http.Writes, Text, W.By>(pieces[0], W.checks, http.taken_by<A>, role: W.role)
+  }
+
+  fn fill(plan: http.Planned<http.Writes, W.By>, .._holes: ()) -> Route<W, A> {
+    Route { planned: plan }
+  }
+}
