@@ -29,6 +29,13 @@ def psql():
                             stdin=subprocess.PIPE, stdout=subprocess.PIPE, text=True)
 
 
+def sql(statements):
+    session = psql()
+    printed, _ = session.communicate(f"set client_min_messages = error; {statements}")
+    assert session.returncode == 0, statements
+    return printed.strip()
+
+
 def line(product_id):
     return {"product_id": product_id, "quantity": 10**6, "value_cents": 10**6 + 7,
             "weight_grams": 1, "volume_cm3": 1}

@@ -1,0 +1,52 @@
+#!/usr/bin/env python3
+"""Counts the rows that Postgres reads for a request, which unlike its time is the same anywhere."""
+import time
+
+from harness import bill, call, line, serving, shipment, sql
+
+
+def rows_read():
+    """A session's counts are only sure to be in once it has ended."""
+    while sql("""select pid from pg_stat_activity where datname = current_database()
+            and backend_type = 'client backend' and pid <> pg_backend_pid()"""):
+        time.sleep(0.02)
+    return int(sql("""select (select sum(seq_tup_read) from pg_stat_user_tables)
+        + (select sum(idx_tup_read) from pg_stat_user_indexes)"""))
+
+
+def expect_to_read_under(most, method, path, body=None):
+    before = rows_read()
+    with serving():
+        call(method, path, body)
+    read = rows_read() - before
+    assert read < most, f"{method} {path} read {read:,} rows, and should read under {most:,}"
+
+
+def keep_books(catalog, stocked, warehouses, sales):
+    """The last `stocked` products of the catalog come in, go to each warehouse, and are sold there.
+
+    Each has `sales` sales. Returns how many movements there are.
+    """
+    products = range(catalog - stocked + 1, catalog + 1)
+    each_product = f"generate_series({products[0]}, {catalog}) as product"
+    sql("drop schema public cascade; create schema public")
+    with serving():
+        sql(f"""
+            insert into warehouse (name) select generate_series(1, {warehouses});
+            insert into product (sku, name) select generate_series(1, {catalog}), 'Thing'""")
+        call("POST", "/shipments", shipment("S-1", [line(product) for product in products]))
+        sql(f"""
+            insert into movement (product_id, day, quantity, from_warehouse_id, to_warehouse_id)
+            select product, '2020-01-02', {sales}, 1, site
+            from generate_series(2, {warehouses}) as site, {each_product};
+            insert into movement (product_id, day, quantity, from_warehouse_id, revenue_cents)
+            select product, '2020-01-03', 1, 1 + n % {warehouses}, 5
+            from generate_series(1, {sales}) as n, {each_product}""")
+        call("POST", "/bills", bill("F-1", 1_000, [1]))  # This posts them.
+    sql("vacuum analyze")
+    return stocked * (warehouses + sales)
+
+
+# A few products of a large catalog have all of the sales.
+movements = keep_books(catalog=2_000, stocked=2, warehouses=1, sales=5_000)
+expect_to_read_under(10 * movements, "GET", "/margins/products")
