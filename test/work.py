@@ -47,6 +47,22 @@ def keep_books(catalog, stocked, warehouses, sales):
     return stocked * (warehouses + sales)
 
 
-# A few products of a large catalog have all of the sales.
-movements = keep_books(catalog=2_000, stocked=2, warehouses=1, sales=5_000)
-expect_to_read_under(10 * movements, "GET", "/margins/products")
+LISTS = ["/products", "/shipments", "/transfers", "/sales", "/bills", "/bills/1/shares", "/stock",
+         "/stock/costs", "/margins/sales", "/margins/products"]
+OTHER_READS = ["/shipments/1", "/shipments/1/costs", "/bills/1", "/stock/costs?on=2020-01-02",
+               "/margins/sales?is_final=true", "/margins/products?is_loss=true",
+               "/margins/products?warehouse_id=1&from=2020-01-03"]
+
+SHAPES = [
+    {"catalog": 2_000, "stocked": 2, "warehouses": 1, "sales": 5_000},
+    {"catalog": 1_000, "stocked": 1_000, "warehouses": 2, "sales": 10},
+    {"catalog": 250, "stocked": 250, "warehouses": 40, "sales": 40},
+]
+
+for shape in SHAPES:
+    print(shape, flush=True)
+    movements = keep_books(**shape)
+
+    # Whatever the books are like, no request goes over them more than a few times.
+    for path in LISTS + OTHER_READS:
+        expect_to_read_under(10 * movements, "GET", path)
