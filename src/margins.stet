@@ -72,14 +72,15 @@ data Filter is http.Query {
 
 data Sale is Row { id: Int, product_id: Int, warehouse_id: Int, sold_on: Date, sold: Sold }
 
-// Joining by product too lets one product's postings be found by their index.
+// A sale has one posting. The limit has Postgres look that up, and never scan for it.
 fn chosen_sales(filter: Filter) -> sql.Rows<Sale> {
   var rows: sql.Rows<Sale> = """
-    select movement.id, movement.product_id, warehouse_id, movement.day as sold_on, quantity,
-      revenue_cents, estimated_cents as estimated_cost_cents, current_cents as cost_cents, is_final
-    from {access.movements()} join {access.postings()}
-      on posting.movement_id = movement.id and posting.product_id = movement.product_id
-    where revenue_cents is not null
+    select movement.id, movement.product_id, from_warehouse_id as warehouse_id,
+      movement.day as sold_on, quantity, revenue_cents, estimated_cents as estimated_cost_cents,
+      current_cents as cost_cents, is_final
+    from {access.movements()} cross join lateral (
+      select * from {access.postings()} where posting.movement_id = movement.id limit 1) as posted
+    where from_warehouse_id is not null and revenue_cents is not null
     """
   if filter.product_id is some(id) { rows = rows.where("product_id = {id}") }
   if filter.warehouse_id is some(id) { rows = rows.where("warehouse_id = {id}") }
@@ -124,7 +125,9 @@ data ProductMargins is Json {
   margins: format.Flat<Margins>,
 }
 
-// The lateral join lets a page add up only its own products' sales.
+// The lateral join lets a page add up only its own products' sales. Postgres takes a range to be
+// narrow, and so uses the index. With `=`, a few best sellers make it scan all sales for each
+// product.
 fn list_products(_: Manager, filter: Filter, paging: Paging) -> Page<ProductMargins> {
   var rows: sql.Rows<Product> = """
     select product.id as product_id, sku, name, total.*
@@ -132,8 +135,8 @@ fn list_products(_: Manager, filter: Filter, paging: Paging) -> Page<ProductMarg
       select sum(quantity)::bigint as quantity, sum(revenue_cents)::bigint as revenue_cents,
         sum(estimated_cost_cents)::bigint as estimated_cost_cents,
         sum(cost_cents)::bigint as cost_cents, bool_and(is_final) as is_final
-      from {chosen_sales(filter)} sale where sale.product_id = product.id
-      group by sale.product_id) as total
+      from {chosen_sales(filter)} sale where sale.product_id between product.id and product.id
+      having count(*) > 0) as total
     """
   if filter.is_loss is some(is_loss) {
     rows = rows.where("(cost_cents > revenue_cents) = {is_loss}")
