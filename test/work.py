@@ -66,3 +66,6 @@ for shape in SHAPES:
     # Whatever the books are like, no request goes over them more than a few times.
     for path in LISTS + OTHER_READS:
         expect_to_read_under(10 * movements, "GET", path)
+
+# The last of those has many warehouses.
+expect_to_read_under(15 * movements, "POST", "/bills", bill("F-2", 1_000, [1]))
