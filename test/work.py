@@ -19,7 +19,12 @@ def expect_to_read_under(most, method, path, body=None):
     with serving():
         call(method, path, body)
     read = rows_read() - before
+    print(f"{read:9,} rows  {method} {path}", flush=True)
     assert read < most, f"{method} {path} read {read:,} rows, and should read under {most:,}"
+
+
+def stocked_products(catalog, stocked, **_):
+    return range(catalog - stocked + 1, catalog + 1)
 
 
 def keep_books(catalog, stocked, warehouses, sales):
@@ -27,7 +32,7 @@ def keep_books(catalog, stocked, warehouses, sales):
 
     Each has `sales` sales. Returns how many movements there are.
     """
-    products = range(catalog - stocked + 1, catalog + 1)
+    products = stocked_products(catalog, stocked)
     each_product = f"generate_series({products[0]}, {catalog}) as product"
     sql("drop schema public cascade; create schema public")
     with serving():
@@ -67,5 +72,9 @@ for shape in SHAPES:
     for path in LISTS + OTHER_READS:
         expect_to_read_under(10 * movements, "GET", path)
 
-# The last of those has many warehouses.
-expect_to_read_under(15 * movements, "POST", "/bills", bill("F-2", 1_000, [1]))
+    # Each of these replays the whole history.
+    late = shipment("S-2", [line(product) for product in stocked_products(**shape)])
+    for request in [("POST", "/bills", bill("F-2", 1_000, [1])), ("DELETE", "/bills/1"),
+                    ("POST", "/shipments/1/close"), ("POST", "/shipments/1/reopen"),
+                    ("POST", "/shipments", late), ("DELETE", "/shipments/2")]:
+        expect_to_read_under(15 * movements, *request)
