@@ -144,12 +144,12 @@ fn replay(edit tx: Tx, starts: [Place], batch_size: Int = usual_batch_size) {
   require batch_size >= 2
 
   for group in starts.chunks(batch_size / 2) {
+    var stocks = stocks_before(edit tx, group)
     var pending = copy group
     while not pending.is_empty() {
       part = batch_size / pending.size
       batch = movements_from(edit tx, pending, part)
       runs = batch.group_by(logged => logged.place.product_id).values()
-      var stocks = stocks_before(edit tx, runs.map(run => run[0].place))
       line_costs = costs_of_lines(edit tx, batch.filter_map(logged => logged.line_id))
       var posted = List<Posting>()
       for run in runs {
