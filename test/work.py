@@ -78,3 +78,8 @@ for shape in SHAPES:
                     ("POST", "/shipments/1/close"), ("POST", "/shipments/1/reopen"),
                     ("POST", "/shipments", late), ("DELETE", "/shipments/2")]:
         expect_to_read_under(15 * movements, *request)
+
+keep_books(catalog=20_000, stocked=1_000, warehouses=10, sales=5)
+with serving():
+    after = call("GET", "/stock/costs")["next"]
+expect_to_read_under(3_000, "GET", f"/stock/costs?after={after}")
