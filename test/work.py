@@ -23,6 +23,15 @@ def expect_to_read_under(most, method, path, body=None):
     assert read < most, f"{method} {path} read {read:,} rows, and should read under {most:,}"
 
 
+def last_cursor(path):
+    """Where a list's last page begins, or None if it has only one."""
+    cursor, page = None, call("GET", path)
+    while page.get("next"):
+        cursor = page["next"]
+        page = call("GET", f"{path}?after={cursor}")
+    return cursor
+
+
 def stocked_products(catalog, stocked, **_):
     return range(catalog - stocked + 1, catalog + 1)
 
@@ -60,7 +69,7 @@ OTHER_READS = ["/shipments/1", "/shipments/1/costs", "/bills/1", "/stock/costs?o
 
 SHAPES = [
     {"catalog": 2_000, "stocked": 2, "warehouses": 1, "sales": 5_000},
-    {"catalog": 1_000, "stocked": 1_000, "warehouses": 2, "sales": 10},
+    {"catalog": 20_000, "stocked": 1_000, "warehouses": 10, "sales": 5},
     {"catalog": 250, "stocked": 250, "warehouses": 40, "sales": 40},
 ]
 
@@ -72,14 +81,15 @@ for shape in SHAPES:
     for path in LISTS + OTHER_READS:
         expect_to_read_under(10 * movements, "GET", path)
 
+    # A page doesn't go over what came before it.
+    with serving():
+        cursors = {path: cursor for path in LISTS if (cursor := last_cursor(path))}
+    for path, cursor in cursors.items():
+        expect_to_read_under(1_000, "GET", f"{path}?limit=1&after={cursor}")
+
     # Each of these replays the whole history.
     late = shipment("S-2", [line(product) for product in stocked_products(**shape)])
     for request in [("POST", "/bills", bill("F-2", 1_000, [1])), ("DELETE", "/bills/1"),
                     ("POST", "/shipments/1/close"), ("POST", "/shipments/1/reopen"),
                     ("POST", "/shipments", late), ("DELETE", "/shipments/2")]:
         expect_to_read_under(15 * movements, *request)
-
-keep_books(catalog=20_000, stocked=1_000, warehouses=10, sales=5)
-with serving():
-    after = call("GET", "/stock/costs")["next"]
-expect_to_read_under(3_000, "GET", f"/stock/costs?after={after}")
