@@ -1,4 +1,5 @@
 // What each warehouse holds, and what that cost.
+import error
 import json { Json }
 import sql { Row }
 import time { Date }
@@ -11,7 +12,7 @@ import ./inputs { Day, Paging }
 import ./ledger
 
 pub fn add_routes(edit router: http.Router<Text>) {
-  router.read("GET /stock", list_quantities)
+  router.query("GET /stock", list_quantities)
   router.query("GET /stock/costs", list_costs)
 }
 
@@ -22,23 +23,58 @@ fn Filter.last_day(self) -> Date { @on else Date { year: 9999, month: 12, day: 3
 
 data Counted is Json, Row { product_id: Int, warehouse_id: Int, quantity: Int }
 
-// A warehouse's latest posting for a product says what it holds.
+// A warehouse's latest posting for a product says what it holds. The recursion skips through the
+// index to just those that have ever had the product.
 fn in_stock(filter: Filter) -> sql.Rows<Counted> {
+  (first, last) = (filter.warehouse_id else 1, filter.warehouse_id else Int.max_value())
   var rows: sql.Rows<Counted> = """
-    select product.id as product_id, warehouse.id as warehouse_id, held_quantity as quantity
-    from {access.products()} cross join {access.warehouses()} cross join lateral (
-      select * from {access.postings()}
-      where product_id = product.id and warehouse_id = warehouse.id and day <= {filter.last_day()}
-      order by day desc, movement_id desc limit 1) as latest
+    select product.id as product_id, held.warehouse_id, held_quantity as quantity
+    from {access.products()} cross join lateral (
+      with recursive site (id) as (
+        select 0::bigint
+        union all
+        select next.warehouse_id from site cross join lateral (
+          select warehouse_id from {access.postings()}
+          where product_id = product.id and warehouse_id > site.id
+            and warehouse_id between {first} and {last}
+          order by warehouse_id limit 1) as next)
+      select latest.* from site cross join lateral (
+        select warehouse_id, held_quantity from {access.postings()}
+        where product_id = product.id and warehouse_id = site.id and day <= {filter.last_day()}
+        order by day desc, movement_id desc limit 1) as latest
+      where site.id > 0) as held
     where held_quantity > 0
     """
   if filter.product_id is some(id) { rows = rows.where("product_id = {id}") }
-  if filter.warehouse_id is some(id) { rows = rows.where("warehouse_id = {id}") }
   rows
 }
 
-fn list_quantities(_: SignedIn<Text>, filter: Filter, paging: Paging) -> Page<Counted> {
-  db.page<Counted>(in_stock(filter), "product_id, warehouse_id", paging.page())
+// The library's cursor compares a pair of columns from two tables, which no index serves. So this
+// list has its own, with the last row's product and warehouse, as in "12-3".
+fn page_in_stock(edit tx: Tx, filter: Filter, paging: Paging) -> Page<Counted> {
+  wanted = paging.page()
+  var rows = in_stock(filter)
+  if wanted.after is some(cursor) {
+    [some(product_id), some(warehouse_id)] = cursor.split('-').map(part => part.to_int())
+      else fail error.bad_request("after has to be the value of next from an earlier page")
+    rows = rows.where("""
+      product_id >= {product_id} and (product_id, warehouse_id) > ({product_id}, {warehouse_id})
+      """)
+  }
+
+  page = tx.page<Counted>(rows, "product_id, warehouse_id", db.PageRequest { limit: wanted.limit })
+  last = if page.next is none { none } else { page.items.last() }
+  next = last.map(row => "{row.product_id}-{row.warehouse_id}")
+  Page { items: page.items, next }
+}
+
+fn list_quantities(
+  _: SignedIn<Text>,
+  edit tx: Tx,
+  filter: Filter,
+  paging: Paging,
+) -> Page<Counted> {
+  page_in_stock(edit tx, filter, paging)
 }
 
 data Costed is Json {
@@ -63,7 +99,7 @@ fn costed(row: Counted, cost: Cost) -> Costed {
 
 // A product's warehouses are rounded together, so this reads those that aren't on the page too.
 fn list_costs(_: CostReader, edit tx: Tx, filter: Filter, paging: Paging) -> Page<Costed> {
-  page = tx.page<Counted>(in_stock(filter), "product_id, warehouse_id", paging.page())
+  page = page_in_stock(edit tx, filter, paging)
   product_ids = Set.of(page.items.map(row => row.product_id)).keys()
 
   var costs = Map<(Int, Int), Cost>()

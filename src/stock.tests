@@ -1,6 +1,6 @@
 import keys
 import server/scenarios
-import ./scene { Goods, admin, east, pillow, receive, stock_at, west, with_catalog }
+import ./scene { Goods, admin, anvil, east, pillow, receive, stock_at, west, with_catalog }
 
 with scenarios, Keys, keys.KeyChecks = scene.secrets()
 
@@ -26,6 +26,32 @@ test "stock is listed a page at a time" {
 
     next = admin().get("/stock?limit=1").text_at("next")
     expect admin().get("/stock?after={next}").int_at("items.0.warehouse_id") == west
+  })
+}
+
+test "pages of any size have all of the stock, once and in order" {
+  path = each("/stock", "/stock/costs")
+  limit = each(1..=4)
+  with_catalog(() => {
+    goods = Goods { quantity: 1, value_cents: 1 }
+    for to in [west, east] {
+      _ = receive("S-{to}", [Goods { ..goods, product_id: pillow }, goods], to)
+    }
+
+    var listed = List<(Int, Int)>(), after = ""
+    loop {
+      page = json.parse(admin().get("{path}?limit={limit}&after={after}").body)
+      for row in page.at("items").items() {
+        listed.push((row.at("product_id").int(), row.at("warehouse_id").int()))
+      }
+
+      after = page.at("next").opt_text() else break
+    }
+
+    expect listed == [(anvil, east), (anvil, west), (pillow, east), (pillow, west)]
+    for cursor in ["1", "1-", "1-x", "1-2-3"] {
+      expect admin().get("{path}?after={cursor}").status() == 400
+    }
   })
 }
 
