@@ -95,6 +95,8 @@ type Slip =
   | final_after_reopening
   | bill_on_closed_shipment
   | bill_deleted_from_closed_shipment
+  | line_moved_to_closed_shipment
+  | bill_on_closed_line_by_another_shipment
   | closed_line_changed
   | closed_shipment_deleted
   | billed_line_changed
@@ -122,6 +124,11 @@ fn make(edit tx: db.Tx, slip: Slip) {
     :final_after_reopening => tx.execute("update shipment set is_closed = false where id = 3")
     :bill_on_closed_shipment => add_bill(edit tx, 3, 0)
     :bill_deleted_from_closed_shipment => tx.execute("delete from bill where id = 3")
+    :bill_on_closed_line_by_another_shipment => {
+      tx.execute("insert into bill values (8, 'freight', 'weight', 5, 'V', 'R-8', false)")
+      tx.execute("insert into share values (8, 4, 5, 5)")
+    }
+    :line_moved_to_closed_shipment => tx.execute("update line set shipment_id = 5 where id = 4")
     :closed_line_changed => tx.execute("update line set weight_grams = 2 where id = 5")
     :closed_shipment_deleted => {
       tx.execute("delete from movement where line_id = 5")
