@@ -1,3 +1,4 @@
+import error
 import keys
 import sql
 import server/scenarios
@@ -156,6 +157,32 @@ test "the database refuses a write that breaks a shipment's rules, whoever sends
         tx.execute("update posting set current_cents = 130 where movement_id = 2")
         tx.execute("update line set weight_grams = 2 where id = 4")
       })
+    }
+  })
+}
+
+// Each shipment has one line, with the same id.
+fn move(edit tx: db.Tx, column: Str, from: Int, to: Int) {
+  match column {
+    "line's shipment" => tx.must_change("update line set shipment_id = {to} where id = {from}")
+    "share's shipment" =>
+      tx.must_change("update share set shipment_id = {to} where line_id = {from}")
+    "share's line" => tx.must_change("update share set line_id = {to} where line_id = {from}")
+    else =>
+      tx.must_change("update share set line_id = {to}, shipment_id = {to} where line_id = {from}")
+  }
+}
+
+test "no line or share can be moved to another shipment and leave its costs behind" {
+  column = each("line's shipment", "share's shipment", "share's line", "both of a share's")
+  with_shipments(() => {
+    with db.Pool = db.new_pool(), db.Db = test_db.of_scene() {
+      for from in 1..=5 {
+        for to in 1..=5 {
+          if from == to { continue }
+          expect db.transaction(tx => move(edit tx, column, from, to)) fails error.Error { .. }
+        }
+      }
     }
   })
 }
