@@ -167,6 +167,23 @@ pub Migrations is db.Schema {
     // A change to a bill's own row wouldn't have its shipments checked.
     db_rules.on_update("bill_is_fixed", "bill", "false"),
     db.step("compare_invoices_by_name_key", compare_invoices_by_name_key),
+
+    // A shipment's checks find its lines and shares by their shipment_id, so that has to be right.
+    db_rules.on_update("line_stays_in_shipment", "line", "new.shipment_id = old.shipment_id"),
+    db_rules.on_update("share_stays_in_shipment", "share", "new.shipment_id = old.shipment_id"),
+    db.step(
+      "index_line_in_shipment",
+      "create unique index concurrently if not exists line_in_shipment on line (shipment_id, id)",
+    ),
+    db.step("drop_line_by_shipment", "drop index concurrently if exists line_by_shipment"),
+    db.step(
+      "tie_share_to_its_lines_shipment",
+      """
+        alter table share
+          drop constraint share_line_id_fkey,
+          add foreign key (shipment_id, line_id) references line (shipment_id, id) not valid
+        """,
+    ),
   ]
 }
 
