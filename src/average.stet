@@ -373,7 +373,14 @@ pub fn Stock.apply(edit self, movement: Movement) -> Cost {
       and (before.at(from).pooled.is_final or not result.is_final)
   }
 
-  // It's always final if all of the stock's costs are.
+  // A sale isn't final while its rounding depends on a cost that isn't, in any warehouse.
+  claim if succeeds and route is :sale(_) and result.is_final {
+    @holdings.all((_, holding) => holding.is_final())
+      or (before.estimated - @estimated == result.estimated * parts_per_cent
+        and before.current - @current == result.current * parts_per_cent)
+  }
+
+  // What leaves is always final if all of the stock's costs are.
   claim if succeeds and route.source() is not none and every id: Int { before.at(id).is_final() } {
     result.is_final
   }
