@@ -4,7 +4,8 @@
 - **Which estimate does a real bill replace?** The one of the same kind (freight, insurance or
   handling) on each shipment that it covers. Nobody has to name the estimate, so nobody can forget
   to. If a shipment expects two freight bills, the first replaces the whole freight estimate, and the
-  second is added when it comes.
+  second is added when it comes. Until then its margins look too good, it awaits no bill, and it can be
+  closed. Should a bill be able to say that it's only part of what was estimated?
 - **When is a margin final?** The service can't know that no more bills will come, so a bookkeeper
   closes each shipment. A sale's margin is final once every shipment in its average is closed. If its
   cost has to be rounded, it also waits for the shipments behind that product's stock in the other
@@ -13,7 +14,10 @@
 - **What is the estimated margin?** The margin on the goods' value and the estimates alone, whenever
   those were entered. It stays as it is when real bills come, so that the two can be compared.
 - **In what order does the average run?** By date, and within a day in the order of logging. So an
-  entry that's dated in the past, or corrected, changes the cost of later sales, even final ones.
+  entry that's dated in the past, or corrected, changes the cost of later sales, even final ones. A
+  seller's backdated sale can turn a final profit into a loss. Should past months be locked?
+- **Should a product's final margin wait for all of its sales?** It does, unless the report asks for
+  `?is_final=true`, which adds up just the final ones. The alternative is to leave such a product out.
 - **Who logs transfers and sales?** Receivers log transfers, and a role of sellers logs sales.
 
 ## Rules that must always hold
