@@ -73,6 +73,9 @@ SHAPES = [
     {"catalog": 250, "stocked": 250, "warehouses": 40, "sales": 40},
 ]
 
+tables = sql("select relname from pg_stat_user_tables")
+assert not tables, "this wipes its database, so it needs an empty one"
+
 for shape in SHAPES:
     print(shape, flush=True)
     movements = keep_books(**shape)
