@@ -11,14 +11,8 @@
   cost has to be rounded, it also waits for the shipments behind that product's stock in the other
   warehouses at the time, since their bills could still move it by a cent. Would you rather have it
   final sooner, and let it move by that cent?
-- **What is the estimated margin?** The margin on the goods' value and the estimates alone, whenever
-  those were entered. It stays as it is when real bills come, so that the two can be compared.
-- **In what order does the average run?** By date, and within a day in the order of logging. So an
-  entry that's dated in the past, or corrected, changes the cost of later sales, even final ones. A
-  seller's backdated sale can turn a final profit into a loss. Should past months be locked?
 - **Should a product's final margin wait for all of its sales?** It does, unless the report asks for
   `?is_final=true`, which adds up just the final ones. The alternative is to leave such a product out.
-- **Who logs transfers and sales?** Receivers log transfers, and a role of sellers logs sales.
 
 ## Rules that must always hold
 1. The shares of a bill add up to that bill exactly, in cents.
@@ -32,10 +26,16 @@
 
 ## Other rules
 - There's one importer and one currency. There are no returns, write-offs, credit notes or duties.
+- Receivers log transfers, and a role of sellers logs sales.
+- The average runs by date, and within a day in the order of logging. So an entry that's dated in the
+  past, or corrected, changes the cost of later sales, even final ones. Past months aren't locked.
+- The estimated margin is on the goods' value and the estimates alone, whenever those were entered. It
+  stays as it is when real bills come, so that the two can be compared.
+- The database needn't check transfers' and sales' postings, or notice a posting that's edited by hand.
 - A bill's spare cents go to the lines that lost the most by rounding down, the earliest first.
 - A product's stock is rounded down to cents as a whole, over all of its warehouses. So a spare cent
   goes with the units that are sold, and a transfer never changes the total. Costs are kept to 18
-  places of a cent, so stock that's worth exactly a whole number of cents can be shown as one less.
+  places of a cent, so stock that's worth exactly 100 cents may show as 99, with the cent in sales.
 - In a list of stock, a product's spare cents go to the warehouses that lost the most by rounding
   down, the earliest first. So a warehouse's figure, even a final one, can move by a cent with another's.
 - Books that were kept in whole cents are costed afresh when this build first starts, which can move
