@@ -60,6 +60,23 @@ test "a product's margin adds up the sales that are asked for" {
   })
 }
 
+test "a product that's losing money doesn't show the profit of its final sales alone" {
+  with_catalog(() => {
+    expect close(receive("S-1", [anvils], day: 1)).status() == 204
+    first = added(sell(10, 1450, day: 2))
+    _ = receive("S-2", [Goods { ..anvils, value_cents: 10_000 }], day: 3)
+    _ = added(sell(10, 1000, day: 4))
+    expect admin().get("/margins/products?is_final=true").int_at("items.size") == 0
+
+    open = admin().get("/margins/products?is_final=false")
+    expect open.int_at("items.0.quantity") == 20 and first_margins(open) == "-8550 -8550 null"
+    early = admin().get("/margins/products?is_final=true&to=2027-01-02")
+    expect first_margins(early) == "450 450 450"
+    sales = admin().get("/margins/sales?is_final=true")
+    expect sales.int_at("items.size") == 1 and sales.int_at("items.0.id") == first
+  })
+}
+
 test "breaking even isn't a loss, and a loss that was estimated isn't unexpected" {
   even = Sold {
     quantity: 1,
