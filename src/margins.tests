@@ -77,6 +77,57 @@ test "a product that's losing money doesn't show the profit of its final sales a
   })
 }
 
+type Two = Int where 1 <= it <= 2  // A product, a warehouse or a day.
+data DrawnSale { product_id: Two, from: Two, day: Two, revenue_cents: u8 }
+type DrawnSales = List<DrawnSale> where it.size <= 8
+
+data Listed is Json { product_id: Int, margins: format.Flat<Margins> }
+
+fn Listed.is_final(self) -> Bool { @margins.value.final_margin_cents is not none }
+
+fn listed(path: Str) -> List<Listed> {
+  json.parse(admin().get(path).body).at("items").decode<List<Listed>>()
+}
+
+fn expect_filters_to_pick_whole_rows(path: Str) {
+  rows = listed(path)
+  for is_final in [true, false] {
+    picked = rows.filter(row => row.is_final() == is_final)
+    expect listed("{path}&is_final={is_final}") == picked
+    for is_loss in [true, false] {
+      expect listed("{path}&is_final={is_final}&is_loss={is_loss}")
+        == picked.filter(row => row.margins.value.is_loss == is_loss)
+    }
+  }
+}
+
+test "asking for is_final picks rows, and never changes their figures" (drawn: DrawnSales) {
+  set_time_limit(2m)
+  with_catalog(() => {
+    // Only the sales in the east on the first day are final.
+    expect close(receive("S-1", [anvils, pillows])).status() == 204
+    _ = receive("S-2", [anvils, pillows], day: 2)
+    _ = receive("S-3", [anvils, pillows], to: west)
+    for sale in drawn {
+      _ = added(sell(1, sale.revenue_cents, sale.from, sale.day, sale.product_id))
+    }
+
+    for query in ["", "product_id=2", "warehouse_id=1", "from=2027-01-02", "to=2027-01-01"] {
+      (sales, products) = (listed("/margins/sales?{query}"), listed("/margins/products?{query}"))
+      by_product = sales.group_by(sale => sale.product_id)
+      expect products.size == by_product.size
+      for row in products {
+        own = by_product[row.product_id]
+        expect row.margins.value.margin_cents == own.sum(sale => sale.margins.value.margin_cents)
+        expect row.is_final() == own.all(sale => sale.is_final())
+      }
+
+      expect_filters_to_pick_whole_rows("/margins/sales?{query}")
+      expect_filters_to_pick_whole_rows("/margins/products?{query}")
+    }
+  })
+}
+
 test "breaking even isn't a loss, and a loss that was estimated isn't unexpected" {
   even = Sold {
     quantity: 1,
