@@ -11,8 +11,6 @@
   cost has to be rounded, it also waits for the shipments behind that product's stock in the other
   warehouses at the time, since their bills could still move it by a cent. Would you rather have it
   final sooner, and let it move by that cent?
-- **Should a product's final margin wait for all of its sales?** It does, unless the report asks for
-  `?is_final=true`, which adds up just the final ones. The alternative is to leave such a product out.
 
 ## Rules that must always hold
 1. The shares of a bill add up to that bill exactly, in cents.
@@ -23,6 +21,7 @@
 6. A margin isn't called final until every shipment behind it has had all of its bills.
 7. Apart from admins, only managers see margins, and only bookkeepers change bills. So a seller learns
    nothing of costs, and a bookkeeper or a receiver nothing of revenue.
+8. Asking for `is_final` never changes the figures in a product's row.
 
 ## Other rules
 - There's one importer and one currency. There are no returns, write-offs, credit notes or duties.

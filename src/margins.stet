@@ -60,7 +60,8 @@ fn Sold.margins(self) -> Margins {
   }
 }
 
-// All but `is_loss` choose which sales are counted. `from` and `to` are both included.
+// The first four choose which sales are counted, and `from` and `to` are both included. The last
+// two choose among a report's rows.
 data Filter is http.Query {
   product_id: Int? = none,
   warehouse_id: Int? = none,
@@ -86,7 +87,6 @@ fn chosen_sales(filter: Filter) -> sql.Rows<Sale> {
   if filter.warehouse_id is some(id) { rows = rows.where("warehouse_id = {id}") }
   if filter.from is some(day) { rows = rows.where("sold_on >= {day}") }
   if filter.to is some(day) { rows = rows.where("sold_on <= {day}") }
-  if filter.is_final is some(is_final) { rows = rows.where("is_final = {is_final}") }
   rows
 }
 
@@ -100,6 +100,7 @@ data SaleMargins is Json {
 
 fn list_sales(_: Manager, filter: Filter, paging: Paging) -> Page<SaleMargins> {
   var rows = chosen_sales(filter)
+  if filter.is_final is some(is_final) { rows = rows.where("is_final = {is_final}") }
   if filter.is_loss is some(is_loss) {
     rows = rows.where("(cost_cents > revenue_cents) = {is_loss}")
   }
@@ -138,6 +139,7 @@ fn list_products(_: Manager, filter: Filter, paging: Paging) -> Page<ProductMarg
       from {chosen_sales(filter)} sale where sale.product_id between product.id and product.id
       having count(*) > 0) as total
     """
+  if filter.is_final is some(is_final) { rows = rows.where("is_final = {is_final}") }
   if filter.is_loss is some(is_loss) {
     rows = rows.where("(cost_cents > revenue_cents) = {is_loss}")
   }

@@ -49,7 +49,8 @@ test "a product's margin adds up the sales that are asked for" {
     _ = added(sell(1, 400, from: west, day: 12))
     for (query, margins) in [
       ("", "321 321 null"),
-      ("is_final=true", "21 21 21"),
+      ("is_final=false", "321 321 null"),
+      ("is_final=true&warehouse_id={east}", "21 21 21"),
       ("warehouse_id={west}", "300 300 null"),
       ("from=2027-01-11&to=2027-01-11", "20 20 20"),
     ] {

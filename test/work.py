@@ -65,6 +65,7 @@ LISTS = ["/products", "/shipments", "/transfers", "/sales", "/bills", "/bills/1/
          "/stock/costs", "/margins/sales", "/margins/products"]
 OTHER_READS = ["/shipments/1", "/shipments/1/costs", "/bills/1", "/stock/costs?on=2020-01-02",
                "/margins/sales?is_final=true", "/margins/products?is_loss=true",
+               "/margins/products?is_final=true", "/margins/products?is_final=false",
                "/margins/products?warehouse_id=1&from=2020-01-03"]
 
 SHAPES = [
