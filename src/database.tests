@@ -39,6 +39,35 @@ test "books that were kept in whole cents are put right before the server answer
   })
 }
 
+// As an older build wrote them. Each warehouse has sold one of its three units, and only West's
+// shipment is closed, but West's sale waits for East's. The block makes it all one transaction.
+const sale_that_waited: Sql = """
+  do $$ begin
+  insert into warehouse (name) values ('East'), ('West');
+  insert into product (sku, name) values ('A', 'Anvil');
+  insert into shipment values (1, 'S-1', 1, '2027-01-01'), (2, 'S-2', 2, '2027-01-01');
+  insert into line values (1, 1, 1, 3, 100, 1, 1), (2, 2, 1, 3, 100, 1, 1);
+  insert into movement values
+    (1, 1, '2027-01-01', 3, null, 1, 1, null), (2, 1, '2027-01-01', 3, null, 2, 2, null),
+    (3, 1, '2027-01-02', 1, 1, null, null, 50), (4, 1, '2027-01-02', 1, 2, null, null, 50);
+  insert into posting values
+    (1, 1, 1, '2027-01-01', 100, 100, false, 3, 3, 100, 100, false, 0, 0),
+    (2, 2, 1, '2027-01-01', 100, 100, true, 3, 3, 100, 100, true, 0, 0),
+    (3, 1, 1, '2027-01-02', 34, 34, false, 2, 3, 100, 100, false, 0, 0),
+    (4, 2, 1, '2027-01-02', 33, 33, false, 2, 3, 100, 100, true, 0, 0);
+  update shipment set is_closed = true where id = 2;
+  end $$
+  """
+
+test "a sale that waited for another warehouse is final after an upgrade, with no write" {
+  test_db.run(main.main, Migrations.steps[..24], inserts: [sale_that_waited], () => {
+    sales = admin().get("/margins/sales")
+    expect sales.int_at("items.0.margin_cents") == 16
+    expect sales.json_at("items.0.final_margin_cents") == "null"
+    expect sales.json_at("items.1.final_margin_cents") == "17"
+  })
+}
+
 const invoice_entered_twice: Sql = """
   insert into warehouse (name) values ('East');
   insert into product (sku, name) values ('A', 'Anvil');

@@ -61,6 +61,32 @@ test "a product's margin adds up the sales that are asked for" {
   })
 }
 
+fn west_margins_on(day: Int) -> Text {
+  first_margins(admin().get("/margins/sales?warehouse_id={west}&from={scene.january(day)}"))
+}
+
+test "a sale waits for the shipments in its own average, and for no others" {
+  with_catalog(() => {
+    goods = [Goods { quantity: 3, value_cents: 100 }]
+    eastern = receive("S-1", goods)
+    expect close(receive("S-2", goods, to: west)).status() == 204
+    _ = added(sell(1, 50, day: 2))
+    _ = added(sell(1, 50, from: west, day: 2))
+    expect first_margins(admin().get("/margins/sales")) == "16 16 null"
+    expect west_margins_on(2) == "17 17 17"
+
+    _ = added(attach(Bill { amount_cents: 2, shipment_ids: [eastern] }))
+    expect west_margins_on(2) == "17 16 16"
+
+    // A transfer brings the open shipment into the west's average.
+    _ = added(transfer(1, east, west, day: 3))
+    _ = added(sell(1, 50, from: west, day: 4))
+    expect west_margins_on(4) == "17 17 null" and west_margins_on(2) == "17 16 16"
+    expect close(eastern).status() == 204
+    expect west_margins_on(4) == "17 17 17" and west_margins_on(2) == "17 16 16"
+  })
+}
+
 test "a product that's losing money doesn't show the profit of its final sales alone" {
   with_catalog(() => {
     expect close(receive("S-1", [anvils], day: 1)).status() == 204
