@@ -367,10 +367,10 @@ pub fn Stock.apply(edit self, movement: Movement) -> Cost {
 
   claim if succeeds and route is :receipt(_, cost) { result == cost }
 
-  // Units leave at their own warehouse's average, and their cost isn't final unless that is.
+  // Units leave at their own warehouse's average, and their cost is final exactly if that is.
   claim if succeeds and route.source() is some(from) {
     is_at_average(result, movement.quantity, before.at(from))
-      and (before.at(from).pooled.is_final or not result.is_final)
+      and result.is_final == before.at(from).pooled.is_final
   }
 
   // A sale isn't final while its rounding depends on a cost that isn't, in any warehouse.

@@ -300,15 +300,7 @@ fn Books.expect_sale(self, steps: [Step], sales: Map<Int, Row>) {
     expect gap.floor() >= 0 and step.is_under_a_cent(gap)
   }
 
-  is_final = row.final_margin_cents is not none
-  is_whole = Column.all.all(column => step.moved.by(column).is_whole())
-  if not @closed.has_all(step.moved.sources) {
-    expect not is_final
-  } else if @closed.has_all(left.sources) {
-    expect is_final
-  } else {
-    expect is_final == is_whole or (step.is_inexact and not is_final)
-  }
+  expect (row.final_margin_cents is not none) == @closed.has_all(step.moved.sources)
 }
 
 // `rows` are the product's stock after `steps`.

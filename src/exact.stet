@@ -49,6 +49,25 @@ spec fn own_rate(history: [Movement], id: Int, view: View) -> Rate {
   blend(held, units_after(earlier, id), arriving, last.quantity)
 }
 
+// The costs of the receipts that are in a warehouse's average, including those that came by
+// transfer. A warehouse that has been emptied starts afresh with its next arrival.
+spec fn receipts_in(history: [Movement], id: Int) -> [Cost] {
+  last = history.last() else return []
+  earlier = history[..history.size - 1]
+  held = receipts_in(earlier, id)
+  arriving: [Cost] = match last.route {
+    :receipt(to, cost) if to == id => [cost]
+    :transfer(from, to) if to == id => receipts_in(earlier, from)
+    else => return held
+  }
+
+  if units_after(earlier, id) > 0 { held + arriving } else { arriving }
+}
+
+spec fn is_all_closed(history: [Movement], id: Int) -> Bool {
+  receipts_in(history, id).all(cost => cost.is_final)
+}
+
 // Do these units cost `parts` at this rate, give or take `margin` parts for each?
 spec fn is_near(parts: Int, units: Int, rate: Rate, margin: Int) -> Bool {
   opaque
@@ -57,11 +76,14 @@ spec fn is_near(parts: Int, units: Int, rate: Rate, margin: Int) -> Bool {
 }
 
 // The warehouse holds just the units that the history leaves it. Its average is their own cost, to
-// within one part in 10^18 of a cent for each movement.
+// within one part in 10^18 of a cent for each movement, and is final exactly if all of its receipts
+// are.
 pub spec fn Holding.follows(self, history: [Movement], id: Int) -> Bool {
-  @quantity == units_after(history, id) and every view: View {
-    is_near(@pooled.by(view), @pooled_quantity, own_rate(history, id, view), history.size)
-  }
+  @quantity == units_after(history, id)
+    and @pooled.is_final == is_all_closed(history, id)
+    and every view: View {
+      is_near(@pooled.by(view), @pooled_quantity, own_rate(history, id, view), history.size)
+    }
 }
 
 pub spec fn Stock.follows(self, history: [Movement]) -> Bool {
@@ -165,6 +187,22 @@ proof fn average_follows(
   }
 }
 
+proof fn finality_follows(
+  before: Stock,
+  after: Stock,
+  history: [Movement],
+  movement: Movement,
+  id: Int,
+) {
+  require before.follows(history) and has_moved(before, after, movement)
+  claim after.at(id).pooled.is_final == is_all_closed(history + [movement], id)
+
+  prove (history + [movement])[..history.size] == history
+  prove before.at(id).follows(history, id)
+
+  if movement.route is :transfer(from, _) { prove before.at(from).follows(history, from) }
+}
+
 pub proof fn movement_follows(
   before: Stock,
   after: Stock,
@@ -176,6 +214,7 @@ pub proof fn movement_follows(
 
   if before.follows(history) {
     prove every id: Int { after.at(id).follows(history + [movement], id) } by {
+      finality_follows(before, after, history, movement, id)
       average_follows(before, after, history, movement, id, :estimated)
       average_follows(before, after, history, movement, id, :current)
     }

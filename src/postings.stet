@@ -75,7 +75,7 @@ spec fn Posting.is_for(self, place: Place, warehouse_id: Int) -> Bool {
 }
 
 spec fn Posting.is_outflow(self, quantity: Int) -> Bool {
-  is_at_average(@cost(), quantity, @held.holding()) and (@held.pooled_is_final or not @is_final)
+  is_at_average(@cost(), quantity, @held.holding()) and @is_final == @held.pooled_is_final
 }
 
 // A movement has one posting for each warehouse that it touches. A receipt's has its line's cost,
