@@ -6,11 +6,6 @@
   to. If a shipment expects two freight bills, the first replaces the whole freight estimate, and the
   second is added when it comes. Until then its margins look too good, it awaits no bill, and it can be
   closed. Should a bill be able to say that it's only part of what was estimated?
-- **When is a margin final?** The service can't know that no more bills will come, so a bookkeeper
-  closes each shipment. A sale's margin is final once every shipment in its average is closed. If its
-  cost has to be rounded, it also waits for the shipments behind that product's stock in the other
-  warehouses at the time, since their bills could still move it by a cent. Would you rather have it
-  final sooner, and let it move by that cent?
 
 ## Rules that must always hold
 1. The shares of a bill add up to that bill exactly, in cents.
@@ -18,7 +13,8 @@
 3. Cost belonging to units already sold is never loaded onto the units that remain.
 4. No cent is lost or made up: what the goods and their bills cost is all in stock or in sales.
 5. No warehouse gives out more units than it holds, on any day.
-6. A margin isn't called final until every shipment behind it has had all of its bills.
+6. A sale is final exactly when every shipment in its own warehouse's average is closed, including those
+   that came by transfer. While they stay closed, no bills move its cost by more than one cent in all.
 7. Apart from admins, only managers see margins, and only bookkeepers change bills. So a seller learns
    nothing of costs, and a bookkeeper or a receiver nothing of revenue.
 8. Asking for `is_final` never changes the figures in a product's row.
@@ -28,6 +24,7 @@
 - Receivers log transfers, and a role of sellers logs sales.
 - The average runs by date, and within a day in the order of logging. So an entry that's dated in the
   past, or corrected, changes the cost of later sales, even final ones. Past months aren't locked.
+- A warehouse that has run out of a product starts a new average, which has none of the old shipments.
 - The estimated margin is on the goods' value and the estimates alone, whenever those were entered. It
   stays as it is when real bills come, so that the two can be compared.
 - The database needn't check transfers' and sales' postings, or notice a posting that's edited by hand.

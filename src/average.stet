@@ -248,21 +248,28 @@ fn fall_in_cents(left: Parts, gone: Parts) -> Amount {
 }
 
 // Which way a sale's cost is rounded depends on the rest of the product's stock, wherever that is.
-// So unless there's nothing to round, it's final only once all of that is.
+// Whether it's final depends only on its own warehouse's average.
 fn Stock.sale_cost(self, gone: FineCost) -> Cost {
-  is_whole = gone.estimated % parts_per_cent == 0 and gone.current % parts_per_cent == 0
   Cost {
     estimated: fall_in_cents(@estimated, gone.estimated),
     current: fall_in_cents(@current, gone.current),
-    is_final: gone.is_final and (is_whole or @holdings.all((_, holding) => holding.is_final())),
+    is_final: gone.is_final,
   }
 }
 
-// Later bills can change only the holdings that aren't final. However they do, a sale that was
-// final is rounded as it was.
-pub proof fn final_sale_is_rounded_for_good(now: Stock, later: Stock, gone: FineCost) {
+spec fn is_within_a_cent(a: Cost, b: Cost) -> Bool {
+  -1 <= a.estimated - b.estimated <= 1
+    and -1 <= a.current - b.current <= 1
+    and a.is_final == b.is_final
+}
+
+// Later bills can change only the holdings that aren't final. However they do, a sale's rounding
+// moves by at most a cent. It doesn't move at all if there's nothing to round, or all holdings are
+// final.
+pub proof fn rounding_moves_a_cent_at_most(now: Stock, later: Stock, gone: FineCost) {
   spec held = now.holdings.values()
   spec changed = later.holdings.values()
+  spec is_whole = gone.estimated % parts_per_cent == 0 and gone.current % parts_per_cent == 0
 
   require held.size == changed.size
   require every i in 0..held.size {
@@ -273,7 +280,10 @@ pub proof fn final_sale_is_rounded_for_good(now: Stock, later: Stock, gone: Fine
     }
   }
 
-  claim if now.sale_cost(gone).is_final { later.sale_cost(gone) == now.sale_cost(gone) }
+  claim is_within_a_cent(later.sale_cost(gone), now.sale_cost(gone))
+  claim if is_whole or held.all(holding => holding.is_final()) {
+    later.sale_cost(gone) == now.sale_cost(gone)
+  }
 }
 
 // How a movement changes the cost of all the stock, if the units that moved cost `cents`.
@@ -373,16 +383,13 @@ pub fn Stock.apply(edit self, movement: Movement) -> Cost {
       and result.is_final == before.at(from).pooled.is_final
   }
 
-  // A sale isn't final while its rounding depends on a cost that isn't, in any warehouse.
-  claim if succeeds and route is :sale(_) and result.is_final {
-    @holdings.all((_, holding) => holding.is_final())
-      or (before.estimated - @estimated == result.estimated * parts_per_cent
-        and before.current - @current == result.current * parts_per_cent)
-  }
-
-  // What leaves is always final if all of the stock's costs are.
-  claim if succeeds and route.source() is not none and every id: Int { before.at(id).is_final() } {
-    result.is_final
+  // A sale is rounded by `sale_cost`, so what's proved of that holds for every sale.
+  claim if succeeds and route is :sale(_) {
+    result == @sale_cost(FineCost {
+      estimated: before.estimated - @estimated,
+      current: before.current - @current,
+      is_final: result.is_final,
+    })
   }
 
   match movement.route {

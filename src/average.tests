@@ -98,12 +98,12 @@ test "many warehouses' fractions add up, though their sum doesn't fit in an Int"
   expect stock.listed() == List.filled(99, 1) + [0]
 }
 
-test "a sale that has to be rounded waits for the product's other warehouses" {
+test "a sale doesn't wait for the product's other warehouses, even if it has to be rounded" {
   var stock = Stock {}
   stock.receive(6, closed(200))
   stock.receive(2, cents(5), to: west)
   expect stock.sell(3) == closed(100)
-  expect stock.sell(1) == cents(34)
+  expect stock.sell(1) == closed(34)
   _ = stock.sell(2, from: west)
   expect stock.sell(1) == closed(33)
 }

@@ -39,16 +39,16 @@ data Lot {
   estimated: Fraction = whole(0),
   cost: Fraction = whole(0),
   sources: Set<Int> = Set(),
+
+  // The server keeps 18 places of a cent, so it can be a hair out once a cost has needed more.
+  is_inexact: Bool = false,
 }
 
 fn Lot.part(self, quantity: Int) -> Lot {
   if quantity == 0 { return Lot {} }
-  Lot {
-    quantity,
-    estimated: @estimated.times(quantity, @quantity),
-    cost: @cost.times(quantity, @quantity),
-    sources: @sources,
-  }
+  (estimated, cost) = (@estimated.times(quantity, @quantity), @cost.times(quantity, @quantity))
+  fits = [estimated, cost].all(cents => cents.times(10.pow(18), 1).is_whole())
+  Lot { quantity, estimated, cost, sources: @sources, is_inexact: @is_inexact or not fits }
 }
 
 fn Lot.plus(self, other: Lot) -> Lot {
@@ -57,6 +57,7 @@ fn Lot.plus(self, other: Lot) -> Lot {
     estimated: @estimated.plus(other.estimated),
     cost: @cost.plus(other.cost),
     sources: @sources.union(other.sources),
+    is_inexact: @is_inexact or other.is_inexact,
   }
 }
 
@@ -136,9 +137,7 @@ fn Books.steps(self, product: Int) -> List<Step>? {
       stock[entry.to] = (stock.get(entry.to) else Lot {}).plus(moved)
     }
 
-    // The server keeps 18 places of a cent, so it can be a hair out once a cost has needed more.
-    is_inexact =
-      is_inexact or Column.all.any(column => not moved.by(column).times(10.pow(18), 1).is_whole())
+    is_inexact = is_inexact or moved.is_inexact
     steps.push(Step { entry, moved, stock, is_inexact })
   }
 
@@ -155,6 +154,8 @@ fn Books.settle(edit self, take wanted: Books, is_allowed: Bool, reply: Reply) {
 fn id_of(reply: Reply) -> Int {
   if reply.status() == 201 { reply.int_at("id") } else { 0 }
 }
+
+const revenue_cents = 20_000  // Of each sale.
 
 fn Books.act(edit self, action: Action, serial: Int) {
   var wanted = copy self
@@ -203,7 +204,7 @@ fn Books.act(edit self, action: Action, serial: Int) {
       @settle(wanted, true, reply)
     }
     :sell(product_id, from, day, quantity) => {
-      reply = scene.sell(quantity, 20_000, from, day, product_id)
+      reply = scene.sell(quantity, revenue_cents, from, day, product_id)
       goods = Goods { product_id, quantity, value_cents: 0 }
       wanted.entries.push(Entry { id: id_of(reply), day, from, to: 0, goods })
       @settle(wanted, true, reply)
@@ -356,6 +357,28 @@ fn Books.expect_same_shares(self, bill: Bill) {
   expect Map.of(report("/bills/{bill.id}/shares"), row => (row.line_id, row.cents)) == @shares(bill)
 }
 
+// A final sale at one time, as the server and the model had it.
+data Final { row: Row, step: Step }
+
+fn Books.final_sales(self) -> Map<Int, Final> {
+  steps = [1, 2].flat_map(product => @steps(product) else panic("no warehouse is short"))
+  sales = Map.of(steps.filter(step => step.entry.to == 0), step => (step.entry.id, step))
+  Map.of(
+    report("/margins/sales?is_final=true"),
+    row => (row.id, Final { row, step: sales[row.id] }),
+  )
+}
+
+// Its cost may have moved by a cent, but only if it's rounded, with stock whose cost has changed.
+fn Final.expect_kept(self, was: Final) {
+  expect @row.final_margin_cents == revenue_cents - @row.cost_cents
+  for column in Column.all {
+    is_rounded = @step.moved.is_inexact or not @step.moved.by(column).is_whole()
+    may_move = is_rounded and @step.total().by(column) != was.step.total().by(column)
+    expect (@row.by(column) - was.row.by(column)).abs() <= if may_move { 1 } else { 0 }
+  }
+}
+
 // With these first, few of the generated actions are refused for want of something to act on.
 const opening: List<Action> = [
   :receive(1, 1, 7, 3),
@@ -369,17 +392,16 @@ const opening: List<Action> = [
 fn check(actions: [Action]) {
   with_catalog(() => {
     _ = scene.added(admin().post("/warehouses", `{"name":"North"}`))
-    var books = Books {}
+    var books = Books {}, finals = List<Final>()
     for serial, action in opening + actions {
-      finals = report("/margins/sales?is_final=true")
       books.act(action, serial)
       if serial >= opening.size - 1 { books.expect_same() }
 
-      // No bill changes a margin that was final, and nor does closing another shipment.
-      if action is :bill(..) | :delete_bill(_) | :set_closed(_, true) {
-        still = report("/margins/sales?is_final=true")
-        expect finals.all(row => still.has(row))
-      }
+      // Through any run of bills and closings, a final sale is held to each cost that it has had.
+      if action is not (:bill(..) | :delete_bill(_) | :set_closed(_, true)) { finals.clear() }
+      still = books.final_sales()
+      for was in finals { still[was.row.id].expect_kept(was) }
+      finals.extend(still.values())
     }
 
     for day in 1..4 { books.expect_same(day) }

@@ -184,6 +184,16 @@ pub Migrations is db.Schema {
           add foreign key (shipment_id, line_id) references line (shipment_id, id) not valid
         """,
     ),
+
+    // An older build would have these sales wait for other warehouses again.
+    db.step(
+      "recost_sales_that_waited",
+      """
+        insert into stale_product
+          select distinct product_id from posting where pooled_is_final and not is_final
+          on conflict do nothing
+        """,
+    ).block_rollback(),
   ]
 }
 

@@ -78,12 +78,30 @@ test "a sale waits for the shipments in its own average, and for no others" {
     _ = added(attach(Bill { amount_cents: 2, shipment_ids: [eastern] }))
     expect west_margins_on(2) == "17 16 16"
 
-    // A transfer brings the open shipment into the west's average.
+    // A transfer brings the open shipment into the west's average. As estimated, the next sale
+    // leaves stock worth exactly 100 cents, which shows as 99.
     _ = added(transfer(1, east, west, day: 3))
     _ = added(sell(1, 50, from: west, day: 4))
-    expect west_margins_on(4) == "17 17 null" and west_margins_on(2) == "17 16 16"
+    expect west_margins_on(4) == "16 17 null" and west_margins_on(2) == "17 16 16"
     expect close(eastern).status() == 204
-    expect west_margins_on(4) == "17 17 17" and west_margins_on(2) == "17 16 16"
+    expect west_margins_on(4) == "16 17 17" and west_margins_on(2) == "17 16 16"
+  })
+}
+
+test "many bills on another warehouse's shipment move a final sale by one cent in all" {
+  with_catalog(() => {
+    goods = [Goods { quantity: 7, value_cents: 102 }]
+    shipment_ids = [receive("S-1", goods)]
+    expect close(receive("S-2", goods, to: west)).status() == 204
+    _ = added(sell(1, 50, day: 2))
+    _ = added(sell(1, 50, from: west, day: 2))
+    var seen = Set<Text>()
+    for n in 0..14 {
+      _ = added(attach(Bill { amount_cents: 1000, reference: "F-{n}", shipment_ids }))
+      seen.add(west_margins_on(2))
+    }
+
+    expect seen.keys().sorted() == ["35 35 35", "35 36 36"]
   })
 }
 
