@@ -5,7 +5,7 @@
 // spare cent, and those would pile up in whichever didn't sell.
 import decimal
 
-part exact
+part exact, rebilled
 
 pub type Amount = Int where 0 <= it
 pub type Count = Int where 0 <= it
@@ -296,11 +296,16 @@ pub spec fn net_change(route: Route, cents: Int) -> Int {
 }
 
 // Is `cost` less than a cent from what that many units cost at the holding's average?
-pub spec fn is_at_average(cost: Cost, quantity: Int, holding: Holding) -> Bool {
+spec fn is_at_average(cost: Cost, quantity: Int, holding: Holding) -> Bool {
   cent = parts_per_cent
   whole = holding.pooled_quantity
   is_within(cent, cost.estimated * cent, holding.pooled.estimated, quantity, whole)
     and is_within(cent, cost.current * cent, holding.pooled.current, quantity, whole)
+}
+
+// Units leave at their own warehouse's average, and their cost is final exactly if that is.
+pub spec fn is_outflow(cost: Cost, quantity: Int, holding: Holding) -> Bool {
+  is_at_average(cost, quantity, holding) and cost.is_final == holding.pooled.is_final
 }
 
 proof fn rounding_stays_at_average(cost: Cost, fine: FineCost, quantity: Int, holding: Holding) {
@@ -377,10 +382,8 @@ pub fn Stock.apply(edit self, movement: Movement) -> Cost {
 
   claim if succeeds and route is :receipt(_, cost) { result == cost }
 
-  // Units leave at their own warehouse's average, and their cost is final exactly if that is.
   claim if succeeds and route.source() is some(from) {
-    is_at_average(result, movement.quantity, before.at(from))
-      and result.is_final == before.at(from).pooled.is_final
+    is_outflow(result, movement.quantity, before.at(from))
   }
 
   // A sale is rounded by `sale_cost`, so what's proved of that holds for every sale.

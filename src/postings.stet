@@ -3,8 +3,8 @@
 import sql { Row }
 import time { Date }
 import ./average {
-  Amount, Cost, Count, FineCost, Holding, Movement, Shortage, Stock, is_at_average, net_change,
-  parts_per_cent, units_after,
+  Amount, Cost, Count, FineCost, Holding, Movement, Shortage, Stock, net_change, parts_per_cent,
+  units_after,
 }
 
 // A product's movements are in order of their days, and then of their ids.
@@ -75,7 +75,7 @@ spec fn Posting.is_for(self, place: Place, warehouse_id: Int) -> Bool {
 }
 
 spec fn Posting.is_outflow(self, quantity: Int) -> Bool {
-  is_at_average(@cost(), quantity, @held.holding()) and @is_final == @held.pooled_is_final
+  average.is_outflow(@cost(), quantity, @held.holding())
 }
 
 // A movement has one posting for each warehouse that it touches. A receipt's has its line's cost,
