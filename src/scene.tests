@@ -131,6 +131,7 @@ pub fn sell(
 
 pub data Bill {
   is_estimate: Bool = false,
+  is_partial: Bool? = none,
   kind: Text = "freight",
   basis: Text = "weight",
   amount_cents: Int,

@@ -1,0 +1,78 @@
+// Real bills that say that more of their kind is to come.
+import keys
+import server/scenarios
+import ./scene { Bill, Goods, added, admin, attach, close, estimate, receive, sell, with_catalog }
+
+with scenarios, Keys, keys.KeyChecks = scene.secrets()
+
+const anvils = Goods { quantity: 10, value_cents: 1000 }
+
+fn partial(reference: Str, amount_cents: Int, shipment_ids: [Int]) -> Bill {
+  Bill { is_partial: true, reference, amount_cents, shipment_ids }
+}
+
+fn awaited(id: Int) -> Text {
+  admin().get("/shipments/{id}/costs").json_at("awaited_bills")
+}
+
+fn line_costs(id: Int) -> List<Int> {
+  costs = admin().get("/shipments/{id}/costs")
+  List.filled_by(costs.int_at("lines.size"), at => costs.int_at("lines.{at}.cost_cents"))
+}
+
+fn is_replaced(id: Int) -> Bool {
+  admin().get("/bills/{id}").json_at("shipments.0.is_replaced") == "true"
+}
+
+fn first_sale(field: Str) -> Int { admin().get("/margins/sales").int_at("items.0.{field}") }
+
+test "a small partial bill doesn't hide a loss, and its shipment waits for the rest" {
+  with_catalog(() => {
+    id = receive("S-1", [Goods { quantity: 100, value_cents: 1_000_000 }])
+    _ = added(estimate(500_000, [id]))
+    _ = added(sell(100, 1_400_000))
+    _ = added(attach(partial("P-1", 40_000, [id])))
+    expect first_sale("margin_cents") == -100_000 and awaited(id) == `["freight"]`
+    expect close(id).status() == 409
+
+    ocean = added(attach(Bill { amount_cents: 470_000, shipment_ids: [id] }))
+    expect awaited(id) == "[]" and close(id).status() == 204
+    expect first_sale("final_margin_cents") == -110_000
+    expect first_sale("estimated_margin_cents") == -100_000
+
+    expect admin().post("/shipments/{id}/reopen", "").status() == 204
+    expect admin().delete("/bills/{ocean}").status() == 204
+    expect first_sale("margin_cents") == -100_000 and awaited(id) == `["freight"]`
+
+    _ = added(attach(partial("P-2", 480_000, [id])))
+    expect first_sale("margin_cents") == -120_000 and close(id).status() == 409
+    _ = added(attach(Bill { amount_cents: 0, shipment_ids: [id] }))
+    expect close(id).status() == 204 and first_sale("final_margin_cents") == -120_000
+  })
+}
+
+test "partial bills are weighed against the estimate on the whole shipment, and not line by line" {
+  with_catalog(() => {
+    id = receive("S-1", [Goods { ..anvils, weight_grams: 3 }, Goods { ..anvils, volume_cm3: 3 }])
+    guess = added(estimate(400, [id]))
+    expect line_costs(id) == [1300, 1100]
+    _ = added(attach(Bill { ..partial("P-1", 200, [id]), basis: "volume" }))
+    expect line_costs(id) == [1300, 1100] and not is_replaced(guess)
+    _ = added(attach(Bill { ..partial("P-2", 200, [id]), basis: "volume" }))
+    expect line_costs(id) == [1100, 1300] and is_replaced(guess)
+  })
+}
+
+test "a partial bill is weighed on each of its shipments, which may still take an estimate" {
+  with_catalog(() => {
+    (first, second) = (receive("S-1", [anvils]), receive("S-2", [anvils]))
+    _ = added(estimate(500, [first]))
+    _ = added(attach(partial("P-1", 600, [first, second])))
+    expect line_costs(first) == [1500] and line_costs(second) == [1300]
+    expect awaited(first) == `["freight"]` and awaited(second) == `["freight"]`
+
+    expect attach(Bill { ..partial("E-1", 450, [second]), is_estimate: true }).status() == 400
+    _ = added(estimate(450, [second]))
+    expect line_costs(second) == [1450]
+  })
+}
