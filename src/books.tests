@@ -14,6 +14,7 @@ type Day = Int where 1 <= it <= 4
 type Few = Int where 1 <= it <= 7
 type Kind = freight | insurance | handling
 type Basis = weight | volume | value
+type Form = estimate | partial | ordinary
 
 // A Few that stands for an entry picks one of those that there are.
 type Action =
@@ -21,7 +22,7 @@ type Action =
   | correct(line: Few, quantity: Few, price: Few)
   | transfer(product: Two, from: Site, step: Two, day: Day, quantity: Few)
   | sell(product: Two, from: Site, day: Day, quantity: Few)
-  | bill(is_estimate: Bool, kind: Kind, basis: Basis, size: Few, first: Few, second: Few)
+  | bill(form: Form, kind: Kind, basis: Basis, size: Few, first: Few, second: Few)
   | delete_bill(Few)
   | delete_entry(Few)
   | set_closed(Few, Bool)
@@ -30,7 +31,7 @@ type Actions = List<Action> where it.size <= 16
 
 // Warehouse 0 is the outside world. Only a receipt has a shipment, and its id is its line's.
 data Entry { id: Int, day: Int, from: Int, to: Int, goods: Goods, shipment: Int = 0 }
-data Bill { id: Int, is_estimate: Bool, kind: Kind, basis: Basis, cents: Int, shipments: Set<Int> }
+data Bill { id: Int, form: Form, kind: Kind, basis: Basis, cents: Int, shipments: Set<Int> }
 data Books { entries: List<Entry> = [], bills: List<Bill> = [], closed: Set<Int> = Set() }
 
 // Some units, with the shipments that went into their cost.
@@ -68,10 +69,27 @@ fn Lot.by(self, column: Column) -> Fraction {
   if column == :cost_cents { @cost } else { @estimated }
 }
 
-fn Books.has_bill(self, shipment: Int, kind: Kind, is_estimate: Bool) -> Bool {
-  @bills.any(bill => {
-    bill.shipments.has(shipment) and bill.kind == kind and bill.is_estimate == is_estimate
+fn Books.bills_on(self, shipment: Int, kind: Kind, form: Form) -> List<Bill> {
+  @bills.filter(bill => bill.shipments.has(shipment) and bill.kind == kind and bill.form == form)
+}
+
+fn Books.has_bill(self, shipment: Int, kind: Kind, form: Form) -> Bool {
+  not @bills_on(shipment, kind, form).is_empty()
+}
+
+fn Books.awaited(self, shipment: Int) -> List<Kind> {
+  Kind.all.filter(kind => {
+    (@has_bill(shipment, kind, :estimate) or @has_bill(shipment, kind, :partial))
+      and not @has_bill(shipment, kind, :ordinary)
   })
+}
+
+fn Books.shipments(self) -> List<Int> {
+  Set.of(@entries.map(entry => entry.shipment).filter(id => id != 0)).keys()
+}
+
+fn Books.lines(self, shipment: Int) -> List<Entry> {
+  @entries.filter(entry => entry.shipment == shipment)
 }
 
 fn Books.may_change(self, shipment: Int) -> Bool {
@@ -99,12 +117,22 @@ fn Books.shares(self, bill: Bill) -> Map<Int, Int> {
   shares
 }
 
+fn Books.subtotal(self, shipment: Int, kind: Kind, form: Form) -> Int {
+  @bills_on(shipment, kind, form).sum(bill => @lines(shipment).sum(line => @shares(bill)[line.id]))
+}
+
+fn Books.counts_real_bills(self, shipment: Int, kind: Kind) -> Bool {
+  is_short = @subtotal(shipment, kind, :partial) < @subtotal(shipment, kind, :estimate)
+  @has_bill(shipment, kind, :ordinary) or (@has_bill(shipment, kind, :partial) and not is_short)
+}
+
 fn Books.landed(self, receipt: Entry) -> Lot {
   var estimated = receipt.goods.value_cents, cost = receipt.goods.value_cents
   for bill in @bills {
     share = @shares(bill).get(receipt.id) else continue
-    if bill.is_estimate { estimated += share }
-    if not (bill.is_estimate and @has_bill(receipt.shipment, bill.kind, false)) { cost += share }
+    is_real = bill.form != :estimate
+    if not is_real { estimated += share }
+    if is_real == @counts_real_bills(receipt.shipment, bill.kind) { cost += share }
   }
 
   Lot {
@@ -159,7 +187,7 @@ const revenue_cents = 20_000  // Of each sale.
 
 fn Books.act(edit self, action: Action, serial: Int) {
   var wanted = copy self
-  shipments = Set.of(@entries.map(entry => entry.shipment).filter(id => id != 0)).keys()
+  shipments = @shipments()
   match action {
     :receive(to, day, quantity, price) => {
       lines = [
@@ -209,11 +237,12 @@ fn Books.act(edit self, action: Action, serial: Int) {
       wanted.entries.push(Entry { id: id_of(reply), day, from, to: 0, goods })
       @settle(wanted, true, reply)
     }
-    :bill(is_estimate, kind, basis, size, first, second) => if not shipments.is_empty() {
+    :bill(form, kind, basis, size, first, second) => if not shipments.is_empty() {
       ids = Set.of([first, second].map(pick => shipments[pick % shipments.size]))
       cents = size * 9_973
       reply = scene.attach(scene.Bill {
-        is_estimate,
+        is_estimate: form == :estimate,
+        is_partial: if form == :partial { true } else { none },
         kind: kind.name,
         basis: basis.name,
         amount_cents: cents,
@@ -221,9 +250,9 @@ fn Books.act(edit self, action: Action, serial: Int) {
         shipment_ids: ids.keys(),
       })
 
-      wanted.bills.push(Bill { id: id_of(reply), is_estimate, kind, basis, cents, shipments: ids })
-      has_kind = ids.any(id => @has_bill(id, kind, true) or @has_bill(id, kind, false))
-      @settle(wanted, not @closed.has_any(ids) and not (is_estimate and has_kind), reply)
+      wanted.bills.push(Bill { id: id_of(reply), form, kind, basis, cents, shipments: ids })
+      has_kind = ids.any(id => @has_bill(id, kind, :estimate) or @has_bill(id, kind, :ordinary))
+      @settle(wanted, not @closed.has_any(ids) and not (form == :estimate and has_kind), reply)
     }
     :delete_bill(pick) => if not @bills.is_empty() {
       bill = wanted.bills.remove(pick % @bills.size)
@@ -249,8 +278,7 @@ fn Books.act(edit self, action: Action, serial: Int) {
     :set_closed(pick, is_closed) => if not shipments.is_empty() {
       id = shipments[pick % shipments.size]
       if is_closed { wanted.closed.add(id) } else { wanted.closed.retain(other => other != id) }
-      is_waiting =
-        Kind.all.any(kind => @has_bill(id, kind, true) and not @has_bill(id, kind, false))
+      is_waiting = not @awaited(id).is_empty()
       reply = admin().post("/shipments/{id}/{if is_closed { "close" } else { "reopen" }}", "")
       @settle(wanted, not (is_closed and is_waiting), reply)
     }
@@ -357,6 +385,32 @@ fn Books.expect_same_shares(self, bill: Bill) {
   expect Map.of(report("/bills/{bill.id}/shares"), row => (row.line_id, row.cents)) == @shares(bill)
 }
 
+data Costs is Json { awaited_bills: List<Kind>, lines: List<Row> }
+
+fn costs_of(shipment: Int) -> Costs {
+  json.decode<Costs>(admin().get("/shipments/{shipment}/costs").body)
+}
+
+fn total_cost_of(shipment: Int) -> Int { costs_of(shipment).lines.sum(line => line.cost_cents) }
+
+// Compares what each shipment costs and awaits, and where each estimate is replaced.
+fn Books.expect_same_billing(self) {
+  for id in @shipments() {
+    costs = costs_of(id)
+    expect Set.of(costs.awaited_bills) == Set.of(@awaited(id))
+    expect costs.lines.map(line => whole(line.cost_cents))
+      == @lines(id).map(line => @landed(line).cost)
+  }
+
+  for bill in @bills {
+    shown = admin().get("/bills/{bill.id}")
+    for at, id in bill.shipments.keys().sorted() {
+      is_replaced = bill.form == :estimate and @counts_real_bills(id, bill.kind)
+      expect shown.json_at("shipments.{at}.is_replaced") == "{is_replaced}"
+    }
+  }
+}
+
 // A final sale at one time, as the server and the model had it.
 data Final { row: Row, step: Step }
 
@@ -384,7 +438,7 @@ const opening: List<Action> = [
   :receive(1, 1, 7, 3),
   :receive(2, 2, 6, 5),
   :receive(3, 1, 7, 2),
-  :bill(true, :freight, :weight, 4, 1, 3),
+  :bill(:estimate, :freight, :weight, 4, 1, 3),
   :transfer(1, 1, 1, 2, 3),
   :sell(1, 2, 3, 4),
 ]
@@ -394,8 +448,14 @@ fn check(actions: [Action]) {
     _ = scene.added(admin().post("/warehouses", `{"name":"North"}`))
     var books = Books {}, finals = List<Final>()
     for serial, action in opening + actions {
+      // Whatever the model says, a partial bill lowers no shipment's total cost.
+      watched = if action is :bill(:partial, ..) { books.shipments() } else { [] }
+      totals = Map.of(watched, id => (id, total_cost_of(id)))
       books.act(action, serial)
+      expect totals.all((id, was) => total_cost_of(id) >= was)
+
       if serial >= opening.size - 1 { books.expect_same() }
+      if action is :bill(..) | :delete_bill(_) { books.expect_same_billing() }
 
       // Through any run of bills and closings, a final sale is held to each cost that it has had.
       if action is not (:bill(..) | :delete_bill(_) | :set_closed(_, true)) { finals.clear() }
@@ -414,20 +474,51 @@ test "the server agrees with the model, and accounts for every cent" (actions: A
   check(actions)
 }
 
+// These are all for freight, so that estimates, partial bills and ordinary ones often meet.
+type Billing =
+  | partial(Basis, size: Few, first: Few, second: Few)
+  | bill(Form, Basis, size: Few, shipment: Few)
+  | delete_bill(Few)
+  | set_closed(Few, Bool)
+
+type Billings = List<Billing> where it.size <= 12
+
+test "it agrees while one kind's bills come and go, in any order" (billings: Billings) {
+  set_time_limit(5m)
+  check(billings.map(billing => match billing {
+    :partial(basis, size, first, second) =>
+      Action.bill(:partial, :freight, basis, size, first, second)
+    :bill(form, basis, size, pick) => Action.bill(form, :freight, basis, size, pick, pick)
+    :delete_bill(pick) => Action.delete_bill(pick)
+    :set_closed(pick, is_closed) => Action.set_closed(pick, is_closed)
+  }))
+}
+
+// The first bill is under the estimate on each shipment, but over it on the second product's lines.
+test "it agrees when a backdated entry replays just one line of a partly billed shipment" {
+  check([
+    :bill(:partial, :freight, :volume, 1, 1, 3),
+    :sell(2, 3, 1, 2),
+    :bill(:partial, :freight, :volume, 2, 1, 1),
+    :sell(1, 3, 1, 2),
+    :delete_bill(1),
+  ])
+}
+
 // Generated actions seldom get this far, since a shipment has to be billed before it's closed.
 test "it agrees while bills come for one warehouse, after another's shipments have closed" {
   check([
     :correct(1, 6, 1),
-    :bill(false, :insurance, :volume, 1, 2, 2),
+    :bill(:ordinary, :insurance, :volume, 1, 2, 2),
     :set_closed(2, true),
     :sell(1, 3, 1, 2),
     :sell(2, 3, 3, 2),
     :sell(1, 1, 3, 1),
     :sell(1, 3, 4, 1),
-    :bill(false, :freight, :value, 5, 1, 3),
+    :bill(:ordinary, :freight, :value, 5, 1, 3),
     :set_closed(3, true),
     :transfer(1, 3, 1, 4, 1),
-    :bill(false, :handling, :volume, 2, 1, 1),
+    :bill(:ordinary, :handling, :volume, 2, 1, 1),
     :delete_bill(3),
     :set_closed(1, true),
   ])
