@@ -1,15 +1,12 @@
 # Notes
 
 ## Open questions about the spec
-- **Which estimate does a real bill replace?** The one of the same kind (freight, insurance or
-  handling) on each shipment that it covers. Nobody has to name the estimate, so nobody can forget
-  to. If a shipment expects two freight bills, the first replaces the whole freight estimate, and the
-  second is added when it comes. Until then its margins look too good, it awaits no bill, and it can be
-  closed. Should a bill be able to say that it's only part of what was estimated?
+None.
 
 ## Rules that must always hold
 1. The shares of a bill add up to that bill exactly, in cents.
-2. A real bill replaces its estimate, so the two are never both counted.
+2. An estimate and its real bills are never both counted, and a partial bill never lowers a shipment's
+   total cost.
 3. Cost belonging to units already sold is never loaded onto the units that remain.
 4. No cent is lost or made up: what the goods and their bills cost is all in stock or in sales.
 5. No warehouse gives out more units than it holds, on any day.
@@ -36,15 +33,19 @@
   down, the earliest first. So a warehouse's figure, even a final one, can move by a cent with another's.
 - Books that were kept in whole cents are costed afresh when this build first starts, which can move
   even a final margin by the spare cents that had been misplaced.
-- A shipment has at most one estimate of each kind, and takes none once it has a real bill of that kind.
+- A shipment has at most one estimate of each kind, and takes none once it has a real bill of that kind
+  that isn't partial.
 - If a real bill covers only some of an estimate's shipments, the estimate still counts on the others.
 - A real bill may be for 0 cents, which is how to settle an estimate for a charge that never came.
-- A real bill is refused if another has its vendor, reference and kind, ignoring case, outer spaces of
-  any kind, and how an accent is encoded. Repeats that an older build took count until they're deleted.
+- A real bill, partial or not, is refused if another has its vendor, reference and kind, ignoring case,
+  outer spaces of any kind, and how an accent is encoded. Repeats that an older build took count until
+  they're deleted.
 - A bill can't be divided by value if all of its lines are worth nothing.
-- A shipment can't be closed while an estimate on it hasn't been replaced.
+- Partial bills that reach an estimate can lower one line's cost, if they're divided in another way.
+- A shipment can't be closed while it awaits a bill. The code is `partly_billed` if the first kind that
+  it awaits has partial bills, and otherwise `still_estimated`.
 - No bill is added to a closed shipment or deleted from it, until it's reopened.
-- Deleting a shipment's only real bill of a kind makes its estimate count again.
+- Deleting a bill leaves the costs as if it had never been entered.
 - A shipment is corrected or deleted only while it's open, and has no bill or estimate.
 - An entry, a correction or a deletion is refused if it would leave a warehouse short on a later day.
 - What's deleted is gone for good. Products and warehouses can't be deleted or renamed.

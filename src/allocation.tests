@@ -14,9 +14,11 @@ fn real(kind: Kind, cents: Amount) -> Charge { Charge { kind, is_estimate: false
 
 test "real bills replace the estimate of their own kind, and no other" {
   charges = [real(:freight, 30), guess(:freight, 20), guess(:handling, 5), real(:freight, 1)]
-  expect landed_cost(100, charges, false) == Cost { estimated: 125, current: 136, is_final: false }
+  expect landed_cost(100, charges, charges, false)
+    == Cost { estimated: 125, current: 136, is_final: false }
 }
 
 test "a share of nothing still replaces the estimate" {
-  expect landed_cost(100, [guess(:freight, 20), real(:freight, 0)], false).current == 100
+  charges = [guess(:freight, 20), real(:freight, 0)]
+  expect landed_cost(100, charges, charges, false).current == 100
 }

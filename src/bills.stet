@@ -28,6 +28,7 @@ type ShipmentIds = List<Int> where 1 <= it.size <= 100
 // A real bill needs its vendor and reference, by which it's kept from being entered twice.
 data NewBill is Json {
   is_estimate: Bool = false,
+  is_partial: Bool = false,  // More of its kind is to come, on each of its shipments.
   kind: Kind,
   basis: Basis,
   amount_cents: Cents,
@@ -41,19 +42,26 @@ fn add_bill(bookkeeper: Bookkeeper, edit tx: Tx, new: NewBill) -> Created<WithSh
     fail error.bad_request("a shipment is listed twice", code: "repeated_shipment")
   }
 
+  if new.is_estimate and new.is_partial {
+    fail error.bad_request("an estimate can't be partial", code: "partial_estimate")
+  }
+
   if not new.is_estimate {
     _ = error.check_field("vendor", new.vendor, "is needed for a real bill")
     _ = error.check_field("reference", new.reference, "is needed for a real bill")
   }
 
   shipments.lock_open(edit tx, new.shipment_ids)
-  if new.is_estimate { require_none_of_kind(edit tx, new.kind, new.shipment_ids) }
+  if new.is_estimate {
+    require_room_for_estimate(edit tx, new.kind, new.shipment_ids)
+  }
 
   inserted = tx.execute_one<Int>("""
     insert into {access.bills_to_change(bookkeeper)}
-      (is_estimate, kind, basis, amount_cents, vendor, reference)
+      (is_estimate, is_partial, kind, basis, amount_cents, vendor, reference)
     values
-      ({new.is_estimate}, {new.kind}, {new.basis}, {new.amount_cents}, {new.vendor}, {new.reference})
+      ({new.is_estimate}, {new.is_partial}, {new.kind}, {new.basis}, {new.amount_cents},
+        {new.vendor}, {new.reference})
     returning id
     """) catch error.Error { cause: :duplicate("entered_once"), .. } {
     fail error.conflict("that bill has already been entered", code: "duplicate_bill")
@@ -67,12 +75,12 @@ fn add_bill(bookkeeper: Bookkeeper, edit tx: Tx, new: NewBill) -> Created<WithSh
 
 data Attached is Row { shipment_id: Int, is_estimate: Bool }
 
-// An estimate that came after a real bill would never count, and a second would count twice.
-fn require_none_of_kind(edit tx: Tx, kind: Kind, shipment_ids: [Int]) {
+// An estimate that came after an ordinary bill would never count, and a second would count twice.
+fn require_room_for_estimate(edit tx: Tx, kind: Kind, shipment_ids: [Int]) {
   found = tx.one<Attached>("""
     select shipment_id, is_estimate
     from {access.shares()} join {access.bills()} on bill.id = share.bill_id
-    where shipment_id = any({shipment_ids}) and kind = {kind}
+    where shipment_id = any({shipment_ids}) and kind = {kind} and not is_partial
     order by is_estimate, shipment_id limit 1
     """)
     else return
@@ -102,7 +110,7 @@ fn add_shares(bookkeeper: Bookkeeper, edit tx: Tx, bill_id: Int, new: NewBill) {
   _ = tx.insert_all(access.shares_to_change(bookkeeper), shares)
 }
 
-// If it was the only real bill of its kind, the estimate that it replaced counts again.
+// The costs are left as if it had never been entered, so an estimate may count again.
 fn delete_bill(bookkeeper: Bookkeeper, edit tx: Tx, id: Int) {
   shipment_ids = with_shipments(edit tx, id).shipments.map(part => part.shipment_id)
   shipments.lock_open(edit tx, shipment_ids)
@@ -115,6 +123,7 @@ fn delete_bill(bookkeeper: Bookkeeper, edit tx: Tx, id: Int) {
 data Bill is Json, Row {
   id: Id<Bills>,
   is_estimate: Bool,
+  is_partial: Bool,
   kind: Kind,
   basis: Basis,
   amount_cents: Int,
@@ -128,16 +137,17 @@ data WithShipments is Json { bill: format.Flat<Bill>, shipments: List<Subtotal> 
 
 fn with_shipments(edit tx: Tx, id: Int) -> WithShipments {
   bill = error.found(tx.find<Bill>(access.bills(), id))
-  subtotals = tx.all<Subtotal>("""
-    select shipment_id, cents, {bill.is_estimate} and exists (
-      select from {access.shares()} join {access.bills()} on bill.id = share.bill_id
-      where share.shipment_id = part.shipment_id and kind = {bill.kind} and not is_estimate
-      ) as is_replaced
-    from (
-      select shipment_id, sum(cents)::bigint as cents from {access.shares()}
-      where bill_id = {id} group by shipment_id) as part
-    order by shipment_id
+  var subtotals = tx.all<Subtotal>("""
+    select shipment_id, sum(cents)::bigint as cents, false as is_replaced from {access.shares()}
+    where bill_id = {id} group by shipment_id order by shipment_id
     """)
+  if bill.is_estimate {
+    charges = ledger.charges_on_shipments(edit tx, subtotals.map(part => part.shipment_id))
+    for edit subtotal in subtotals {
+      subtotal.is_replaced = allocation.counts_real_bills(charges[subtotal.shipment_id], bill.kind)
+    }
+  }
+
   WithShipments { bill: format.Flat(bill), shipments: subtotals }
 }
 

@@ -18,7 +18,11 @@ pub fn add_routes(edit router: http.Router<Text>) {
 
 fn close_shipment(bookkeeper: Bookkeeper, edit tx: Tx, id: Int) {
   set_closed(bookkeeper, edit tx, id, true)
-  if awaited_kinds(edit tx, id).first() is some(kind) {
+  if awaited_bills(edit tx, id).first() is some(Awaited { kind, is_partly_billed }) {
+    if is_partly_billed {
+      fail error.conflict("its {kind} bills are all partial", code: "partly_billed")
+    }
+
     fail error.conflict("its {kind} estimate has no real bill yet", code: "still_estimated")
   }
 
@@ -37,11 +41,14 @@ fn set_closed(bookkeeper: Bookkeeper, edit tx: Tx, id: Int, is_closed: Bool) {
   )
 }
 
-// The kinds of charge for which a shipment has only an estimate.
-fn awaited_kinds(edit tx: Tx, id: Int) -> List<Kind> {
-  tx.all<Kind>("""
-    select kind from {access.shares()} join {access.bills()} on bill.id = share.bill_id
-    where shipment_id = {id} group by kind having bool_and(is_estimate) order by kind
+data Awaited is Row { kind: Kind, is_partly_billed: Bool }
+
+// The kinds of charge for which a shipment has nothing but an estimate or partial bills.
+fn awaited_bills(edit tx: Tx, id: Int) -> List<Awaited> {
+  tx.all<Awaited>("""
+    select kind, bool_or(is_partial) as is_partly_billed
+    from {access.shares()} join {access.bills()} on bill.id = share.bill_id
+    where shipment_id = {id} group by kind having bool_and(is_estimate or is_partial) order by kind
     """)
 }
 
@@ -67,5 +74,5 @@ fn show_costs(_: CostReader, edit tx: Tx, id: Int) -> Costs {
       join {access.postings()} on posting.movement_id = movement.id
     where line.shipment_id = {id} order by line.id
     """)
-  Costs { is_closed, awaited_bills: awaited_kinds(edit tx, id), lines }
+  Costs { is_closed, awaited_bills: awaited_bills(edit tx, id).map(bill => bill.kind), lines }
 }

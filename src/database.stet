@@ -194,6 +194,17 @@ pub Migrations is db.Schema {
           on conflict do nothing
         """,
     ).block_rollback(),
+
+    // An older build would take a partial bill for the whole charge.
+    db.step(
+      "add_partial_bills",
+      """
+        alter table bill
+          add is_partial boolean not null default false,
+          add constraint estimate_is_whole check (not (is_estimate and is_partial))
+        """,
+    ).block_rollback(),
+    db.step("check_partly_billed_shipments", check_partly_billed_shipments),
   ]
 }
 
@@ -268,6 +279,52 @@ const check_shipments: Sql = """
   end $$;
   create constraint trigger check_shipment after update on shipment
     deferrable initially deferred for each row execute function check_shipment()
+  """
+
+// This replaces the function above. A kind whose real bills are all partial is still awaited, and
+// they don't count while they're short of the estimate on the whole shipment.
+const check_partly_billed_shipments: Sql = """
+  create or replace function check_shipment() returns trigger language plpgsql
+    set jit = off set plan_cache_mode = force_custom_plan as $$
+  declare
+    broken text;
+    short_kinds text[] := array(
+      select kind from share join bill on bill.id = share.bill_id
+      where shipment_id = new.id group by kind
+      having bool_and(is_estimate or is_partial)
+        and sum(cents) filter (where is_partial) < sum(cents) filter (where is_estimate));
+  begin
+    select rule into broken
+    from line join shipment on shipment.id = line.shipment_id
+      cross join lateral (
+        select line.value_cents + coalesce(sum(estimated), 0) as estimated,
+          line.value_cents + coalesce(sum(coalesce(billed, estimated)), 0) as counted,
+          max(estimates) as estimates, bool_or(is_awaited) as is_awaited
+        from (
+          select sum(cents) filter (where is_estimate) as estimated,
+            sum(cents) filter (where not is_estimate and kind <> all(short_kinds)) as billed,
+            bool_and(is_estimate or is_partial) as is_awaited,
+            count(*) filter (where is_estimate) as estimates
+          from share join bill on bill.id = share.bill_id
+          where share.line_id = line.id group by kind) as of_kind) as cost
+      left join lateral (
+        select quantity, estimated_cents, current_cents, is_final
+        from movement join posting on posting.movement_id = movement.id
+        where movement.line_id = line.id limit 1) as receipt on true
+      cross join lateral (select case
+        when estimates > 1 then 'one_estimate_of_a_kind'
+        when is_closed and is_awaited then 'closed_shipment_awaits_no_bill'
+        when (receipt.quantity, estimated_cents, current_cents, is_final)
+          is distinct from (line.quantity, estimated, counted, is_closed)
+          then 'line_is_posted_at_its_cost'
+        end as rule) as verdict
+    where line.shipment_id = new.id and rule is not null limit 1;
+
+    if broken is not null then
+      raise check_violation using message = 'the change would break the rule ' || broken;
+    end if;
+    return null;
+  end $$
   """
 
 // A change to lines or shares also updates their shipments, which locks those and has them checked.

@@ -88,6 +88,7 @@ test "books that have an invoice twice are upgraded, and either copy keeps a thi
     expect admin().delete("/bills/{deleted}").status() == 204
     again = scene.attach(Bill { amount_cents: 5, shipment_ids: [1] })
     expect again.text_at("code") == "duplicate_bill" and stock_at(east) == (10, 105)
+    expect admin().get("/bills").json_at("items.0.is_partial") == "false"
   })
 }
 
@@ -113,11 +114,20 @@ fn add_bill(edit tx: db.Tx, shipment_id: Int, cents: Int, is_estimate: Bool = fa
   tx.execute("insert into share values (9, {shipment_id}, {shipment_id}, {cents})")
 }
 
+fn add_partial_bill(edit tx: db.Tx, shipment_id: Int, cents: Int) {
+  tx.execute("insert into bill values (7, 'freight', 'weight', {cents}, 'V', 'P', false, true)")
+  tx.execute("insert into share values (7, {shipment_id}, {shipment_id}, {cents})")
+}
+
 // What a later route might do wrong. Each has only the one fault.
 type Slip =
   | bill_not_carried
   | deleted_bill_not_carried
   | estimate_counted_too
+  | short_partial_bill_counted
+  | large_partial_bill_not_counted
+  | closed_with_partial_bill
+  | partial_estimate
   | second_estimate
   | shares_over_their_bill
   | real_bill_made_an_estimate
@@ -140,6 +150,20 @@ fn make(edit tx: db.Tx, slip: Slip) {
     :estimate_counted_too => {
       add_bill(edit tx, 2, 30)
       tx.execute("update posting set current_cents = 150 where movement_id = 2")
+    }
+    :short_partial_bill_counted => {
+      add_partial_bill(edit tx, 2, 19)
+      tx.execute("update posting set current_cents = 119 where movement_id = 2")
+    }
+    :large_partial_bill_not_counted => add_partial_bill(edit tx, 2, 21)
+    :closed_with_partial_bill => {
+      add_partial_bill(edit tx, 4, 0)
+      tx.execute("update shipment set is_closed = true where id = 4")
+      tx.execute("update posting set is_final = true where movement_id = 4")
+    }
+    :partial_estimate => {
+      tx.execute("insert into bill values (6, 'handling', 'weight', 0, null, null, true, true)")
+      tx.execute("insert into share values (6, 4, 4, 0)")
     }
     :second_estimate => add_bill(edit tx, 2, 0, is_estimate: true)
     :shares_over_their_bill => {
@@ -181,6 +205,7 @@ test "the database refuses a write that breaks a shipment's rules, whoever sends
       expect saved == []
 
       // The same kinds of write are taken when they keep the rules.
+      db.transaction(tx => add_partial_bill(edit tx, 2, 0))
       db.transaction(tx => {
         add_bill(edit tx, 2, 30)
         tx.execute("update posting set current_cents = 130 where movement_id = 2")

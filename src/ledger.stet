@@ -143,6 +143,7 @@ const usual_batch_size = 1000
 fn replay(edit tx: Tx, starts: [Place], batch_size: Int = usual_batch_size) {
   require batch_size >= 2
 
+  var weighed = Map<Int, List<Charge>>()
   for group in starts.chunks(batch_size / 2) {
     var stocks = stocks_before(edit tx, group)
     var pending = copy group
@@ -150,7 +151,7 @@ fn replay(edit tx: Tx, starts: [Place], batch_size: Int = usual_batch_size) {
       part = batch_size / pending.size
       batch = movements_from(edit tx, pending, part)
       runs = batch.group_by(logged => logged.place.product_id).values()
-      line_costs = costs_of_lines(edit tx, batch.filter_map(logged => logged.line_id))
+      line_costs = costs_of_lines(edit tx, batch.filter_map(logged => logged.line_id), edit weighed)
       var posted = List<Posting>()
       for run in runs {
         edit stock = stocks[run[0].place.product_id]
@@ -221,15 +222,42 @@ pub fn stocks_on(edit tx: Tx, product_ids: [Int], day: Date) -> Map<Int, Stock> 
   stocks_before(edit tx, places)
 }
 
-data Priced is Row { id: Int, value_cents: Amount, is_closed: Bool }
+data ShipmentCharge is Row { shipment_id: Int, charge: Charge }
+
+// Each of these shipments' parts of its bills.
+pub fn charges_on_shipments(edit tx: Tx, ids: [Int]) -> Map<Int, List<Charge>> {
+  if ids.is_empty() { return Map() }
+
+  var charges = Map.of(ids, id => (id, List<Charge>()))
+  for found in tx.all<ShipmentCharge>("""
+    select shipment_id, kind, is_estimate, is_partial, cents
+    from (
+      select shipment_id, bill_id, sum(cents)::bigint as cents from {access.shares()}
+      where shipment_id = any({ids}) group by shipment_id, bill_id) as part
+      join {access.bills()} on bill.id = part.bill_id
+    """) {
+    charges[found.shipment_id].push(found.charge)
+  }
+
+  charges
+}
+
+data Priced is Row { id: Int, shipment_id: Int, value_cents: Amount, is_closed: Bool }
 data LineCharge is Row { line_id: Int, charge: Charge }
 
-fn costs_of_lines(edit tx: Tx, line_ids: [Int]) -> Map<Int, Cost> {
+// `weighed` keeps the charges on each shipment that has needed them, so that a replay adds up its
+// shares only once. No bill can change them meanwhile, since it would have to lock the same
+// product.
+fn costs_of_lines(
+  edit tx: Tx,
+  line_ids: [Int],
+  edit weighed: Map<Int, List<Charge>>,
+) -> Map<Int, Cost> {
   if line_ids.is_empty() { return Map() }
 
   var charges = Map.of(line_ids, id => (id, List<Charge>()))
   for found in tx.all<LineCharge>("""
-    select line_id, kind, is_estimate, cents
+    select line_id, kind, is_estimate, is_partial, cents
     from {access.shares()} join {access.bills()} on bill.id = share.bill_id
     where line_id = any({line_ids})
     """) {
@@ -237,14 +265,21 @@ fn costs_of_lines(edit tx: Tx, line_ids: [Int]) -> Map<Int, Cost> {
   }
 
   lines = tx.all<Priced>("""
-    select line.id, value_cents, is_closed
+    select line.id, shipment_id, value_cents, is_closed
     from {access.lines()} join {access.shipments()} on shipment.id = line.shipment_id
     where line.id = any({line_ids})
     """)
-  Map.of(
-    lines,
-    line => (line.id, allocation.landed_cost(line.value_cents, charges[line.id], line.is_closed)),
+  unweighed = lines.filter(
+    line => not weighed.has(line.shipment_id) and allocation.needs_weighing(charges[line.id])
   )
+  shipment_ids = Set.of(unweighed.map(line => line.shipment_id)).keys()
+  for id, on_shipment in charges_on_shipments(edit tx, shipment_ids) { weighed[id] = on_shipment }
+
+  Map.of(lines, line => {
+    own = charges[line.id]
+    on_shipment = weighed.get(line.shipment_id) else own
+    (line.id, allocation.landed_cost(line.value_cents, own, on_shipment, line.is_closed))
+  })
 }
 
 fn Logged.route(self, line_costs: Map<Int, Cost>) -> average.Route {

@@ -76,3 +76,50 @@ test "a partial bill is weighed on each of its shipments, which may still take a
     expect line_costs(second) == [1450]
   })
 }
+
+test "an ordinary bill makes all the real ones count, whichever came first" {
+  is_ordinary_first = each(true, false)
+  with_catalog(() => {
+    id = receive("S-1", [anvils])
+    guess = added(estimate(500, [id]))
+    bills = [partial("P-1", 40, [id]), Bill { amount_cents: 0, shipment_ids: [id] }]
+    for at in if is_ordinary_first { [1, 0] } else { [0, 1] } { _ = added(attach(bills[at])) }
+    expect line_costs(id) == [1040] and is_replaced(guess) and close(id).status() == 204
+  })
+}
+
+test "a partly billed shipment isn't closed, and takes one estimate until its ordinary bill" {
+  with_catalog(() => {
+    id = receive("S-1", [anvils])
+    _ = added(attach(partial("P-1", 40, [id])))
+    expect close(id).text_at("code") == "partly_billed"
+    guess = added(estimate(30, [id]))
+    expect line_costs(id) == [1040] and is_replaced(guess)
+    expect estimate(50, [id]).text_at("code") == "already_estimated"
+
+    expect admin().delete("/bills/{guess}").status() == 204
+    _ = added(attach(Bill { amount_cents: 0, shipment_ids: [id] }))
+    expect estimate(50, [id]).text_at("code") == "already_billed"
+  })
+}
+
+test "an estimate of nothing is replaced by a partial bill of nothing, and not before" {
+  with_catalog(() => {
+    id = receive("S-1", [anvils])
+    guess = added(estimate(0, [id]))
+    expect not is_replaced(guess)
+    _ = added(attach(partial("P-1", 0, [id])))
+    expect is_replaced(guess) and awaited(id) == `["freight"]`
+  })
+}
+
+test "a bill shows whether it's partial, and isn't entered again either way" {
+  (first, again) = (each(true, false), each(true, false))
+  with_catalog(() => {
+    bill = Bill { is_partial: first, amount_cents: 5, shipment_ids: [receive("S-1", [anvils])] }
+    expect attach(bill).json_at("is_partial") == "{first}"
+    expect admin().get("/bills/1").json_at("is_partial") == "{first}"
+    expect admin().get("/bills").json_at("items.0.is_partial") == "{first}"
+    expect attach(Bill { ..bill, is_partial: again }).text_at("code") == "duplicate_bill"
+  })
+}
