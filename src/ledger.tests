@@ -111,6 +111,17 @@ fn log_mixed_history() {
   _ = added(transfer(7, west, east, day: 8))
   _ = added(scene.estimate(77, shipment_ids))
   _ = added(attach(Bill { amount_cents: 101, shipment_ids }))
+
+  // This bill is short of the estimate on each shipment, though not on each line.
+  _ = added(scene.estimate(100, shipment_ids, "handling"))
+  _ = added(attach(Bill {
+    is_partial: true,
+    kind: "handling",
+    basis: "value",
+    amount_cents: 90,
+    shipment_ids,
+  }))
+
   expect scene.close(receive("S-3", [ten_anvils], day: 1)).status() == 204
 }
 

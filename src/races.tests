@@ -25,6 +25,8 @@ fn with_two_shipments(scene_body: fn()) {
 type Change =
   | bill_both
   | second_freight_bill
+  | partial_handling_bill(cents: Int)
+  | handling_estimate
   | correct_first
   | delete_first
   | delete_freight_bill
@@ -35,6 +37,9 @@ fn send(change: Change) -> Reply {
   match change {
     :bill_both => attach(Bill { kind: "handling", amount_cents: 800, shipment_ids: [2, 1] })
     :second_freight_bill => attach(Bill { amount_cents: 60, reference: "F-2", shipment_ids: [2] })
+    :partial_handling_bill(amount_cents) =>
+      attach(Bill { is_partial: true, kind: "handling", amount_cents, shipment_ids: [2] })
+    :handling_estimate => scene.estimate(80, [2], "handling")
     :correct_first =>
       scene.correct(1, 1, Goods { quantity: 8, value_cents: 2000, weight_grams: 30 })
     :delete_first => admin().delete("/shipments/1")
@@ -96,6 +101,20 @@ test "a shipment isn't closed while the deletion of its bill brings an estimate 
   race(:close_second, :delete_freight_bill, [
     ended(204, 409, (1000, 600, 600)),
     ended(409, 204, (1000, 550, 550)),
+  ])
+}
+
+test "of a partial bill and an estimate that come at once, just the larger counts" {
+  set_time_limit(5m)
+  (cents, half) = each((20, 640), (100, 650))
+  race(:partial_handling_bill(cents), :handling_estimate, [ended(201, 201, (1000, half, half))])
+}
+
+test "of a partial bill and its shipment's closing, only one gets through" {
+  set_time_limit(5m)
+  race(:partial_handling_bill(20), :close_second, [
+    ended(201, 409, (1000, 610, 610)),
+    ended(409, 204, (1000, 600, 600)),
   ])
 }
 
