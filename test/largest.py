@@ -62,13 +62,17 @@ def widest_bill():
     ids = [receive(n) for n in range(SHIPMENTS)]
     sell(products[0], 10**9 - 1)
     estimate = timed("POST", "/bills", bill("E-1", 7, ids) | {"is_estimate": True})
+    partial = timed("POST", "/bills", bill("P-1", 0, ids) | {"is_partial": True})
+    assert cost("/stock/costs") + cost("/margins/products") == SHIPMENTS * LINES * MOST_CENTS + 7
     real = timed("POST", "/bills", bill("F-1", MOST_CENTS, ids))
     assert sum(part["cents"] for part in real["shipments"]) == MOST_CENTS
     assert cost("/stock/costs") + cost("/margins/products") == (SHIPMENTS * LINES + 1) * MOST_CENTS
 
     for path in [f"/bills/{estimate['id']}", f"/bills/{real['id']}/shares", "/stock",
-                 f"/shipments/{ids[0]}/costs", "/margins/products?is_loss=true"]:
+                 f"/shipments/{ids[0]}/costs", "/margins/products?is_loss=true",
+                 "/margins/products?is_final=true"]:
         timed("GET", path)
+    timed("DELETE", f"/bills/{partial['id']}")
     timed("DELETE", f"/bills/{estimate['id']}")
     timed("POST", f"/shipments/{ids[0]}/close")
 
