@@ -40,6 +40,8 @@ None.
 - A real bill, partial or not, is refused if another has its vendor, reference and kind, ignoring case,
   outer spaces of any kind, and how an accent is encoded. Repeats that an older build took count until
   they're deleted.
+- A repeat under an `Idempotency-Key` gets its first reply, so one from before an upgrade may lack
+  `is_partial`.
 - A bill can't be divided by value if all of its lines are worth nothing.
 - Partial bills that reach an estimate can lower one line's cost, if they're divided in another way.
 - A shipment can't be closed while it awaits a bill. The code is `partly_billed` if the first kind that
