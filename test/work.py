@@ -1,5 +1,9 @@
 #!/usr/bin/env python3
-"""Counts the rows that Postgres reads for a request, which unlike its time is the same anywhere."""
+"""Counts the rows that Postgres reads for a request, which unlike its time is the same anywhere.
+
+It tries the reads, unless its argument is `replays`, as from work_of_replays.sh.
+"""
+import sys
 import time
 
 from harness import bill, call, line, serving, shipment, sql
@@ -74,13 +78,8 @@ SHAPES = [
     {"catalog": 250, "stocked": 250, "warehouses": 40, "sales": 40},
 ]
 
-tables = sql("select relname from pg_stat_user_tables")
-assert not tables, "this wipes its database, so it needs an empty one"
 
-for shape in SHAPES:
-    print(shape, flush=True)
-    movements = keep_books(**shape)
-
+def reads(movements):
     # Whatever the books are like, no request goes over them more than a few times.
     for path in LISTS + OTHER_READS:
         expect_to_read_under(10 * movements, "GET", path)
@@ -91,6 +90,8 @@ for shape in SHAPES:
     for path, cursor in cursors.items():
         expect_to_read_under(1_000, "GET", f"{path}?limit=1&after={cursor}")
 
+
+def replays(shape, movements):
     # Each of these replays the whole history.
     late = shipment("S-2", [line(product) for product in stocked_products(**shape)])
     handling = bill("H-1", 1_000, [1]) | {"kind": "handling"}
@@ -100,3 +101,15 @@ for shape in SHAPES:
                     ("POST", "/bills", handling | {"is_estimate": True}),
                     ("POST", "/bills", handling | {"is_partial": True})]:
         expect_to_read_under(15 * movements, *request)
+
+
+tables = sql("select relname from pg_stat_user_tables")
+assert not tables, "this wipes its database, so it needs an empty one"
+
+for shape in SHAPES:
+    print(shape, flush=True)
+    movements = keep_books(**shape)
+    if sys.argv[1:] == ["replays"]:
+        replays(shape, movements)
+    else:
+        reads(movements)
