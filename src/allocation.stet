@@ -237,5 +237,7 @@ pub proof fn partial_bill_never_lowers_cost(
   claim total_counted(later_lines, later, kind) >= total_counted(lines, on_shipment, kind)
 
   lines_count_alike(lines, on_shipment, kind)
+
+  // So both totals are the shipment's own, and a partial bill can only raise that.
   lines_count_alike(later_lines, later, kind)
 }

@@ -197,9 +197,6 @@ proof fn finality_follows(
   require before.follows(history) and has_moved(before, after, movement)
   claim after.at(id).pooled.is_final == is_all_closed(history + [movement], id)
 
-  prove (history + [movement])[..history.size] == history
-  prove before.at(id).follows(history, id)
-
   if movement.route is :transfer(from, _) { prove before.at(from).follows(history, from) }
 }
 
