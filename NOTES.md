@@ -15,12 +15,18 @@ None.
 7. Apart from admins, only managers see margins, and only bookkeepers change bills. So a seller learns
    nothing of costs, and a bookkeeper or a receiver nothing of revenue.
 8. Asking for `is_final` never changes the figures in a product's row.
+9. A closed period's statement and rows never change, and nor does what was received, moved or sold in
+   it, even when a write arrives during the closing.
+10. Every statement and row balances to the cent: opening, plus late stock, plus received, less sold, is
+    closing.
+11. No cost is posted twice or missed: over all statements, a product's sold and late sold add up to what
+    its sales in those periods cost when the latest was closed.
 
 ## Other rules
 - There's one importer and one currency. There are no returns, write-offs, credit notes or duties.
 - Receivers log transfers, and a role of sellers logs sales.
 - The average runs by date, and within a day in the order of logging. So an entry that's dated in the
-  past, or corrected, changes the cost of later sales, even final ones. Past months aren't locked.
+  past, or corrected, changes the cost of later sales, even final ones. Only closed periods are locked.
 - A warehouse that has run out of a product starts a new average, which has none of the old shipments.
 - The estimated margin is on the goods' value and the estimates alone, whenever those were entered. It
   stays as it is when real bills come, so that the two can be compared.
@@ -51,7 +57,11 @@ None.
 - A shipment is corrected or deleted only while it's open, and has no bill or estimate.
 - An entry, a correction or a deletion is refused if it would leave a warehouse short on a later day.
 - What's deleted is gone for good. Products and warehouses can't be deleted or renamed.
-- A date is refused until it has begun somewhere in the world.
+- A date is refused until it has begun somewhere in the world. A period can be closed from 12:00 UTC on
+  the day after its last, and until then the code is `day_not_ended`.
+- A period can be of any length, and needn't end with a month or have any entries.
+- An entry in a closed period gets `period_closed` ahead of any other 409, such as `shipment_billed`.
+- An admin may close, read and reopen periods. A reopened period's id isn't used again.
 - An amount is at most $1 billion, a quantity 1 billion, and a weight or a volume 1 trillion. All but
   amounts are at least 1.
 - A shipment has at most 1,000 lines, and a bill covers at most 100 shipments.
