@@ -205,6 +205,16 @@ pub proof fn estimate_is_not_counted_too(
 
 // ## A whole shipment
 
+// What's still to be billed of one kind: an estimate that counts, less the partial bills.
+pub fn accrued(on_shipment: [Charge], kind: Kind) -> Int {
+  // It's just the part of the shipment's cost that no real bill covers, so nothing is owed twice.
+  claim billed(on_shipment, kind) + result == counted(on_shipment, on_shipment, kind)
+  claim 0 <= result <= estimated(on_shipment, kind)
+
+  total = totals(on_shipment, kind)
+  if counts_real_bills(on_shipment, kind) { 0 } else { total.estimate - total.real }
+}
+
 // Do the lines' shares of one kind add up to the shipment's?
 spec fn add_up(lines: [List<Charge>], on_shipment: [Charge], kind: Kind) -> Bool {
   lines.sum(charges => estimated(charges, kind)) == estimated(on_shipment, kind)

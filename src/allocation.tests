@@ -22,3 +22,14 @@ test "a share of nothing still replaces the estimate" {
   charges = [guess(:freight, 20), real(:freight, 0)]
   expect landed_cost(100, charges, charges, false).current == 100
 }
+
+test "an estimate is accrued, less its partial bills, until it's replaced" {
+  estimate = Charge { kind: :freight, is_estimate: true, cents: 500 }
+  partial = Charge { kind: :freight, is_estimate: false, is_partial: true, cents: 300 }
+  expect accrued([estimate], :freight) == 500 and accrued([estimate], :handling) == 0
+  expect accrued([estimate, partial], :freight) == 200
+  expect accrued([estimate, Charge { ..partial, kind: :handling }], :freight) == 500
+  expect accrued([estimate, partial, partial], :freight) == 0
+  expect accrued([estimate, Charge { ..partial, is_partial: false }], :freight) == 0
+  expect accrued([partial], :freight) == 0
+}
