@@ -172,6 +172,23 @@ Postings is tables.Shared { name = "posting" }
 pub fn movements() -> Rows<Movements> { Movements.rows().read_only() }
 pub fn postings() -> Rows<Postings> { Postings.rows().read_only() }
 
+pub type Periods {}
+Periods is tables.Shared { name = "period" }
+
+pub Periods is row_ids.Table {
+  Key = Int
+  fn column() -> row_ids.Column { Periods.whole().ids_in("id") }
+}
+
+pub fn periods() -> Rows<Periods> { Periods.rows().read_only() }
+pub fn periods_to_close(_: Bookkeeper) -> Writable<Periods, Everyone> { Periods.rows() }
+
+pub type PeriodRows {}
+PeriodRows is tables.Shared { name = "period_product" }
+
+pub fn period_rows() -> Rows<PeriodRows> { PeriodRows.rows().read_only() }
+pub fn period_rows_to_add(_: Bookkeeper) -> Writable<PeriodRows, Everyone> { PeriodRows.rows() }
+
 pub type StaleProducts {}
 StaleProducts is tables.Shared { name = "stale_product" }
 

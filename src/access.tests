@@ -39,6 +39,11 @@ const allowed: List<(Text, List<Role>)> = [
   ("GET /stock/costs", [:bookkeeper, :manager]),
   ("GET /margins/sales", [:manager]),
   ("GET /margins/products", [:manager]),
+  ("POST /periods", [:bookkeeper]),
+  ("GET /periods", [:bookkeeper, :manager]),
+  ("GET /periods/draft", [:bookkeeper, :manager]),
+  ("GET /periods/:id", [:bookkeeper, :manager]),
+  ("GET /periods/:id/products", [:bookkeeper, :manager]),
 ]
 
 test "the list above has every route that the server has" {

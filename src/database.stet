@@ -205,8 +205,46 @@ pub Migrations is db.Schema {
         """,
     ).block_rollback(),
     db.step("check_partly_billed_shipments", check_partly_billed_shipments),
+
+    // An older build would change the books while a period is being closed.
+    db.step("create_period", create_period).block_rollback(),
+    db.step(
+      "index_receipts",
+      """
+        create index concurrently if not exists receipt_by_product on movement (product_id, day)
+          where from_warehouse_id is null
+        """,
+    ),
   ]
 }
+
+// A period's rows are saved before it is, since it has their totals. So they go by its last day.
+const create_period: Sql = """
+  create table period (
+    id bigserial primary key,
+    first_day date,
+    through date not null unique check (through >= first_day),
+    opening_cents bigint not null,
+    late_stock_cents bigint not null,
+    late_sold_cents bigint not null,
+    received_cents bigint not null,
+    sold_cents bigint not null,
+    closing_cents bigint not null,
+    accrued_cents bigint not null);
+  create table period_product (
+    through date not null references period (through) on delete cascade deferrable initially deferred,
+    product_id bigint not null references product,
+    opening_cents bigint not null,
+    late_stock_cents bigint not null,
+    late_sold_cents bigint not null,
+    received_cents bigint not null,
+    sold_cents bigint not null,
+    closing_cents bigint not null,
+    primary key (through, product_id),
+    constraint row_balances
+      check (opening_cents + late_stock_cents + received_cents - sold_cents = closing_cents));
+  create index period_by_product on period_product (product_id)
+  """
 
 // Names have the same key if they differ only in case, in spaces of any kind at their ends, or in
 // how an accent is encoded. The collation is named so that the database's locale doesn't matter.

@@ -18,3 +18,13 @@ pub fn require_begun(field: Str, day: Date) {
     fail error.with_field(error.bad_request("is in the future", code: "future_date"), field)
   }
 }
+
+// The latest time zone is 12 hours behind UTC.
+pub fn require_ended(field: Str, day: Date) {
+  if day >= time.date(Clock.now() - 12h) {
+    fail error.with_field(
+      error.bad_request("hasn't ended everywhere", code: "day_not_ended"),
+      field,
+    )
+  }
+}

@@ -17,6 +17,7 @@ import ./closing
 import ./database
 import ./ledger
 import ./margins
+import ./periods
 import ./sales
 import ./shipments
 import ./stock
@@ -47,6 +48,7 @@ fn add_routes(edit router: http.Router<Text>) {
     bills.add_routes(edit group)
     closing.add_routes(edit group)
     margins.add_routes(edit group)
+    periods.add_routes(edit group)
   })
 
   router.health("/healthz", () => true)

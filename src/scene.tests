@@ -164,3 +164,7 @@ pub fn correct(shipment_id: Int, line_id: Int, goods: Goods) -> Reply {
     .put("volume_cm3", goods.volume_cm3)
   admin().put("/shipments/{shipment_id}/lines/{line_id}", body.finish())
 }
+
+pub fn close_through(through: Str, by: TestClient = admin()) -> Reply {
+  by.post("/periods", json.object().put("through", through).finish())
+}

@@ -12,11 +12,16 @@ import server/repeats
 import server/row_ids
 import server/verbs { Caller, Outcome }
 
-// Like `router.change`, for a handler that locks shipments or products.
+// Most changes run beside any that touch other goods. One that's alone has all of the books, which
+// nothing else changes until it's done.
+pub type Turn = beside_others | alone
+
+// Like `router.change`, for a handler that changes the books.
 pub fn change<W: Caller<Text>, A: record of Input, O: row_ids.Searchable + Outcome of db.Recorded>(
   edit router: http.Router<Text>,
   route: Route<W, A>,
   handler: pure fn(W, edit Tx, ..A) -> O fails error.Error | json.Error allowing marks.InTx,
+  turn: Turn = :beside_others,
 ) {
   from handler
 
@@ -30,6 +35,7 @@ pub fn change<W: Caller<Text>, A: record of Input, O: row_ids.Searchable + Outco
         :optional,
         (caller, tx) => {
           tx.execute("set local lock_timeout = '100ms'")
+          lock_books(edit tx, turn)
           handler(caller, edit tx, ..call.inputs<A>())
         },
       ) catch error.Error(e) {
@@ -38,6 +44,17 @@ pub fn change<W: Caller<Text>, A: record of Input, O: row_ids.Searchable + Outco
       }
     }
   })
+}
+
+// The lock's key is two numbers, so that it can't be that of an invoice, which is one.
+fn lock_books(edit tx: Tx, turn: Turn) {
+  match turn {
+    :beside_others => tx.execute(
+      "select pg_advisory_xact_lock_shared(hashtext(current_schema()), hashtext('books'))"
+    )
+    :alone =>
+      tx.execute("select pg_advisory_xact_lock(hashtext(current_schema()), hashtext('books'))")
+  }
 }
 
 const lock_not_available: Str = "55P03"

@@ -1,0 +1,204 @@
+// A bookkeeper closes the books through a day, and gets a statement that never changes. Bills go on
+// changing the costs behind it, and the next statement shows by how much.
+import error
+import format
+import json { Json }
+import sql { Row }
+import time { Date }
+import server/db { Page, Tx }
+import server/http { Created }
+import server/row
+import server/row_ids { Id }
+import server/verbs { Verbs }
+import ./access { Bookkeeper, CostReader, Periods }
+import ./allocation { Kind }
+import ./average { Amount, Stock }
+import ./figures { Figures, Stated, ToDate }
+import ./inputs { Day, Paging }
+import ./ledger
+import ./turns
+
+pub fn add_routes(edit router: http.Router<Text>) {
+  turns.change(edit router, "POST /periods", close_period, :alone)
+  router.read("GET /periods", list_periods)
+  router.query("GET /periods/draft", show_draft)
+  router.query("GET /periods/:id", show_period)
+  router.query("GET /periods/:id/products", list_products)
+}
+
+fn last_closed_day(edit tx: Tx) -> Date? {
+  tx.one<Date>("select through from {access.periods()} order by through desc limit 1")
+}
+
+// Refuses a day that's in a closed period. In a change, the answer holds until the commit, since a
+// period is only closed in a turn of its own.
+pub fn require_open(edit tx: Tx, day: Date) {
+  if last_closed_day(edit tx) is some(last) and day <= last {
+    fail error.conflict("the books are closed through {spelled(last)}", code: "period_closed")
+  }
+}
+
+// As in 2026-09-30. A Sentence takes numbers but no text, so this goes digit by digit.
+fn spelled(date: Date) -> error.Sentence {
+  year: error.Sentence = "{two_digits(date.year / 100)}{two_digits(date.year % 100)}"
+  "{year}-{two_digits(date.month)}-{two_digits(date.day)}"
+}
+
+fn two_digits(number: Int) -> error.Sentence { "{number / 10}{number % 10}" }
+
+// ## Closing
+
+data NewPeriod is Json { through: Day }
+data Statement is Row { first_day: Date?, through: Date, total: Figures, accrued_cents: Int }
+data Period is Row { id: Id<Periods>, statement: Statement }
+data NewRow is Row { through: Date, product_id: Int, figures: Figures }
+
+fn close_period(bookkeeper: Bookkeeper, edit tx: Tx, new: NewPeriod) -> Created<PeriodView> {
+  statement = draw_up(edit tx, new.through, (same, rows) => {
+    _ = same.insert_all(access.period_rows_to_add(bookkeeper), rows)
+  })
+
+  tx.insert(access.periods_to_close(bookkeeper), statement)
+  saved = tx.one<Period>("select * from {access.periods()} where through = {new.through}")
+  Created(row.required(saved).view())
+}
+
+data Draft is http.Query { through: Day }
+
+fn show_draft(_: CostReader, edit tx: Tx, wanted: Draft) -> StatementView {
+  draw_up(edit tx, wanted.through, (_, _) => {}).view()
+}
+
+// The most products, or shipments, that are in memory at once.
+const usual_batch_size = 1000
+
+// Works out the next period's statement, and passes its rows to `save` in batches. The books have
+// to stand still meanwhile, so `tx` is a snapshot, or has its turn alone.
+fn draw_up(
+  edit tx: Tx,
+  through: Date,
+  save: fn(edit Tx, [NewRow]) fails error.Error,
+  batch_size: Int = usual_batch_size,
+) -> Statement {
+  inputs.require_ended("through", through)
+  require_open(edit tx, through)
+  last_closed = last_closed_day(edit tx)
+
+  var total = Figures {}, after_id = 0
+  loop {
+    rows = rows_after(edit tx, after_id, batch_size, last_closed, through)
+    after_id = rows.last()?.product_id else break
+    for one in rows { total = total.plus(one.figures) }
+    save(edit tx, rows.filter(one => one.figures != Figures {}))
+  }
+
+  accrued_cents = accrued_through(edit tx, through, batch_size)
+  Statement { first_day: last_closed?.plus_days(1), through, total, accrued_cents }
+}
+
+// What a product had received before the period and by its end, and what's been stated of it.
+data History is Row { product_id: Int, start_cents: Amount, end_cents: Amount, stated: Stated }
+
+// A row for each of the next `most` products, even if it's all zeros.
+fn rows_after(
+  edit tx: Tx,
+  after_id: Int,
+  most: Int,
+  last_closed: Date?,
+  through: Date,
+) -> List<NewRow> {
+  products = tx.all<History>("""
+    select next.id as product_id, received.*, stated.*
+    from (select id from {access.products()} where id > {after_id} order by id limit {most}) as next
+      cross join lateral (
+        select coalesce(sum(current_cents) filter (where day <= {last_closed}), 0)::bigint as start_cents,
+          coalesce(sum(current_cents), 0)::bigint as end_cents
+        from {access.movements()} cross join lateral (
+          select current_cents from {access.postings()} where movement_id = movement.id limit 1) as posted
+        where product_id = next.id and from_warehouse_id is null and day <= {through}) as received
+      cross join lateral (
+        select coalesce(sum(closing_cents) filter (where through = {last_closed}), 0)::bigint as stock_cents,
+          coalesce(sum(sold_cents + late_sold_cents), 0)::bigint as sold_cents
+        from {access.period_rows()} where product_id = next.id) as stated
+    order by next.id
+    """)
+
+  ids = products.map(product => product.product_id)
+  at_end = ledger.stocks_on(edit tx, ids, through)
+  at_start = match last_closed {
+    some(day) => ledger.stocks_on(edit tx, ids, day)
+    none => Map.of(ids, id => (id, Stock()))
+  }
+
+  products.map(product => {
+    product_id = product.product_id
+    start = ToDate.of(product.start_cents, at_start[product_id])
+    end = ToDate.of(product.end_cents, at_end[product_id])
+    NewRow { through, product_id, figures: Figures.of(product.stated, start, end) }
+  })
+}
+
+// A closed shipment awaits no bill, so only the open ones are read.
+fn accrued_through(edit tx: Tx, through: Date, batch_size: Int) -> Int {
+  var cents = 0, after_id = 0
+  loop {
+    ids = tx.all<Int>("""
+      select id from {access.shipments()}
+      where id > {after_id} and received_on <= {through} and not is_closed order by id limit {batch_size}
+      """)
+    after_id = ids.last() else return cents
+    for _, charges in ledger.charges_on_shipments(edit tx, ids) {
+      cents += Kind.all.sum(kind => allocation.accrued(charges, kind))
+    }
+  }
+}
+
+// ## Reading
+
+data StatementView { from: Date?, through: Date, total: format.Flat<Figures>, accrued_cents: Int }
+StatementView is Json { writes_null = true }
+
+fn Statement.view(self) -> StatementView {
+  StatementView {
+    from: @first_day,
+    through: @through,
+    total: format.Flat(@total),
+    accrued_cents: @accrued_cents,
+  }
+}
+
+data PeriodView is Json { id: Id<Periods>, statement: format.Flat<StatementView> }
+
+fn Period.view(self) -> PeriodView {
+  PeriodView { id: @id, statement: format.Flat(@statement.view()) }
+}
+
+fn list_periods(_: CostReader, paging: Paging) -> Page<PeriodView> {
+  page = db.page<Period>(access.periods(), "id", paging.page())
+  Page { items: page.items.map(period => period.view()), next: page.next }
+}
+
+fn show_period(_: CostReader, edit tx: Tx, id: Int) -> PeriodView {
+  error.found(tx.find<Period>(access.periods(), id)).view()
+}
+
+data Product is Row { product_id: Int, sku: Text, name: Text, figures: Figures }
+data ProductView is Json { product_id: Int, sku: Text, name: Text, figures: format.Flat<Figures> }
+
+fn list_products(_: CostReader, edit tx: Tx, id: Int, paging: Paging) -> Page<ProductView> {
+  through = error.found(tx.find<Period>(access.periods(), id)).statement.through
+  rows: sql.Rows<Product> = """
+    select period_product.*, sku, name
+    from {access.period_rows()} join {access.products()} on product.id = product_id
+    where through = {through}
+    """
+  page = tx.page<Product>(rows, "product_id", paging.page())
+  items = page.items.map(product => ProductView {
+    product_id: product.product_id,
+    sku: product.sku,
+    name: product.name,
+    figures: format.Flat(product.figures),
+  })
+
+  Page { items, next: page.next }
+}

@@ -1,0 +1,217 @@
+import keys
+import server/scenarios { Reply, move_clock }
+import server/test_db
+import ./scene {
+  Bill, Goods, added, admin, anvil, attach, close_through, east, estimate, hire, pillow, west,
+  with_catalog,
+}
+
+with scenarios, Keys, keys.KeyChecks = scene.secrets()
+
+const anvils = Goods { quantity: 10, value_cents: 10_000 }
+
+fn receive(reference: Str, lines: [Goods], on: Str) -> Reply {
+  admin().post("/shipments", scene.shipment_body(reference, lines, east, on))
+}
+
+fn move_one_west(on: Str) -> Reply {
+  body = json.object()
+    .put("product_id", anvil)
+    .put("quantity", 1)
+    .put("from_warehouse_id", east)
+    .put("to_warehouse_id", west)
+    .put("moved_on", on)
+  admin().post("/transfers", body.finish())
+}
+
+fn sell(quantity: Int, on: Str, from: Int = east, product_id: Int = anvil) -> Reply {
+  body = json.object()
+    .put("product_id", product_id)
+    .put("quantity", quantity)
+    .put("warehouse_id", from)
+    .put("revenue_cents", 1200 * quantity)
+    .put("sold_on", on)
+  admin().post("/sales", body.finish())
+}
+
+fn draft(through: Str) -> Reply { admin().get("/periods/draft?through={through}") }
+
+fn expect_statement(reply: Reply, from: Text?, total: Figures, accrued_cents: Int = 0) {
+  expect reply.json_at("from") == json.encode(from)
+  expect json.decode<Figures>(reply.body) == total
+    and reply.int_at("accrued_cents") == accrued_cents
+}
+
+// Closes a period, and expects its draft, and what's read back, to say the same.
+fn closed(through: Str) -> Reply {
+  drafted = draft(through)
+  reply = close_through(through)
+  id = added(reply)
+  expect reply.body.replace("\"id\":{id},", "") == drafted.body
+  expect reply.text_at("through") == through and admin().get("/periods/{id}").body == reply.body
+  reply
+}
+
+fn rows_of(period_id: Int) -> List<Figures> {
+  json.decode<List<Figures>>(admin().get("/periods/{period_id}/products").json_at("items"))
+}
+
+const september = Figures { received_cents: 11_000, sold_cents: 6600, closing_cents: 4400 }
+
+const october = Figures {
+  opening_cents: 4400,
+  late_stock_cents: 1200,
+  late_sold_cents: 1800,
+  sold_cents: 1400,
+  closing_cents: 4200,
+}
+
+const november = Figures {
+  opening_cents: 4200,
+  late_stock_cents: -1050,
+  late_sold_cents: -2450,
+  closing_cents: 3150,
+}
+
+fn close_september() -> Reply {
+  _ = added(estimate(1000, [added(receive("S-1", [anvils], "2026-09-05"))]))
+  _ = added(sell(6, "2026-09-20"))
+  closed("2026-09-30")
+}
+
+fn close_october() -> Reply {
+  _ = added(attach(Bill { amount_cents: 4000, shipment_ids: [1] }))
+  _ = added(sell(1, "2026-10-10"))
+  closed("2026-10-31")
+}
+
+fn close_november() -> Reply {
+  expect admin().delete("/bills/2").status() == 204
+  _ = added(attach(Bill { amount_cents: 500, shipment_ids: [1] }))
+  expect scene.close(1).status() == 204
+  closed("2026-11-30")
+}
+
+test "a period's statement stands still, and the next shows what late bills moved" {
+  with_catalog(() => {
+    first = close_september()
+    expect_statement(first, none, september, accrued_cents: 1000)
+    expect rows_of(1) == [september]
+
+    second = close_october()
+    expect_statement(second, "2026-10-01", october)
+    expect admin().get("/margins/sales").int_at("items.0.margin_cents") == -1200
+    expect admin().get("/stock/costs?on=2026-09-30").int_at("items.0.cost_cents") == 5600
+    expect admin().get("/periods/1").body == first.body and rows_of(1) == [september]
+
+    third = close_november()
+    expect_statement(third, "2026-11-01", november)
+    expect admin().get("/periods").json_at("items") == "[{first.body},{second.body},{third.body}]"
+    expect [1, 2, 3].flat_map(id => rows_of(id)) == [september, october, november]
+
+    next = admin().get("/periods?limit=2").text_at("next")
+    expect admin().get("/periods?after={next}").json_at("items") == "[{third.body}]"
+    for path in ["/periods/4", "/periods/4/products"] { expect admin().get(path).status() == 404 }
+  })
+}
+
+fn close_three_products() -> Reply {
+  crate = added(admin().post("/products", `{"sku":"C","name":"Crate"}`))
+  lines = [
+    Goods { quantity: 3, value_cents: 100 },
+    Goods { product_id: pillow, quantity: 1, value_cents: 500 },
+  ]
+  _ = added(receive("S-1", lines, "2026-09-01"))
+  _ = added(
+    receive("S-2", [Goods { product_id: crate, quantity: 1, value_cents: 700 }], "2026-09-01")
+  )
+  _ = added(move_one_west("2026-09-02"))
+  for (from, product_id) in [(west, anvil), (east, pillow), (east, crate)] {
+    _ = added(sell(1, "2026-09-03", from, product_id))
+  }
+
+  closed("2026-09-30")
+}
+
+test "a period has a row for each product whose figures aren't all 0" {
+  with_catalog(() => {
+    expect_statement(close_three_products(), none, Figures {
+      received_cents: 1300,
+      sold_cents: 1234,
+      closing_cents: 66,
+    })
+
+    next = admin().get("/periods/1/products?limit=2").text_at("next")
+    last = admin().get("/periods/1/products?after={next}")
+    expect last.json_at("items").starts_with(`[{"product_id":3,"sku":"C","name":"Crate",`)
+
+    _ = added(attach(Bill { amount_cents: 8, shipment_ids: [1] }))
+    total = Figures {
+      opening_cents: 66,
+      late_stock_cents: 3,
+      late_sold_cents: 5,
+      closing_cents: 69,
+    }
+
+    expect_statement(closed("2026-10-31"), "2026-10-01", total)
+    expect rows_of(2) == [Figures { ..total, late_sold_cents: 1 }, Figures { late_sold_cents: 4 }]
+  })
+}
+
+test "a period accrues the estimates on its shipments, less their partial bills" {
+  with_catalog(() => {
+    goods = Goods { quantity: 1, value_cents: 1000 }
+    shipment_ids = ["2026-09-30", "2026-10-01"].map(day => added(receive(day, [goods], day)))
+    _ = added(estimate(1000, shipment_ids))
+    _ = added(attach(Bill { is_partial: true, amount_cents: 400, shipment_ids }))
+    first = Figures { received_cents: 1500, closing_cents: 1500 }
+    expect_statement(closed("2026-09-30"), none, first, accrued_cents: 300)
+    drafted = Figures { opening_cents: 1500, received_cents: 1500, closing_cents: 3000 }
+    expect_statement(draft("2026-10-31"), "2026-10-01", drafted, accrued_cents: 600)
+
+    _ = added(attach(Bill { is_partial: true, amount_cents: 800, reference: "F-2", shipment_ids }))
+    second = Figures {
+      opening_cents: 1500,
+      late_stock_cents: 100,
+      received_cents: 1600,
+      closing_cents: 3200,
+    }
+
+    expect_statement(closed("2026-10-31"), "2026-10-01", second)
+  })
+}
+
+test "a period's statement is the same however small its batches are" {
+  with_catalog(() => {
+    _ = close_three_products()
+    _ = added(estimate(91, [1, 2, added(receive("S-3", [anvils], "2026-10-02"))]))
+    with db.Pool = db.new_pool(), db.Db = test_db.of_scene() {
+      through = Date { year: 2026, month: 10, day: 31 }
+      for batch_size in 1..=3 {
+        statement = db.snapshot(tx => draw_up(edit tx, through, (_, _) => {}, batch_size))
+        expect json.encode(statement.view()) == draft("{through}").body
+      }
+    }
+  })
+}
+
+// A scene begins just after 09:00 UTC on 2027-03-01.
+test "a period ends after the last one, on a day that has ended everywhere" {
+  with_catalog(() => {
+    expect_statement(closed("0987-01-02"), none, Figures {})
+    for day in ["0987-01-02", "0001-01-01"] {
+      refused = close_through(day)
+      expect refused.status() == 409 and refused.text_at("code") == "period_closed"
+      expect refused.text_at("error") == "the books are closed through 0987-01-02"
+      expect draft(day).status() == 409 and draft(day).body == refused.body
+    }
+
+    move_clock(2h + 55m)
+    for day in ["2027-02-28", "2027-03-01", "9999-12-31", "0000-01-01", "2026-09-31", ""] {
+      expect close_through(day).status() == 400 and draft(day).status() == 400
+    }
+
+    move_clock(5m)
+    expect_statement(closed("2027-02-28"), "0987-01-03", Figures {})
+  })
+}
