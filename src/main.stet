@@ -33,6 +33,9 @@ claim before access.postings_to_change() inside db.change, ledger.recost_stale_p
   ledger.lock_products returned _
 }
 
+// And movements change only after the transaction has found some day to be in no closed period.
+claim before access.movements_to_change() inside db.change { periods.require_open returned _ }
+
 // A late bill or a backdated entry replays all that has happened to its products since, and a
 // report can add up every sale. The usual limit of 30 s would stop those at a million movements.
 const long_history = http.Options { time_limit: 15m, cpu: 2s }

@@ -215,3 +215,48 @@ test "a period ends after the last one, on a day that has ended everywhere" {
     expect_statement(closed("2027-02-28"), "0987-01-03", Figures {})
   })
 }
+
+fn log_each_kind(on: Str) -> List<Reply> {
+  [receive("S-3", [anvils], on), move_one_west(on), sell(1, on)]
+}
+
+fn expect_locked(reply: Reply) {
+  expect reply.status() == 409 and reply.text_at("code") == "period_closed"
+  expect reply.text_at("error").contains("2026-09-30")
+}
+
+test "nothing that's dated in a closed period is logged, corrected or deleted" {
+  with_catalog(() => {
+    for reference in ["S-1", "S-2"] { _ = added(receive(reference, [anvils], "2026-09-05")) }
+    (moved, sold) = (added(move_one_west("2026-09-06")), added(sell(1, "2026-09-07")))
+    _ = closed("2026-09-30")
+    lists = ["/shipments", "/shipments/2", "/transfers", "/sales", "/stock/costs", "/periods"]
+    before = lists.map(path => admin().get(path).body)
+
+    for reply in log_each_kind("2026-09-30") + log_each_kind("2026-08-01") { expect_locked(reply) }
+    for path in ["/sales/{sold}", "/transfers/{moved}", "/shipments/2"] {
+      expect_locked(admin().delete(path))
+    }
+
+    expect_locked(scene.correct(2, 2, Goods { ..anvils, value_cents: 5 }))
+    for day in ["2026-09-30", "2026-09-15"] {
+      expect_locked(close_through(day))
+      expect_locked(draft(day))
+    }
+
+    expect lists.map(path => admin().get(path).body) == before
+    for reply in log_each_kind("2026-10-01") { _ = added(reply) }
+  })
+}
+
+// Otherwise someone might reopen it and delete its bills, only to be refused anyway.
+test "a shipment that's billed and closed is refused for its period first" {
+  with_catalog(() => {
+    _ = close_september()
+    _ = added(attach(Bill { amount_cents: 4000, shipment_ids: [1] }))
+    expect scene.close(1).status() == 204
+    expect_locked(scene.correct(1, 1, anvils))
+    expect_locked(admin().delete("/shipments/1"))
+    expect admin().post("/shipments/1/reopen", "").status() == 204
+  })
+}

@@ -11,6 +11,7 @@ import ./access { SaleReader, Seller }
 import ./catalog
 import ./inputs { Cents, Day, Paging, Quantity }
 import ./ledger
+import ./periods
 import ./turns
 
 pub fn add_routes(edit router: http.Router<Text>) {
@@ -48,6 +49,7 @@ fn add_sale(_: Seller, edit tx: Tx, new: NewSale) -> Created<Sale> {
   inputs.require_begun("sold_on", new.sold_on)
   catalog.require_warehouse(edit tx, new.warehouse_id)
   catalog.require_products(edit tx, [new.product_id])
+  periods.require_open(edit tx, new.sold_on)
 
   id = ledger.record(edit tx, ledger.NewMovement {
     product_id: new.product_id,
@@ -62,6 +64,7 @@ fn add_sale(_: Seller, edit tx: Tx, new: NewSale) -> Created<Sale> {
 
 fn delete_sale(_: Seller, edit tx: Tx, id: Int) {
   sale = error.found(tx.find<Sale>(sales(), id))
+  periods.require_open(edit tx, sale.sold_on)
   ledger.erase(edit tx, sale.product_id, id)
 }
 

@@ -12,6 +12,7 @@ import ./access { Receiver, ShipmentReader, Shipments }
 import ./catalog
 import ./inputs { Cents, Day, Measure, Name, Paging, Quantity }
 import ./ledger
+import ./periods
 import ./turns
 
 pub fn add_routes(edit router: http.Router<Text>) {
@@ -64,6 +65,7 @@ fn add_shipment(receiver: Receiver, edit tx: Tx, new: NewShipment) -> Created<Wi
   inputs.require_begun("received_on", new.received_on)
   catalog.require_warehouse(edit tx, new.warehouse_id)
   catalog.require_products(edit tx, new.lines.map(line => line.product_id))
+  periods.require_open(edit tx, new.received_on)
 
   id = tx.execute_one<Int>("""
     insert into {access.shipments_to_change(receiver)} (reference, warehouse_id, received_on)
@@ -107,7 +109,7 @@ data Correction is Json {
 }
 
 fn correct_line(receiver: Receiver, edit tx: Tx, id: Int, line_id: Int, new: Correction) -> Line {
-  lock_unbilled(edit tx, id)
+  lock_changeable(edit tx, id)
   line = error.found(tx.execute_one<Line>("""
     update {access.lines_to_change(receiver)}
     set quantity = {new.quantity}, value_cents = {new.value_cents},
@@ -119,14 +121,16 @@ fn correct_line(receiver: Receiver, edit tx: Tx, id: Int, line_id: Int, new: Cor
 }
 
 fn delete_shipment(receiver: Receiver, edit tx: Tx, id: Int) {
-  lock_unbilled(edit tx, id)
+  lock_changeable(edit tx, id)
   ledger.erase_receipts(edit tx, id)
   tx.must_change("delete from {access.shipments_to_change(receiver)} where id = {id}")
 }
 
-// A bill's shares were worked out from the lines, so those can't change under it.
-fn lock_unbilled(edit tx: Tx, id: Int) {
-  _ = error.found(tx.find<Shipment>(access.shipments(), id))
+// A bill's shares and a period's statement are worked out from the lines, so those can't change
+// under either.
+fn lock_changeable(edit tx: Tx, id: Int) {
+  shipment = error.found(tx.find<Shipment>(access.shipments(), id))
+  periods.require_open(edit tx, shipment.received_on)
   lock_open(edit tx, [id])
   bill = tx.one<Int>("select bill_id from {access.shares()} where shipment_id = {id} limit 1")
   if bill is some(bill_id) {

@@ -11,6 +11,7 @@ import ./access { Receiver, ShipmentReader }
 import ./catalog
 import ./inputs { Day, Paging, Quantity }
 import ./ledger
+import ./periods
 import ./turns
 
 pub fn add_routes(edit router: http.Router<Text>) {
@@ -52,6 +53,7 @@ fn add_transfer(_: Receiver, edit tx: Tx, new: NewTransfer) -> Created<Transfer>
   catalog.require_warehouse(edit tx, new.from_warehouse_id)
   catalog.require_warehouse(edit tx, new.to_warehouse_id)
   catalog.require_products(edit tx, [new.product_id])
+  periods.require_open(edit tx, new.moved_on)
 
   id = ledger.record(edit tx, ledger.NewMovement {
     product_id: new.product_id,
@@ -66,6 +68,7 @@ fn add_transfer(_: Receiver, edit tx: Tx, new: NewTransfer) -> Created<Transfer>
 
 fn delete_transfer(_: Receiver, edit tx: Tx, id: Int) {
   transfer = error.found(tx.find<Transfer>(transfers(), id))
+  periods.require_open(edit tx, transfer.moved_on)
   ledger.erase(edit tx, transfer.product_id, id)
 }
 
