@@ -182,6 +182,7 @@ pub Periods is row_ids.Table {
 
 pub fn periods() -> Rows<Periods> { Periods.rows().read_only() }
 pub fn periods_to_close(_: Bookkeeper) -> Writable<Periods, Everyone> { Periods.rows() }
+pub fn periods_to_reopen(_: Manager) -> Writable<Periods, Everyone> { Periods.rows() }
 
 pub type PeriodRows {}
 PeriodRows is tables.Shared { name = "period_product" }

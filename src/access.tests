@@ -44,6 +44,7 @@ const allowed: List<(Text, List<Role>)> = [
   ("GET /periods/draft", [:bookkeeper, :manager]),
   ("GET /periods/:id", [:bookkeeper, :manager]),
   ("GET /periods/:id/products", [:bookkeeper, :manager]),
+  ("DELETE /periods/:id", [:manager]),
 ]
 
 test "the list above has every route that the server has" {
@@ -70,10 +71,14 @@ test "each route is open to its own roles, and to nobody else" {
 }
 
 // Two shipments come in, some units move and are sold, and then an estimate and a bill come. The
-// first shipment is closed, and the second can still be corrected.
+// first shipment is closed, and the second can still be corrected. An earlier shipment and sale are
+// in a closed period.
 fn keep_books(value_cents: Int, bill_cents: Int, revenue_cents: Int) -> Reply {
   goods = Goods { quantity: 7, value_cents }
-  (first, _) = (scene.receive("S-1", [goods]), scene.receive("S-2", [goods], day: 25))
+  (first, _) = (scene.receive("S-1", [goods], day: 2), scene.receive("S-2", [goods], day: 25))
+  _ = scene.receive("S-0", [goods])
+  _ = added(scene.sell(2, revenue_cents, day: 1))
+  _ = added(scene.close_through(scene.january(1)))
   _ = added(scene.transfer(3, east, west))
   _ = added(scene.sell(2, revenue_cents, from: west))
   _ = added(scene.estimate(bill_cents / 2, [first]))
@@ -90,7 +95,10 @@ fn expect_hidden(from: [Role], first: (Int, Int, Int), second: (Int, Int, Int)) 
       () => keep_books(first.0, first.1, first.2),
       () => keep_books(second.0, second.1, second.2),
     )
-    worlds.also_get(["/stock?on=2027-01-15", "/sales?product_id=1", "/margins/sales?is_loss=true"])
+    worlds.also_get([
+      "/stock?on=2027-01-15", "/sales?product_id=1", "/margins/sales?is_loss=true",
+      "/periods/draft?through=2027-01-31",
+    ])
   })
 }
 

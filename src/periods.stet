@@ -10,7 +10,7 @@ import server/http { Created }
 import server/row
 import server/row_ids { Id }
 import server/verbs { Verbs }
-import ./access { Bookkeeper, CostReader, Periods }
+import ./access { Bookkeeper, CostReader, Manager, Periods }
 import ./allocation { Kind }
 import ./average { Amount, Stock }
 import ./figures { Figures, Stated, ToDate }
@@ -24,6 +24,7 @@ pub fn add_routes(edit router: http.Router<Text>) {
   router.query("GET /periods/draft", show_draft)
   router.query("GET /periods/:id", show_period)
   router.query("GET /periods/:id/products", list_products)
+  turns.change(edit router, "DELETE /periods/:id", reopen_period, :alone)
 }
 
 fn last_closed_day(edit tx: Tx) -> Date? {
@@ -151,6 +152,18 @@ fn accrued_through(edit tx: Tx, through: Date, batch_size: Int) -> Int {
       cents += Kind.all.sum(kind => allocation.accrued(charges, kind))
     }
   }
+}
+
+// ## Reopening
+
+// Its rows go with it, and they're all that a later statement would have known of it.
+fn reopen_period(manager: Manager, edit tx: Tx, id: Int) {
+  period = error.found(tx.find<Period>(access.periods(), id))
+  if last_closed_day(edit tx) != period.statement.through {
+    fail error.conflict("a later period has to be reopened first", code: "later_period")
+  }
+
+  tx.must_change("delete from {access.periods_to_reopen(manager)} where id = {id}")
 }
 
 // ## Reading

@@ -260,3 +260,37 @@ test "a shipment that's billed and closed is refused for its period first" {
     expect admin().post("/shipments/1/reopen", "").status() == 204
   })
 }
+
+test "a manager reopens the latest period, and it's as if that had never been closed" {
+  with_catalog(() => {
+    _ = (close_september(), close_october(), close_november())
+    manager = hire(:manager)
+    expect hire(:bookkeeper).delete("/periods/3").status() == 403
+    refused = manager.delete("/periods/2")
+    expect refused.status() == 409 and refused.text_at("code") == "later_period"
+    expect [3, 2, 2].map(id => manager.delete("/periods/{id}").status()) == [204, 204, 404]
+
+    expect_locked(sell(1, "2026-09-30"))
+    _ = added(sell(1, "2026-10-01"))
+    total = Figures {
+      opening_cents: 4400,
+      late_stock_cents: -200,
+      late_sold_cents: -300,
+      sold_cents: 2100,
+      closing_cents: 2100,
+    }
+
+    expect_statement(closed("2026-11-30"), "2026-10-01", total)
+  })
+}
+
+test "a repeated closing gets its statement, until the period is reopened" {
+  with_catalog(() => {
+    bookkeeper = hire(:bookkeeper).with_header("idempotency-key", "k")
+    first = close_through("2026-09-30", bookkeeper)
+    expect close_through("2026-09-30", bookkeeper).body == first.body
+    expect admin().delete("/periods/{added(first)}").status() == 204
+    expect close_through("2026-09-30", bookkeeper).status() == 409
+    expect admin().get("/periods").int_at("items.size") == 0
+  })
+}
