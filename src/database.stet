@@ -215,8 +215,59 @@ pub Migrations is db.Schema {
           where from_warehouse_id is null
         """,
     ),
+    db.step("guard_closed_days", guard_closed_days),
+    db_rules.always(
+      "rows_add_up",
+      "period",
+      """
+        (select coalesce(sum(opening_cents), 0) = period.opening_cents
+            and coalesce(sum(late_stock_cents), 0) = period.late_stock_cents
+            and coalesce(sum(late_sold_cents), 0) = period.late_sold_cents
+            and coalesce(sum(received_cents), 0) = period.received_cents
+            and coalesce(sum(sold_cents), 0) = period.sold_cents
+            and coalesce(sum(closing_cents), 0) = period.closing_cents
+          from period_product where through = period.through)
+        """,
+    ),
+    db_rules.on_update("period_is_fixed", "period", "false"),
+    db_rules.on_update("period_row_is_fixed", "period_product", "false"),
+    db_rules.on_delete(
+      "only_latest_period_is_reopened",
+      "period",
+      "not exists (select 1 from period where through > old.through)",
+    ),
   ]
 }
+
+// This takes the same lock as turns.stet, so that another program's write also waits for a closing.
+const guard_closed_days: Sql = """
+  create function guard_closed_days() returns trigger language plpgsql as $$
+  declare
+    earliest date;
+  begin
+    perform pg_advisory_xact_lock_shared(hashtext(current_schema()), hashtext('books'));
+    if tg_table_name = 'movement' then
+      earliest := least(old.day, new.day);
+    elsif tg_table_name = 'shipment' then
+      earliest := least(old.received_on, new.received_on);
+    else
+      select received_on into earliest from shipment
+      where id = coalesce(old.shipment_id, new.shipment_id);
+    end if;
+
+    if earliest <= (select max(through) from period) then
+      raise check_violation using message = 'the change would break the rule closed_day_is_fixed';
+    end if;
+    return null;
+  end $$;
+  create trigger guard_closed_days after insert or update or delete on movement
+    for each row execute function guard_closed_days();
+  create trigger guard_closed_days after insert or update or delete on line
+    for each row execute function guard_closed_days();
+  create trigger guard_closed_days
+    after insert or update of reference, warehouse_id, received_on or delete on shipment
+    for each row execute function guard_closed_days()
+  """
 
 // A period's rows are saved before it is, since it has their totals. So they go by its last day.
 const create_period: Sql = """

@@ -240,3 +240,64 @@ test "no line or share can be moved to another shipment and leave its costs behi
     }
   })
 }
+
+// What a later route might do to a closed period.
+type Rewrite =
+  | sale_added
+  | sale_deleted
+  | revenue_changed
+  | sale_moved_out
+  | sale_moved_in
+  | shipment_added
+  | shipment_moved_out
+  | line_changed
+  | statement_changed
+  | row_changed
+  | row_added
+  | row_deleted
+  | earlier_period_deleted
+
+// Movement 6 is a sale in the first period, and 7 is one after the last.
+fn rewrite(edit tx: db.Tx, change: Rewrite) {
+  match change {
+    :sale_added =>
+      tx.must_change("insert into movement values (9, 1, '2027-01-20', 1, 1, null, null, 5)")
+    :sale_deleted => tx.must_change("delete from movement where id = 6")
+    :revenue_changed => tx.must_change("update movement set revenue_cents = 1 where id = 6")
+    :sale_moved_out => tx.must_change("update movement set day = '2027-01-21' where id = 6")
+    :sale_moved_in => tx.must_change("update movement set day = '2027-01-20' where id = 7")
+    :shipment_added => tx.must_change("insert into shipment values (9, 'S-9', 1, '2027-01-20')")
+    :shipment_moved_out =>
+      tx.must_change("update shipment set received_on = '2027-01-21' where id = 4")
+    :line_changed => tx.must_change("update line set weight_grams = 2 where id = 4")
+    :statement_changed => tx.must_change("update period set accrued_cents = 0")
+    :row_changed => tx.must_change("update period_product set product_id = 2")
+    :row_added =>
+      tx.must_change("insert into period_product values ('2027-01-10', 2, 0, 0, 1, 0, 0, 0)")
+    :row_deleted => tx.must_change("delete from period_product where through = '2027-01-20'")
+    :earlier_period_deleted => tx.must_change("delete from period where id = 1")
+  }
+}
+
+test "the database refuses a change to a closed period, whoever sends it" {
+  with_shipments(() => {
+    for day in [5, 21] { _ = added(scene.sell(1, 50, day: day)) }
+    for day in [10, 20] { _ = added(scene.close_through(scene.january(day))) }
+    with db.Pool = db.new_pool(), db.Db = test_db.of_scene() {
+      for change in Rewrite.all {
+        // The library gives 500 for one of its db_rules, and 400 for a trigger's check.
+        wanted = if Int(change) >= Int(Rewrite.statement_changed) { 500 } else { 400 }
+        status = {
+          db.transaction(tx => rewrite(edit tx, change))
+          200
+        } catch error.Error(e) {
+          e.status
+        }
+
+        expect (change, status) == (change, wanted)
+      }
+
+      db.transaction(tx => tx.must_change("update movement set revenue_cents = 1 where id = 7"))
+    }
+  })
+}
