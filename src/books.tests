@@ -32,7 +32,13 @@ type Actions = List<Action> where it.size <= 16
 // Warehouse 0 is the outside world. Only a receipt has a shipment, and its id is its line's.
 data Entry { id: Int, day: Int, from: Int, to: Int, goods: Goods, shipment: Int = 0 }
 data Bill { id: Int, form: Form, kind: Kind, basis: Basis, cents: Int, shipments: Set<Int> }
-data Books { entries: List<Entry> = [], bills: List<Bill> = [], closed: Set<Int> = Set() }
+
+data Books {
+  entries: List<Entry> = [],
+  bills: List<Bill> = [],
+  closed: Set<Int> = Set(),
+  periods: List<Period> = [],
+}
 
 // Some units, with the shipments that went into their cost.
 data Lot {
@@ -194,7 +200,10 @@ fn Books.act(edit self, action: Action, serial: Int) {
         Goods { quantity, value_cents: price * 10_007, weight_grams: 90 * price, volume_cm3: 11 },
         Goods { product_id: 2, quantity: 9, value_cents: 30_011, weight_grams: 7, volume_cm3: 50 },
       ]
-      shipment = scene.receive("S-{serial}", lines, to, day)
+      reply =
+        admin().post("/shipments", scene.shipment_body("S-{serial}", lines, to, scene.january(day)))
+      if not @is_open(day) { return @settle(wanted, false, reply) }
+      shipment = scene.added(reply)
       saved = admin().get("/shipments/{shipment}")
       for at, goods in lines {
         @entries.push(Entry {
@@ -222,20 +231,21 @@ fn Books.act(edit self, action: Action, serial: Int) {
         if entry == line { entry.goods = goods }
       }
 
-      @settle(wanted, @may_change(line.shipment), scene.correct(line.shipment, line.id, goods))
+      is_allowed = @is_open(line.day) and @may_change(line.shipment)
+      @settle(wanted, is_allowed, scene.correct(line.shipment, line.id, goods))
     }
     :transfer(product_id, from, step, day, quantity) => {
       to = (from - 1 + step) % 3 + 1
       reply = scene.transfer(quantity, from, to, day, product_id)
       goods = Goods { product_id, quantity, value_cents: 0 }
       wanted.entries.push(Entry { id: id_of(reply), day, from, to, goods })
-      @settle(wanted, true, reply)
+      @settle(wanted, @is_open(day), reply)
     }
     :sell(product_id, from, day, quantity) => {
       reply = scene.sell(quantity, revenue_cents, from, day, product_id)
       goods = Goods { product_id, quantity, value_cents: 0 }
       wanted.entries.push(Entry { id: id_of(reply), day, from, to: 0, goods })
-      @settle(wanted, true, reply)
+      @settle(wanted, @is_open(day), reply)
     }
     :bill(form, kind, basis, size, first, second) => if not shipments.is_empty() {
       ids = Set.of([first, second].map(pick => shipments[pick % shipments.size]))
@@ -273,7 +283,7 @@ fn Books.act(edit self, action: Action, serial: Int) {
       }
 
       reply = admin().delete("/{route}/{if entry.from == 0 { entry.shipment } else { entry.id }}")
-      @settle(wanted, @may_change(entry.shipment), reply)
+      @settle(wanted, @is_open(entry.day) and @may_change(entry.shipment), reply)
     }
     :set_closed(pick, is_closed) => if not shipments.is_empty() {
       id = shipments[pick % shipments.size]
@@ -522,4 +532,154 @@ test "it agrees while bills come for one warehouse, after another's shipments ha
     :delete_bill(3),
     :set_closed(1, true),
   ])
+}
+
+// ## Periods
+
+data Figures is Json {
+  opening_cents: Int = 0,
+  late_stock_cents: Int = 0,
+  late_sold_cents: Int = 0,
+  received_cents: Int = 0,
+  sold_cents: Int = 0,
+  closing_cents: Int = 0,
+}
+
+fn Figures.all(self) -> List<Int> {
+  [
+    @opening_cents,
+    @late_stock_cents,
+    @late_sold_cents,
+    @received_cents,
+    @sold_cents,
+    @closing_cents,
+  ]
+}
+
+// One product's figures, and what all of its sales up to the period's end cost at the closing.
+data Stated { figures: Figures = Figures {}, sales_cents: Int = 0 }
+data Period { id: Int, through: Day, products: Map<Int, Stated>, statement: Text }
+
+fn Books.last_closed_day(self) -> Int { @periods.last()?.through else 0 }
+fn Books.is_open(self, day: Int) -> Bool { day > @last_closed_day() }
+
+// The costs of sales and stock are the server's, which `expect_same` has compared with the model's.
+fn Books.stated(self, product: Int, through: Day) -> Stated {
+  sales = Map.of(report("/margins/sales"), row => (row.id, row.cost_cents))
+  var earlier_sales = 0, sold_cents = 0, received_cents = 0
+  for entry in @entries.filter(one => one.goods.product_id == product and one.day <= through) {
+    match (@is_open(entry.day), entry.from, entry.to) {
+      (true, 0, _) => received_cents += @landed(entry).cost.floor()
+      (true, _, 0) => sold_cents += sales[entry.id]
+      (false, _, 0) => earlier_sales += sales[entry.id]
+      else => {}
+    }
+  }
+
+  last = @periods.last().map(period => period.products[product]) else Stated {}
+  opening_stock = @periods.last().map(period => stock_cost(product, period.through)) else 0
+  figures = Figures {
+    opening_cents: last.figures.closing_cents,
+    late_stock_cents: opening_stock - last.figures.closing_cents,
+    late_sold_cents: earlier_sales - last.sales_cents,
+    received_cents,
+    sold_cents,
+    closing_cents: stock_cost(product, through),
+  }
+
+  Stated { figures, sales_cents: earlier_sales + sold_cents }
+}
+
+fn stock_cost(product: Int, day: Day) -> Int {
+  report("/stock/costs?product_id={product}&on={scene.january(day)}").sum(row => row.cost_cents)
+}
+
+fn Books.accrued(self, through: Day) -> Int {
+  @shipments().filter(id => @lines(id)[0].day <= through).sum(id => {
+    Kind.all
+      .filter(kind => not @counts_real_bills(id, kind))
+      .sum(kind => @subtotal(id, kind, :estimate) - @subtotal(id, kind, :partial))
+  })
+}
+
+fn Books.close_period(edit self, through: Day) {
+  reply = scene.close_through(scene.january(through))
+  if not @is_open(through) {
+    expect reply.status() == 409
+    return
+  }
+
+  products = Map.of([1, 2], product => (product, @stated(product, through)))
+  for at, total in json.decode<Figures>(reply.body).all() {
+    expect total == products.values().sum(stated => stated.figures.all()[at])
+  }
+
+  expect reply.int_at("accrued_cents") == @accrued(through)
+  @periods.push(Period { id: scene.added(reply), through, products, statement: reply.body })
+
+  // No cost has been posted twice, or missed.
+  for product, stated in products {
+    rows = @periods.filter_map(period => rows_of(period.id).get(product))
+    expect rows.sum(row => row.sold_cents + row.late_sold_cents) == stated.sales_cents
+  }
+}
+
+fn Books.reopen_period(edit self, pick: Few) {
+  if @periods.is_empty() { return }
+  at = pick % @periods.size
+  is_latest = at == @periods.size - 1
+  expect admin().delete("/periods/{@periods[at].id}").status() == if is_latest { 204 } else { 409 }
+  if is_latest { @periods.truncate(at) }
+}
+
+fn rows_of(period_id: Int) -> Map<Int, Figures> {
+  page = json.parse(admin().get("/periods/{period_id}/products").body)
+  var rows = Map<Int, Figures>()
+  for row in page.at("items").items() { rows[row.at("product_id").int()] = row.decode<Figures>() }
+  rows
+}
+
+fn Books.expect_same_periods(self) {
+  statements = @periods.map(period => period.statement).join(",")
+  expect admin().get("/periods").json_at("items") == "[{statements}]"
+  for period in @periods {
+    var rows = Map.of([1, 2], product => (product, period.products[product].figures))
+    rows.retain((_, figures) => figures != Figures {})
+    expect rows_of(period.id) == rows
+  }
+}
+
+// Some work, perhaps after a reopening, and then a closing that's a day or two past the last.
+data Month { reopened: Few?, actions: FewActions, days: Two }
+type FewActions = List<Action> where it.size <= 5
+type Months = List<Month> where it.size <= 4
+
+fn check_months(months: [Month]) {
+  with_catalog(() => {
+    _ = scene.added(admin().post("/warehouses", `{"name":"North"}`))
+    var books = Books {}
+    for serial, action in opening { books.act(action, serial) }
+    for number, month in months {
+      if month.reopened is some(pick) { books.reopen_period(pick) }
+      for at, action in month.actions { books.act(action, 100 * (number + 1) + at) }
+      books.expect_same()
+      books.close_period(min(books.last_closed_day() + month.days, 4))
+      books.expect_same_periods()
+    }
+  })
+}
+
+test "it agrees on each period's statement, which then stands still" (months: Months) {
+  set_time_limit(5m)
+  check_months(months)
+}
+
+test "it agrees when bills raise and lower the same sales over four periods" {
+  work: List<List<Action>> = [
+    [:sell(1, 3, 1, 2), :sell(2, 1, 1, 7), :bill(:partial, :freight, :volume, 1, 1, 3)],
+    [:bill(:ordinary, :handling, :value, 5, 1, 2), :sell(2, 2, 2, 1), :sell(1, 1, 1, 1)],
+    [:delete_bill(2), :receive(1, 3, 5, 1)],
+    [:bill(:ordinary, :freight, :weight, 1, 3, 3), :sell(2, 1, 4, 3)],
+  ]
+  check_months(work.map(actions => Month { reopened: none, actions, days: 1 }))
 }
