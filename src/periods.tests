@@ -1,4 +1,5 @@
 import keys
+import tasks
 import server/scenarios { Reply, move_clock }
 import server/test_db
 import ./scene {
@@ -292,5 +293,71 @@ test "a repeated closing gets its statement, until the period is reopened" {
     expect admin().delete("/periods/{added(first)}").status() == 204
     expect close_through("2026-09-30", bookkeeper).status() == 409
     expect admin().get("/periods").int_at("items.size") == 0
+  })
+}
+
+// ## Races
+
+test "each sale that races with two closings is either in the one statement, or refused" {
+  with_catalog(() => {
+    _ = added(receive("S-1", [Goods { ..anvils, quantity: 100 }], "2026-09-01"))
+    statuses = tasks.map_index(18, i => {
+      (if i is 8 | 9 { close_through("2026-09-30") } else { sell(1, "2026-09-30") }).status()
+    })
+
+    sales = statuses[..8] + statuses[10..]
+    expect statuses[8..10].sorted() == [201, 409] and sales.all(status => status is 201 | 409)
+    sold_cents = 100 * sales.count(status => status == 201)
+    total = Figures { received_cents: 10_000, sold_cents, closing_cents: 10_000 - sold_cents }
+    expect_statement(admin().get("/periods/1"), none, total)
+  })
+}
+
+type Rival = sale | deletion | correction | bill | reopening | later_closing
+
+fn send(rival: Rival) -> Reply {
+  match rival {
+    :sale => sell(1, "2026-10-31")
+    :deletion => admin().delete("/sales/2")
+    :correction => scene.correct(1, 1, Goods { ..anvils, value_cents: 20_000 })
+    :bill => estimate(500, [1])
+    :reopening => admin().delete("/periods/1")
+    :later_closing => close_through("2026-11-30")
+  }
+}
+
+// The rival's status, and what October's statement has as from, received, sold and accrued.
+fn outcomes(rival: Rival) -> List<Text> {
+  match rival {
+    :sale => ["201 2026-10-01 10000 7000 0", "409 2026-10-01 10000 6000 0"]
+    :deletion => ["204 2026-10-01 10000 0 0", "409 2026-10-01 10000 6000 0"]
+    :correction => ["200 2026-10-01 20000 12000 0", "409 2026-10-01 10000 6000 0"]
+    :bill => ["201 2026-10-01 10500 6300 500", "201 2026-10-01 10000 6000 0"]
+    :reopening => ["204 null 10000 6000 0", "409 2026-10-01 10000 6000 0"]
+    :later_closing => ["201 period_closed", "201 2026-10-01 10000 6000 0"]
+  }
+}
+
+fn summary(closing: Reply) -> Text {
+  if closing.status() != 201 { return closing.text_at("code") }
+  fields = ["from", "received_cents", "sold_cents", "accrued_cents"]
+  fields.map(field => closing.json_at(field)).join(" ").replace("\"", "")
+}
+
+test "a change that races with a period's closing comes wholly before it, or wholly after" {
+  set_time_limit(5m)
+  rival = each(Rival.all)
+  with_catalog(() => {
+    _ = added(close_through("2026-09-30"))
+    _ = added(receive("S-1", [anvils], "2026-10-05"))
+    _ = added(sell(6, "2026-10-20"))
+    sent = simulate(only: [:slow], () => {
+      tasks.map_index(2, i => if i == 0 { close_through("2026-10-31") } else { send(rival) })
+    })
+
+    // A transaction that's held up for seconds is rolled back with 503, and its client tries again.
+    closing = if sent[0].status() == 503 { close_through("2026-10-31") } else { sent[0] }
+    other = if sent[1].status() == 503 { send(rival) } else { sent[1] }
+    expect outcomes(rival).has("{other.status()} {summary(closing)}")
   })
 }
