@@ -97,8 +97,8 @@ fn draw_up(
   Statement { first_day: last_closed?.plus_days(1), through, total, accrued_cents }
 }
 
-// What a product had received before the period and by its end, and what's been stated of it.
-data History is Row { product_id: Int, start_cents: Amount, end_cents: Amount, stated: Stated }
+// What a product had received before the period and by its end.
+data Received is Row { product_id: Int, start_cents: Amount, end_cents: Amount }
 
 // A row for each of the next `most` products, even if it's all zeros.
 fn rows_after(
@@ -108,8 +108,8 @@ fn rows_after(
   last_closed: Date?,
   through: Date,
 ) -> List<NewRow> {
-  products = tx.all<History>("""
-    select next.id as product_id, received.*, stated.*
+  products = tx.all<Received>("""
+    select next.id as product_id, received.*
     from (select id from {access.products()} where id > {after_id} order by id limit {most}) as next
       cross join lateral (
         select coalesce(sum(current_cents) filter (where day <= {last_closed}), 0)::bigint as start_cents,
@@ -117,14 +117,11 @@ fn rows_after(
         from {access.movements()} cross join lateral (
           select current_cents from {access.postings()} where movement_id = movement.id limit 1) as posted
         where product_id = next.id and from_warehouse_id is null and day <= {through}) as received
-      cross join lateral (
-        select coalesce(sum(closing_cents) filter (where through = {last_closed}), 0)::bigint as stock_cents,
-          coalesce(sum(sold_cents + late_sold_cents), 0)::bigint as sold_cents
-        from {access.period_rows()} where product_id = next.id) as stated
     order by next.id
     """)
 
   ids = products.map(product => product.product_id)
+  stated = stated_so_far(edit tx, ids, last_closed)
   at_end = ledger.stocks_on(edit tx, ids, through)
   at_start = match last_closed {
     some(day) => ledger.stocks_on(edit tx, ids, day)
@@ -135,8 +132,25 @@ fn rows_after(
     product_id = product.product_id
     start = ToDate.of(product.start_cents, at_start[product_id])
     end = ToDate.of(product.end_cents, at_end[product_id])
-    NewRow { through, product_id, figures: Figures.of(product.stated, start, end) }
+    NewRow { through, product_id, figures: Figures.of(stated[product_id], start, end) }
   })
+}
+
+data ProductStated is Row { product_id: Int, stated: Stated }
+
+// This isn't part of the join above, where a plan that was made while there were few rows would
+// scan them all for each product.
+fn stated_so_far(edit tx: Tx, ids: [Int], last_closed: Date?) -> Map<Int, Stated> {
+  var stated = Map.of(ids, id => (id, Stated { stock_cents: 0, sold_cents: 0 }))
+  for found in tx.all<ProductStated>("""
+    select product_id, sum(sold_cents + late_sold_cents)::bigint as sold_cents,
+      coalesce(sum(closing_cents) filter (where through = {last_closed}), 0)::bigint as stock_cents
+    from {access.period_rows()} where product_id = any({ids}) group by product_id
+    """) {
+    stated[found.product_id] = found.stated
+  }
+
+  stated
 }
 
 // A closed shipment awaits no bill, so only the open ones are read.

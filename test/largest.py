@@ -61,12 +61,22 @@ def widest_bill():
 
     ids = [receive(n) for n in range(SHIPMENTS)]
     sell(products[0], 10**9 - 1)
+    first = timed("POST", "/periods", {"through": "2020-01-31"})
     estimate = timed("POST", "/bills", bill("E-1", 7, ids) | {"is_estimate": True})
     partial = timed("POST", "/bills", bill("P-1", 0, ids) | {"is_partial": True})
     assert cost("/stock/costs") + cost("/margins/products") == SHIPMENTS * LINES * MOST_CENTS + 7
+    assert timed("GET", "/periods/draft?through=2020-02-29")["accrued_cents"] == 7
     real = timed("POST", "/bills", bill("F-1", MOST_CENTS, ids))
     assert sum(part["cents"] for part in real["shipments"]) == MOST_CENTS
     assert cost("/stock/costs") + cost("/margins/products") == (SHIPMENTS * LINES + 1) * MOST_CENTS
+
+    second = timed("POST", "/periods", {"through": "2020-02-29"})
+    assert second["late_stock_cents"] + second["late_sold_cents"] == MOST_CENTS
+    assert first["sold_cents"] + second["late_sold_cents"] == cost("/margins/products")
+    listed = [row["product_id"] for row in rows(f"/periods/{second['id']}/products")]
+    assert listed == sorted(products)
+    for period in [second, first]:
+        timed("DELETE", f"/periods/{period['id']}")
 
     for path in [f"/bills/{estimate['id']}", f"/bills/{real['id']}/shares", "/stock",
                  f"/shipments/{ids[0]}/costs", "/margins/products?is_loss=true",

@@ -1,7 +1,7 @@
 #!/usr/bin/env python3
 """Counts the rows that Postgres reads for a request, which unlike its time is the same anywhere.
 
-It tries the reads, unless its argument is `replays`, as from work_of_replays.sh.
+It tries the reads, unless its argument is `replays` or `periods`, as from the work_of_ scripts.
 """
 import sys
 import time
@@ -91,6 +91,17 @@ def reads(movements):
         expect_to_read_under(1_000, "GET", f"{path}?limit=1&after={cursor}")
 
 
+def periods(catalog, stocked, warehouses, **_):
+    # Every change waits for a closing, so its work mustn't grow with the sales.
+    most = 5 * (catalog + 2 * stocked * warehouses)
+    for through in ["2020-01-02", "2020-01-31"]:
+        expect_to_read_under(most, "POST", "/periods", {"through": through})
+
+    with serving():
+        cursor = last_cursor("/periods/2/products")
+    expect_to_read_under(1_000, "GET", f"/periods/2/products?limit=1&after={cursor or ''}")
+
+
 def replays(shape, movements):
     # Each of these replays the whole history.
     late = shipment("S-2", [line(product) for product in stocked_products(**shape)])
@@ -111,5 +122,7 @@ for shape in SHAPES:
     movements = keep_books(**shape)
     if sys.argv[1:] == ["replays"]:
         replays(shape, movements)
+    elif sys.argv[1:] == ["periods"]:
+        periods(**shape)
     else:
         reads(movements)

@@ -1,3 +1,3 @@
 #!/bin/sh
-# The second half of work.py, which would take over a minute as one script.
+# A part of work.py, which would take over a minute as one script.
 exec "$(dirname "$0")/work.py" replays
