@@ -52,10 +52,18 @@ fn lock_books(edit tx: Tx, turn: Turn) {
     :beside_others => tx.execute(
       "select pg_advisory_xact_lock_shared(hashtext(current_schema()), hashtext('books'))"
     )
-    :alone =>
+    :alone => {
+      if may_hold_others_up(Clock.now()) { tx.execute("set local lock_timeout = '2s'") }
       tx.execute("select pg_advisory_xact_lock(hashtext(current_schema()), hashtext('books'))")
+      keep_turn(edit tx)
+    }
   }
 }
+
+// New changes queue behind one that's waiting to be alone. If it never waited long, a stream of
+// bills would keep it out, and if it always did, one long bill would stop every sale. This goes by
+// the clock, so that any number of them hold the others up for the same few seconds.
+fn may_hold_others_up(now: Moment) -> Bool { now.seconds() % 10 < 2 }
 
 const lock_not_available: Str = "55P03"
 

@@ -1,6 +1,7 @@
 #!/usr/bin/env python3
 """Writes that wait for a long bill mustn't hold up anyone else, however many of them there are."""
 import contextlib
+import threading
 import time
 import uuid
 from concurrent.futures import ThreadPoolExecutor, wait
@@ -9,19 +10,43 @@ from harness import bill, call, line, psql, sale, serving, shipment
 
 BUSY, FREE = 1, 2  # Products.
 WAITERS = range(20)  # That's more than the server has connections.
+SHARE_BOOKS = "pg_advisory_xact_lock_shared(hashtext(current_schema()), hashtext('books'))"
 
 
 @contextlib.contextmanager
 def long_bill():
     """Holds the locks that a bill for all of the busy product's shipments would."""
     with psql() as session:
-        print(f"""begin; select count(*) from (
+        print(f"""begin; select count(*) from {SHARE_BOOKS}, (
             select from shipment join line on shipment_id = shipment.id
               join product on product.id = product_id
             where product_id = {BUSY} for no key update of shipment, product) as locked;""",
               file=session.stdin, flush=True)
         assert int(session.stdout.readline()) > 0
         yield
+
+
+@contextlib.contextmanager
+def stream_of_bills():
+    """Holds the books as overlapping bills of 0.6 s would, so that they're never free."""
+    done = threading.Event()
+
+    def send(delay):
+        time.sleep(delay)
+        with psql() as session:
+            while not done.is_set():
+                print(f"select 1, pg_sleep(0.6) from {SHARE_BOOKS};", file=session.stdin, flush=True)
+                assert session.stdout.readline()
+
+    with ThreadPoolExecutor(3) as pool:
+        senders = [pool.submit(send, delay) for delay in [0, 0.2, 0.4]]
+        time.sleep(1)
+        try:
+            yield
+        finally:
+            done.set()
+        for sender in senders:
+            sender.result()
 
 
 def serve_others():
@@ -79,3 +104,20 @@ with serving():
             ("bills", bills), ("shipments", shipments), ("transfers", transfers), ("sales", sales)]:
         behind_long_bill([("DELETE", f"/{path}/{id}") for id in ids])
     assert busy_stock() == at_first
+
+    # A closing waits for any bill, even to be refused. But bills can't keep it out for good.
+    period = {"through": "2019-11-30"}
+    with ThreadPoolExecutor(len(WAITERS) + 1) as pool:
+        call("POST", "/periods", period)
+        with long_bill():
+            repeats = [pool.submit(call, "POST", "/periods", period, 409) for _ in WAITERS]
+            time.sleep(0.5)
+            pool.submit(serve_others).result(timeout=20)
+            assert not any(request.done() for request in repeats)
+        assert all(request.result()["code"] == "period_closed" for request in repeats)
+
+        [id] = behind_long_bill([("POST", "/periods", {"through": "2019-12-31"})])
+        behind_long_bill([("DELETE", f"/periods/{id}")])
+
+        with stream_of_bills():
+            pool.submit(call, "POST", "/periods", {"through": "2019-12-31"}).result(timeout=45)
