@@ -1,6 +1,7 @@
-// Changes to the books take turns by locking their shipments and then their products, and a turn
-// can last for minutes. If each change kept a connection while it waited, a few would leave none
-// for anyone else. So one that doesn't soon get its locks is rolled back, and tries again.
+// Changes take turns by locking the books, which most of them share, then their shipments and then
+// their products. A turn can last for minutes. If each change kept a connection while it waited, a
+// few would leave none for anyone else. So one that doesn't soon get its locks is rolled back, and
+// tries again.
 import backoff
 import error
 import json
