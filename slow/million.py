@@ -24,6 +24,8 @@ with serving():
         from generate_series(0, 999) as n, generate_series(1, 1000) as product;
         analyze""")
     call("POST", "/bills", bill("E-1", 10**9, [1, 2, 3]) | {"is_estimate": True})  # This posts them.
+    # Real books grow a sale at a time. Without this, Postgres may still plan for 3,000 postings.
+    sql("analyze")
 
     sold = 0
     for month in range(1, 13):
