@@ -21,6 +21,9 @@ None.
     closing.
 11. No cost is posted twice or missed: over all statements, a product's sold and late sold add up to what
     its sales in those periods cost when the latest was closed.
+12. After a shipment's date or warehouse is corrected, all stock, costs and margins, for any day, are what
+    they'd be had it been logged that way in the first place.
+13. Such a correction changes no bill's shares, and no line's cost.
 
 ## Other rules
 - There's one importer and one currency. There are no returns, write-offs, credit notes or duties.
@@ -54,7 +57,9 @@ None.
   it awaits has partial bills, and otherwise `still_estimated`.
 - No bill is added to a closed shipment or deleted from it, until it's reopened.
 - Deleting a bill leaves the costs as if it had never been entered.
-- A shipment is corrected or deleted only while it's open, and has no bill or estimate.
+- A shipment's lines are corrected, or it's deleted, only while it's open, and has no bill or estimate.
+- A shipment's date and warehouse are corrected only while it's open, and neither its old date nor its
+  new one is in a closed period. That holds even for sending what it already has.
 - An entry, a correction or a deletion is refused if it would leave a warehouse short on a later day.
 - What's deleted is gone for good. Products and warehouses can't be deleted or renamed.
 - A date is refused until it has begun somewhere in the world. A period can be closed from 12:00 UTC on
