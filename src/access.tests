@@ -19,6 +19,7 @@ const allowed: List<(Text, List<Role>)> = [
   ("POST /shipments", [:receiver]),
   ("GET /shipments", [:receiver, :bookkeeper, :manager]),
   ("GET /shipments/:id", [:receiver, :bookkeeper, :manager]),
+  ("PUT /shipments/:id", [:receiver]),
   ("PUT /shipments/:id/lines/:line_id", [:receiver]),
   ("DELETE /shipments/:id", [:receiver]),
   ("POST /shipments/:id/close", [:bookkeeper]),
@@ -89,12 +90,16 @@ fn keep_books(value_cents: Int, bill_cents: Int, revenue_cents: Int) -> Reply {
 // Each pair of worlds has a sale that makes a profit in one, and a loss in the other.
 fn expect_hidden(from: [Role], first: (Int, Int, Int), second: (Int, Int, Int)) {
   two_worlds.run(scene.with_catalog, worlds => {
+    (owner, outsiders) = (hire(:manager), from.map(role => hire(role)))
     _ = worlds.secretly_either(
-      owner: hire(:manager),
-      outsiders: from.map(role => hire(role)),
+      owner,
+      outsiders,
       () => keep_books(first.0, first.1, first.2),
       () => keep_books(second.0, second.1, second.2),
     )
+
+    // No generated correction gets through, so this is one that changes a sale's margin.
+    for by in outsiders { _ = scene.correct_arrival(2, scene.january(15), west, by) }
     worlds.also_get([
       "/stock?on=2027-01-15", "/sales?product_id=1", "/margins/sales?is_loss=true",
       "/periods/draft?through=2027-01-31",

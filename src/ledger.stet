@@ -78,6 +78,22 @@ pub fn correct_receipt(edit tx: Tx, product_id: Int, line_id: Int, quantity: Int
   replay(edit tx, [place])
 }
 
+// The receipts keep their ids, and so their order of logging within the new day. It fails if a
+// warehouse would go short. The caller has locked the shipment.
+pub fn move_receipts(edit tx: Tx, shipment_id: Int, day: Date, warehouse_id: Int) {
+  places = first_receipts(edit tx, [shipment_id])
+  lock_products(edit tx, places.map(place => place.product_id))
+  ids = tx.execute_all<Int>("""
+    update {access.movements_to_change()} set day = {day}, to_warehouse_id = {warehouse_id}
+    where line_id in (select line.id from {access.lines()} where line.shipment_id = {shipment_id})
+    returning id
+    """)
+
+  // A replay only rewrites a posting's figures, so it would leave these where they were.
+  tx.execute("delete from {access.postings_to_change()} where movement_id = any({ids})")
+  replay(edit tx, places.map(place => Place { ..place, day: min(place.day, day) }))
+}
+
 // Carries a change in these shipments' costs through all that has happened to their goods since.
 // The caller has locked the shipments.
 pub fn recost_shipments(edit tx: Tx, shipment_ids: [Int]) {

@@ -165,6 +165,16 @@ pub fn correct(shipment_id: Int, line_id: Int, goods: Goods) -> Reply {
   admin().put("/shipments/{shipment_id}/lines/{line_id}", body.finish())
 }
 
+pub fn correct_arrival(
+  shipment_id: Int,
+  on: Str,
+  to: Int = east,
+  by: TestClient = admin(),
+) -> Reply {
+  body = json.object().put("received_on", on).put("warehouse_id", to)
+  by.put("/shipments/{shipment_id}", body.finish())
+}
+
 pub fn close_through(through: Str, by: TestClient = admin()) -> Reply {
   by.post("/periods", json.object().put("through", through).finish())
 }

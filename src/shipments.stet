@@ -19,6 +19,7 @@ pub fn add_routes(edit router: http.Router<Text>) {
   turns.change(edit router, "POST /shipments", add_shipment)
   router.read("GET /shipments", list_shipments)
   router.query("GET /shipments/:id", show_shipment)
+  turns.change(edit router, "PUT /shipments/:id", correct_arrival)
   turns.change(edit router, "PUT /shipments/:id/lines/:line_id", correct_line)
   turns.change(edit router, "DELETE /shipments/:id", delete_shipment)
 }
@@ -100,6 +101,30 @@ fn list_shipments(_: ShipmentReader, filter: Filter, paging: Paging) -> Page<Shi
 }
 
 fn show_shipment(_: ShipmentReader, edit tx: Tx, id: Int) -> WithLines { with_lines(edit tx, id) }
+
+data Arrival is Json { warehouse_id: Int, received_on: Day }
+
+// Its bills can stay, since their shares don't depend on when or where the goods came in.
+fn correct_arrival(receiver: Receiver, edit tx: Tx, id: Int, new: Arrival) -> WithLines {
+  inputs.require_begun("received_on", new.received_on)
+  catalog.require_warehouse(edit tx, new.warehouse_id)
+
+  // This read takes the lock, so a shipment that's deleted meanwhile gets 404 too.
+  was_on = error.found(
+    tx.one<Date>(
+      "select received_on from {access.shipments_to_lock()} where id = {id} for no key update"
+    )
+  )
+  periods.require_open(edit tx, min(was_on, new.received_on))
+  lock_open(edit tx, [id])
+
+  tx.must_change("""
+    update {access.shipments_to_change(receiver)}
+    set warehouse_id = {new.warehouse_id}, received_on = {new.received_on} where id = {id}
+    """)
+  ledger.move_receipts(edit tx, id, new.received_on, new.warehouse_id)
+  with_lines(edit tx, id)
+}
 
 data Correction is Json {
   quantity: Quantity,
