@@ -188,3 +188,68 @@ test "a shipment isn't moved into a closed period, out of it or within it" {
     move(1, 11)
   })
 }
+
+// ## As if it had been logged that way
+
+type Site = Int where east <= it <= west
+type Day = Int where 1 <= it <= 4
+data Spot { to: Site, day: Day }
+type Spots = List<Spot> where it.size <= 3
+
+// Shipment 3 is logged at `spot`, amid entries on each day that can do without its units. It has
+// two lines of one product, its bills cover others too, and few of the costs divide evenly.
+fn log_history(spot: Spot) {
+  lines = [
+    Goods { quantity: 31, value_cents: 1000, weight_grams: 7 },
+    Goods { product_id: scene.pillow, quantity: 17, value_cents: 503 },
+  ]
+  for to in [east, west] { _ = receive("S-{to}", lines, to) }
+  for day in [3, 1, 4, 2] {
+    if day == 4 { _ = receive("S-3", lines + anvils(7001), spot.to, spot.day) }
+    _ = added(scene.transfer(3, east, west, day))
+    _ = added(sell(5, 900, from: west, day))
+    _ = added(sell(4, 100, east, day, scene.pillow))
+  }
+
+  _ = added(scene.estimate(77, [1, 3]))
+  _ = added(scene.attach(Bill { amount_cents: 101, shipment_ids: [1, 2] }))
+  _ = added(scene.attach(Bill {
+    is_partial: true,
+    kind: "handling",
+    amount_cents: 53,
+    shipment_ids: [3],
+  }))
+
+  for id in [1, 2] { expect scene.close(id).status() == 204 }
+}
+
+fn shares_and_line_costs() -> List<Text> {
+  [1, 2, 3].flat_map(
+    id => ["/bills/{id}/shares", "/shipments/{id}/costs"].map(path => admin().get(path).body)
+  )
+}
+
+// The model in books.tests allows for a cent of rounding, but this compares each byte.
+test "corrections leave the books as if it had been logged that way, and no share or line's cost moves" (
+  first: Spot,
+  between: Spots,
+  last: Spot,
+) {
+  set_time_limit(5m)
+  var corrected = List<Text>()
+  scene.with_catalog(() => {
+    log_history(first)
+    before = shares_and_line_costs()
+    for spot in between + [last] {
+      move(3, spot.day, spot.to)
+      expect shares_and_line_costs() == before
+    }
+
+    corrected = books()
+  })
+
+  scene.with_catalog(() => {
+    log_history(last)
+    expect books() == corrected
+  })
+}

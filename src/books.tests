@@ -20,6 +20,7 @@ type Form = estimate | partial | ordinary
 type Action =
   | receive(to: Site, day: Day, quantity: Few, price: Few)
   | correct(line: Few, quantity: Few, price: Few)
+  | correct_arrival(shipment: Few, to: Site, day: Day)
   | transfer(product: Two, from: Site, step: Two, day: Day, quantity: Few)
   | sell(product: Two, from: Site, day: Day, quantity: Few)
   | bill(form: Form, kind: Kind, basis: Basis, size: Few, first: Few, second: Few)
@@ -233,6 +234,15 @@ fn Books.act(edit self, action: Action, serial: Int) {
 
       is_allowed = @is_open(line.day) and @may_change(line.shipment)
       @settle(wanted, is_allowed, scene.correct(line.shipment, line.id, goods))
+    }
+    :correct_arrival(pick, to, day) => if not shipments.is_empty() {
+      id = shipments[pick % shipments.size]
+      for edit entry in wanted.entries {
+        if entry.shipment == id { entry = Entry { ..entry, day, to } }
+      }
+
+      is_allowed = @is_open(@lines(id)[0].day) and @is_open(day) and not @closed.has(id)
+      @settle(wanted, is_allowed, scene.correct_arrival(id, scene.january(day), to))
     }
     :transfer(product_id, from, step, day, quantity) => {
       to = (from - 1 + step) % 3 + 1
@@ -465,7 +475,9 @@ fn check(actions: [Action]) {
       expect totals.all((id, was) => total_cost_of(id) >= was)
 
       if serial >= opening.size - 1 { books.expect_same() }
-      if action is :bill(..) | :delete_bill(_) { books.expect_same_billing() }
+      if action is :bill(..) | :delete_bill(_) | :correct_arrival(..) {
+        books.expect_same_billing()
+      }
 
       // Through any run of bills and closings, a final sale is held to each cost that it has had.
       if action is not (:bill(..) | :delete_bill(_) | :set_closed(_, true)) { finals.clear() }
@@ -531,6 +543,22 @@ test "it agrees while bills come for one warehouse, after another's shipments ha
     :bill(:ordinary, :handling, :volume, 2, 1, 1),
     :delete_bill(3),
     :set_closed(1, true),
+  ])
+}
+
+// The third correction would leave a warehouse short, and the last is of a closed shipment.
+test "it agrees while billed shipments move among the days and the warehouses" {
+  check([
+    :bill(:partial, :freight, :volume, 1, 1, 3),
+    :correct_arrival(2, 2, 3),
+    :correct_arrival(1, 1, 1),
+    :correct_arrival(2, 2, 4),
+    :sell(2, 1, 1, 7),
+    :correct_arrival(3, 3, 4),
+    :bill(:ordinary, :freight, :value, 5, 1, 1),
+    :set_closed(1, true),
+    :correct_arrival(3, 1, 2),
+    :correct_arrival(1, 1, 2),
   ])
 }
 
@@ -672,6 +700,15 @@ fn check_months(months: [Month]) {
 test "it agrees on each period's statement, which then stands still" (months: Months) {
   set_time_limit(5m)
   check_months(months)
+}
+
+test "it agrees when a shipment is moved into a period before its closing, and past one" {
+  work: List<List<Action>> = [
+    [:correct_arrival(1, 2, 1), :correct_arrival(2, 3, 3), :sell(2, 1, 1, 7)],
+    [:correct_arrival(1, 2, 2), :correct_arrival(2, 1, 1), :correct_arrival(2, 2, 2)],
+    [:bill(:ordinary, :freight, :weight, 1, 3, 3)],
+  ]
+  check_months(work.map(actions => Month { reopened: none, actions, days: 1 }))
 }
 
 test "it agrees when bills raise and lower the same sales over four periods" {
