@@ -313,13 +313,14 @@ test "each sale that races with two closings is either in the one statement, or 
   })
 }
 
-type Rival = sale | deletion | correction | bill | reopening | later_closing
+type Rival = sale | deletion | correction | new_date | bill | reopening | later_closing
 
 fn send(rival: Rival) -> Reply {
   match rival {
     :sale => sell(1, "2026-10-31")
     :deletion => admin().delete("/sales/2")
     :correction => scene.correct(1, 1, Goods { ..anvils, value_cents: 20_000 })
+    :new_date => scene.correct_arrival(2, "2026-10-10")
     :bill => estimate(500, [1])
     :reopening => admin().delete("/periods/1")
     :later_closing => close_through("2026-11-30")
@@ -332,6 +333,7 @@ fn outcomes(rival: Rival) -> List<Text> {
     :sale => ["201 2026-10-01 10000 7000 0", "409 2026-10-01 10000 6000 0"]
     :deletion => ["204 2026-10-01 10000 0 0", "409 2026-10-01 10000 6000 0"]
     :correction => ["200 2026-10-01 20000 12000 0", "409 2026-10-01 10000 6000 0"]
+    :new_date => ["200 2026-10-01 30000 9000 0", "409 2026-10-01 10000 6000 0"]
     :bill => ["201 2026-10-01 10500 6300 500", "201 2026-10-01 10000 6000 0"]
     :reopening => ["204 null 10000 6000 0", "409 2026-10-01 10000 6000 0"]
     :later_closing => ["201 period_closed", "201 2026-10-01 10000 6000 0"]
@@ -351,6 +353,10 @@ test "a change that races with a period's closing comes wholly before it, or who
     _ = added(close_through("2026-09-30"))
     _ = added(receive("S-1", [anvils], "2026-10-05"))
     _ = added(sell(6, "2026-10-20"))
+    if rival == :new_date {
+      _ = added(receive("S-2", [Goods { ..anvils, value_cents: 20_000 }], "2026-11-05"))
+    }
+
     sent = simulate(only: [:slow], () => {
       tasks.map_index(2, i => if i == 0 { close_through("2026-10-31") } else { send(rival) })
     })

@@ -28,6 +28,8 @@ type Change =
   | partial_handling_bill(cents: Int)
   | handling_estimate
   | correct_first
+  | first_arrives(to: Int, day: Int)
+  | close_first
   | delete_first
   | delete_freight_bill
   | close_second
@@ -42,6 +44,8 @@ fn send(change: Change) -> Reply {
     :handling_estimate => scene.estimate(80, [2], "handling")
     :correct_first =>
       scene.correct(1, 1, Goods { quantity: 8, value_cents: 2000, weight_grams: 30 })
+    :first_arrives(to, day) => scene.correct_arrival(1, scene.january(day), to)
+    :close_first => scene.close(1)
     :delete_first => admin().delete("/shipments/1")
     :delete_freight_bill => admin().delete("/bills/2")
     :close_second => scene.close(2)
@@ -121,4 +125,39 @@ test "of a partial bill and its shipment's closing, only one gets through" {
 test "a backdated transfer that races with a correction carries the corrected cost" {
   set_time_limit(5m)
   race(:move_to_west, :correct_first, [ended(201, 200, (750, 1633, 817))])
+}
+
+test "a bill that races with a shipment's move ends up where the goods do" {
+  set_time_limit(5m)
+  race(:first_arrives(west, 1), :bill_both, [ended(200, 201, (0, 2250, 750))])
+}
+
+test "of a shipment's move and a transfer that needs its units, only one gets through" {
+  set_time_limit(5m)
+  race(:first_arrives(west, 1), :move_to_west, [
+    ended(200, 409, (0, 1650, 550)),
+    ended(409, 201, (500, 1133, 567)),
+  ])
+}
+
+test "of two moves of one shipment, the first leaves nothing behind" {
+  set_time_limit(5m)
+  race(:first_arrives(west, 5), :first_arrives(east, 25), [
+    ended(200, 200, (0, 1650, 550)),
+    ended(200, 200, (1000, 600, 600)),
+  ])
+}
+
+test "a shipment isn't moved once it has been closed" {
+  set_time_limit(5m)
+  race(:first_arrives(west, 1), :close_first, [
+    ended(200, 204, (0, 1650, 550)),
+    ended(409, 204, (1000, 600, 600)),
+  ])
+}
+
+test "a shipment that's deleted as it's moved is in neither warehouse" {
+  set_time_limit(5m)
+  cents = (0, 600, 600)
+  race(:first_arrives(west, 1), :delete_first, [ended(200, 204, cents), ended(404, 204, cents)])
 }

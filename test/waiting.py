@@ -97,6 +97,8 @@ with serving():
     lines = {id: call("GET", f"/shipments/{id}")["lines"][0]["id"] for id in shipments}
     behind_long_bill([("PUT", f"/shipments/{id}/lines/{lines[id]}", correction) for id in shipments])
     bills = behind_long_bill([("POST", "/bills", bill(f"F-{id}", 9, [id])) for id in shipments])
+    arrival = {"warehouse_id": 2, "received_on": "2020-01-03"}
+    behind_long_bill([("PUT", f"/shipments/{id}", arrival) for id in shipments])
     for action in ["close", "reopen"]:
         behind_long_bill([("POST", f"/shipments/{id}/{action}") for id in shipments])
 
