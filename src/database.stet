@@ -236,8 +236,36 @@ pub Migrations is db.Schema {
       "period",
       "not exists (select 1 from period where through > old.through)",
     ),
+    db.step("check_arrivals", check_arrivals),
   ]
 }
+
+// A shipment whose date or warehouse changes has to be open, and to take its receipts and their
+// postings with it. No other write runs this.
+const check_arrivals: Sql = """
+  create function check_arrival() returns trigger language plpgsql
+    set jit = off set plan_cache_mode = force_custom_plan as $$
+  begin
+    if old.is_closed then
+      raise check_violation using message = 'the change would break the rule closed_shipment_is_fixed';
+    end if;
+    if exists (
+      select from line join shipment on shipment.id = line.shipment_id
+        join movement on movement.line_id = line.id
+        join posting on posting.movement_id = movement.id
+      where line.shipment_id = new.id
+        and (movement.day, to_warehouse_id, posting.day, posting.warehouse_id)
+          <> (received_on, shipment.warehouse_id, received_on, shipment.warehouse_id))
+    then
+      raise check_violation using message = 'the change would break the rule receipts_go_with_shipment';
+    end if;
+    return null;
+  end $$;
+  create constraint trigger check_arrival after update of warehouse_id, received_on on shipment
+    deferrable initially deferred for each row
+    when ((old.warehouse_id, old.received_on) <> (new.warehouse_id, new.received_on))
+    execute function check_arrival()
+  """
 
 // This takes the same lock as turns.stet, so that another program's write also waits for a closing.
 const guard_closed_days: Sql = """

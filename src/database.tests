@@ -119,6 +119,25 @@ fn add_partial_bill(edit tx: db.Tx, shipment_id: Int, cents: Int) {
   tx.execute("insert into share values (7, {shipment_id}, {shipment_id}, {cents})")
 }
 
+// Moves a shipment, its receipt and its posting, which all have the same id, unless one is `left`.
+fn move_arrival(edit tx: db.Tx, id: Int, to: Int, days: Int, left: Str = "") {
+  tx.execute("""
+    update shipment set warehouse_id = {to}, received_on = received_on + {days}::bigint::int
+    where id = {id}
+    """)
+  if left != "receipt" {
+    tx.execute(
+      "update movement set to_warehouse_id = {to}, day = day + {days}::bigint::int where id = {id}"
+    )
+  }
+
+  if left != "posting" {
+    tx.execute(
+      "update posting set warehouse_id = {to}, day = day + {days}::bigint::int where movement_id = {id}"
+    )
+  }
+}
+
 // What a later route might do wrong. Each has only the one fault.
 type Slip =
   | bill_not_carried
@@ -142,6 +161,11 @@ type Slip =
   | billed_line_changed
   | correction_not_carried
   | line_not_received
+  | closed_shipment_moved
+  | receipt_left_on_its_day
+  | receipt_left_in_its_warehouse
+  | posting_left_on_its_day
+  | posting_left_in_its_warehouse
 
 fn make(edit tx: db.Tx, slip: Slip) {
   match slip {
@@ -191,6 +215,11 @@ fn make(edit tx: db.Tx, slip: Slip) {
     :billed_line_changed => tx.execute("update line set weight_grams = 2 where id = 1")
     :correction_not_carried => tx.execute("update line set quantity = 9 where id = 4")
     :line_not_received => tx.execute("insert into line values (9, 4, 1, 1, 0, 1, 1)")
+    :closed_shipment_moved => move_arrival(edit tx, 5, west, 1)
+    :receipt_left_on_its_day => move_arrival(edit tx, 4, east, 1, left: "receipt")
+    :receipt_left_in_its_warehouse => move_arrival(edit tx, 4, west, 0, left: "receipt")
+    :posting_left_on_its_day => move_arrival(edit tx, 4, east, 1, left: "posting")
+    :posting_left_in_its_warehouse => move_arrival(edit tx, 4, west, 0, left: "posting")
   }
 }
 
@@ -206,6 +235,7 @@ test "the database refuses a write that breaks a shipment's rules, whoever sends
 
       // The same kinds of write are taken when they keep the rules.
       db.transaction(tx => add_partial_bill(edit tx, 2, 0))
+      db.transaction(tx => move_arrival(edit tx, 1, west, 1))
       db.transaction(tx => {
         add_bill(edit tx, 2, 30)
         tx.execute("update posting set current_cents = 130 where movement_id = 2")
@@ -257,7 +287,8 @@ type Rewrite =
   | row_deleted
   | earlier_period_deleted
 
-// Movement 6 is a sale in the first period, and 7 is one after the last.
+// Movement 6 is a sale in the first period, and 7 is one after the last. Shipment 8 has no lines,
+// so nothing but its period keeps it from moving.
 fn rewrite(edit tx: db.Tx, change: Rewrite) {
   match change {
     :sale_added =>
@@ -268,7 +299,7 @@ fn rewrite(edit tx: db.Tx, change: Rewrite) {
     :sale_moved_in => tx.must_change("update movement set day = '2027-01-20' where id = 7")
     :shipment_added => tx.must_change("insert into shipment values (9, 'S-9', 1, '2027-01-20')")
     :shipment_moved_out =>
-      tx.must_change("update shipment set received_on = '2027-01-21' where id = 4")
+      tx.must_change("update shipment set received_on = '2027-01-21' where id = 8")
     :line_changed => tx.must_change("update line set weight_grams = 2 where id = 4")
     :statement_changed => tx.must_change("update period set accrued_cents = 0")
     :row_changed => tx.must_change("update period_product set product_id = 2")
@@ -282,8 +313,9 @@ fn rewrite(edit tx: db.Tx, change: Rewrite) {
 test "the database refuses a change to a closed period, whoever sends it" {
   with_shipments(() => {
     for day in [5, 21] { _ = added(scene.sell(1, 50, day: day)) }
-    for day in [10, 20] { _ = added(scene.close_through(scene.january(day))) }
     with db.Pool = db.new_pool(), db.Db = test_db.of_scene() {
+      _ = db.execute("insert into shipment values (8, 'S-8', 1, '2027-01-01')")
+      for day in [10, 20] { _ = added(scene.close_through(scene.january(day))) }
       for change in Rewrite.all {
         // The library gives 500 for one of its db_rules, and 400 for a trigger's check.
         wanted = if Int(change) >= Int(Rewrite.statement_changed) { 500 } else { 400 }

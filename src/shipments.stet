@@ -106,6 +106,9 @@ data Arrival is Json { warehouse_id: Int, received_on: Day }
 
 // Its bills can stay, since their shares don't depend on when or where the goods came in.
 fn correct_arrival(receiver: Receiver, edit tx: Tx, id: Int, new: Arrival) -> WithLines {
+  claim access.lines_to_change never called
+  claim access.bills_to_change never called and access.shares_to_change never called
+
   inputs.require_begun("received_on", new.received_on)
   catalog.require_warehouse(edit tx, new.warehouse_id)
 

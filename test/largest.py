@@ -82,6 +82,10 @@ def widest_bill():
                  f"/shipments/{ids[0]}/costs", "/margins/products?is_loss=true",
                  "/margins/products?is_final=true"]:
         timed("GET", path)
+    billed = cost("/stock/costs") + cost("/margins/products")
+    timed("PUT", f"/shipments/{ids[-1]}", {"warehouse_id": 2, "received_on": "2019-12-31"})
+    assert len(list(rows("/stock?warehouse_id=2&on=2019-12-31"))) == LINES
+    assert cost("/stock/costs") + cost("/margins/products") == billed
     timed("DELETE", f"/bills/{partial['id']}")
     timed("DELETE", f"/bills/{estimate['id']}")
     timed("POST", f"/shipments/{ids[0]}/close")
@@ -166,10 +170,17 @@ def mixed_history():
         log[0]["cents"] += 777
     check()
 
-    receive(2, 2, 11, 9_001)
+    late = receive(2, 2, 11, 9_001)
+    receipts = [log[-1] for log in entries.values()]
     move(nut, 2, 1, 3, 13)
     move(bolt, 4, 3, 0, 5)
     check()
+
+    for to, day in [(3, 26), (1, 2)]:
+        timed("PUT", f"/shipments/{late}", {"warehouse_id": to, "received_on": date(day)})
+        for receipt in receipts:
+            receipt.update(to=to, day=day)
+        check()
 
     # Only the very last sale goes short, in the second batch.
     held = next(rows(f"/stock?product_id={nut}&warehouse_id=1"))["quantity"]

@@ -105,10 +105,12 @@ def periods(catalog, stocked, warehouses, **_):
 def replays(shape, movements):
     # Each of these replays the whole history.
     late = shipment("S-2", [line(product) for product in stocked_products(**shape)])
+    arrival = {"warehouse_id": shape["warehouses"], "received_on": "2020-01-04"}
     handling = bill("H-1", 1_000, [1]) | {"kind": "handling"}
     for request in [("POST", "/bills", bill("F-2", 1_000, [1])), ("DELETE", "/bills/1"),
                     ("POST", "/shipments/1/close"), ("POST", "/shipments/1/reopen"),
-                    ("POST", "/shipments", late), ("DELETE", "/shipments/2"),
+                    ("POST", "/shipments", late), ("PUT", "/shipments/2", arrival),
+                    ("DELETE", "/shipments/2"),
                     ("POST", "/bills", handling | {"is_estimate": True}),
                     ("POST", "/bills", handling | {"is_partial": True})]:
         expect_to_read_under(15 * movements, *request)
