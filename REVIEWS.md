@@ -66,3 +66,72 @@ Each of these was seen. They follow from the written rules, or look deliberate, 
   later one gets 404.
 - `POST /accounts/:id/token` ignores `Idempotency-Key`, so a repeat ends the first token and hands out
   another. README.md doesn't give that exception.
+
+## 2027-01-07, a second look, of commit 80b071d
+
+The code is as it was for the review above, so its two bugs are still open. This one looked elsewhere.
+
+### What was tried
+- Upgrades from each of the five earlier builds, and through all of them in turn, with 12,000 random
+  requests. The books always matched those that this build kept from the start. Tokens still worked, and
+  no write was done twice when its key came again after the upgrade.
+- A recosting of 6 million movements at startup, by two copies, one of which was killed and restarted.
+  A `pg_dump` and a restore.
+- Reads during bills, transfers, closings and reopenings. Each of 41,000 showed the books at one moment.
+- A long bill whose database connection was ended, and one during which the service was told to stop.
+  Five wide bills at once, 600 sales waiting for one, and a caller who gives up while waiting.
+- A year of daily trade through the API, small books that grow suddenly, and a large catalog that's
+  mostly sold out. Names in other alphabets, dates back to the year 1, and mistyped fields and filters.
+
+### Bugs
+**1. An invoice is counted twice if a Turkish vendor's name is once written in capitals.**
+- Input: a shipment worth 1,000 gets a real freight bill of 400 from `Deniz Nakliyat`, with the reference
+  `INV-77`. Send the same bill from `DENİZ NAKLİYAT`, with U+0130, which is the capital of `i` in Turkish.
+- Right answer: 409 `duplicate_bill`, with the stock still at 1,400. NOTES.md and README.md say that case is
+  ignored, and these differ only in case. Unicode's default rules don't pair the two letters, but Turkish
+  does, and the other Turkish pair is caught: `YILDIZ` after `Yıldız` gets a 409.
+- It did: a 201, and the stock cost 1,800. `İstanbul Lojistik` and `istanbul lojistik` both count too.
+
+**2. The list of stock can't be read once enough old products have sold out.**
+- Input: 100,000 products have each been through 60 warehouses. The oldest 95,000 are sold out everywhere,
+  and the rest are in stock. Then `GET /stock`, `GET /stock?limit=1` or `GET /stock/costs`.
+- Right answer: a 200 with the first page, which begins at product 95,001. Nothing limits the history, and
+  the same page took under 0.01 s with the made-up cursor `?after=95000-1`.
+- It did: a 504 after 30 s, every time, so the caller never gets a cursor. With 30 warehouses, the first
+  page took 18 to 20 s. `?warehouse_id` and `?product_id` still work.
+- It takes a large chain with a long past: this had 12 million movements. The shipments came through the
+  API. The transfers and sales were loaded by psql, and costed by the service at startup, and Postgres's
+  statistics were current.
+
+### For the owner to decide
+Each of these was seen. They follow from the written rules, or look deliberate, but could hurt someone.
+1. **A correction that its sender gave up on can undo a later one.** During a long bill, a receiver moves a
+   shipment to warehouse 2, hangs up after 2 s, and then moves it to warehouse 3. That gets a 200 showing 3.
+   In two tries of five, the first request ran afterward, and left it in 2 with no notice. README.md says
+   that waiting writes go "in no fixed order".
+2. **A filter with the wrong name is ignored.** Periods take `?through`, margins `?to`, and stock `?on`.
+   `/margins/products?through=2026-11-30` gave a profit of 4,451 over all dates, where `?to` gave November's
+   loss of 335. `/stock/costs?through=…` gives today's stock. A wrong name in a body gets a 400.
+3. **An admin's token can outlive ADMIN_TOKEN.** Whoever has ADMIN_TOKEN can get a second token for the same
+   account, by `POST /accounts/1/token`. It still works after ADMIN_TOKEN is replaced, and `GET /accounts`
+   shows nothing new. `DELETE /accounts/1/token` is the route that ends it, but README.md doesn't say to
+   send that too.
+4. **A shipment can be logged twice.** `S-1`, `s-1` and `S-1 ` with a trailing space are three shipments, and
+   the goods count three times. SKUs are compared as strictly, so one product can get two averages.
+5. **An invoice counts twice if its capitals drop their accents,** as Greek capitals usually do:
+   `Παπαδόπουλος` and `ΠΑΠΑΔΟΠΟΥΛΟΣ`, or `Société` and `SOCIETE`. It also does with `O'Neil` and `O’Neil`,
+   or if it's entered once as freight and once as handling.
+6. **One invoice can't give each shipment its own freight.** With 400 entered for one shipment, the same
+   invoice's 250 for another gets `duplicate_bill`. The bookkeeper has to alter the reference, or let the
+   total be divided.
+7. **A closing can stop all entries for minutes.** Products that sold out long ago still cost it time. On bug
+   2's books it took 155 s, and with 30 warehouses 32 to 55 s. README.md gives 5 to 10 s for 100,000 products.
+8. **Any seller can delete another's sale,** and it's gone for good.
+
+### Harmless
+- A sale that was waiting for a bill was still saved, about 8 s after its seller's token had been ended.
+- With 200 sales waiting for a long bill, a sale of another product took 1 s, and with 600 up to 6 s.
+  README.md lists as tested that they hold nobody else up. All of them were saved.
+- The build before this one still starts on upgraded books, though README.md says that an older one won't.
+  The four before it don't.
+- A real bill's vendor and reference may be a single space.
