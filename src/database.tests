@@ -92,6 +92,49 @@ test "books that have an invoice twice are upgraded, and either copy keeps a thi
   })
 }
 
+// The same goods were logged as S-1, as s-1, and in the year 26 as S-2. S-1 has one invoice twice.
+// West's shipment has a blank reference.
+const repeats_and_blanks: Sql = """
+  do $$ begin
+  insert into warehouse (name) values ('East'), ('West');
+  insert into product (sku, name) values ('A', 'Anvil');
+  insert into shipment (reference, warehouse_id, received_on) values
+    ('S-1', 1, '2026-11-01'), ('s-1', 1, '2026-11-01'), ('S-2', 1, '0026-11-01'), (' ', 2, '2026-11-01');
+  insert into line (shipment_id, product_id, quantity, value_cents, weight_grams, volume_cm3)
+    select id, 1, 10, 1000, 1, 1 from shipment order by id;
+  insert into movement (product_id, day, quantity, to_warehouse_id, line_id)
+    select 1, received_on, 10, warehouse_id, id from shipment order by id;
+  insert into bill (kind, basis, amount_cents, vendor, reference)
+    values ('freight', 'weight', 400, 'Société', '7'), ('freight', 'weight', 400, 'SOCIETE', '7');
+  insert into share select id, 1, 1, 400 from bill;
+  insert into posting values
+    (3, 1, 1, '0026-11-01', 1000, 1000, false, 10, 10, 1000, 1000, false, 0, 0),
+    (1, 1, 1, '2026-11-01', 1000, 1800, false, 20, 20, 2000, 2800, false, 0, 0),
+    (2, 1, 1, '2026-11-01', 1000, 1000, false, 30, 30, 3000, 3800, false, 0, 0),
+    (4, 2, 1, '2026-11-01', 1000, 1000, false, 10, 10, 1000, 1000, false, 0, 0);
+  end $$
+  """
+
+test "repeats, blanks and early dates that are in the books count until they're put right" {
+  test_db.run(main.main, Migrations.steps[..35], inserts: [repeats_and_blanks], () => {
+    expect stock_at(east) == (30, 3800) and stock_at(west) == (10, 1000)
+    expect admin().get("/shipments?reference=S-1").int_at("items.size") == 2
+    again = Bill { amount_cents: 400, vendor: "societe", reference: "7", shipment_ids: [3] }
+    expect scene.attach(again).text_at("code") == "duplicate_bill"
+
+    for id in [3, 2] {
+      expect scene.correct_arrival(id, "2026-11-01").status() == 200
+    }
+
+    expect scene.close(4).status() == 204
+
+    for path in ["/shipments/2", "/bills/1"] { expect admin().delete(path).status() == 204 }
+    expect stock_at(east) == (20, 2400) and scene.attach(again).text_at("code") == "duplicate_bill"
+    third = scene.shipment_body("S - 1", [Goods { quantity: 10, value_cents: 1000 }])
+    expect admin().post("/shipments", third).text_at("code") == "reference_taken"
+  })
+}
+
 // Shipment 1 has a freight estimate of 20, which a real bill of 30 has replaced. Shipment 2 has
 // only an estimate, 3 has a real bill and is closed, 4 has nothing, and 5 has nothing and is
 // closed.
