@@ -1,6 +1,9 @@
 // Vendors, bills' references and shipments' references are all compared by one rule.
 import keys
+import tasks
+import unicode
 import server/scenarios { Reply }
+import server/test_db
 import ./scene { Bill, Goods, added, admin, attach, east, receive, stock_at, with_catalog }
 
 with scenarios, Keys, keys.KeyChecks = scene.secrets()
@@ -90,5 +93,157 @@ test "SKUs and warehouses' names are compared exactly" {
     _ = added(admin().post("/warehouses", `{"name":"east"}`))
     _ = added(admin().post("/products", `{"sku":"Anvil ","name":"Anvil"}`))
     expect admin().get("/products?sku=anvil").int_at("items.size") == 0
+  })
+}
+
+// ## The rule, in every field and for any text
+// This says it with Stet's own Unicode tables, and the database with Postgres's.
+
+fn is_ignored(c: Char) -> Bool {
+  0x300 <= Int(c) <= 0x36f or c.is_space() or unicode.is_default_ignorable(c)
+}
+
+// What's left of a name to compare. Going by capitals pairs the Turkish ı with I.
+fn essence(name: Str) -> Text {
+  var kept = ""
+  for c in unicode.nfd(name).chars {
+    if not is_ignored(c) { kept.push_char(c) }
+  }
+
+  unicode.nfd(unicode.fold_full(unicode.upper(kept)))
+}
+
+// A name is drawn as a few of these, so that some are the same and others nearly so.
+const pieces: List<Text> = [
+  "i",
+  "I",
+  "ı",
+  "İ",
+  "e",
+  "É",
+  "é",
+  "ß",
+  "ẞ",
+  "SS",
+  "σ",
+  "ς",
+  "Σ",
+  "α",
+  "ᾳ",
+  "ι",
+  "й",
+  "И",
+  "ハ",
+  "パ",
+  "\u{309a}",
+  "한",
+  "\u{1112}\u{1161}\u{11ab}",
+  "1",
+  "１",
+  "-",
+  "'",
+  "’",
+  " ",
+  "\t",
+  "\u{a0}",
+  "\u{3000}",
+  "\u{301}",
+  "\u{345}",
+  "\u{34f}",
+  "\u{5b4}",
+  "\u{5b8}",
+  "\u{ad}",
+  "\u{200b}",
+  "\u{feff}",
+  "\u{3164}",
+  "\u{e0041}",
+]
+
+type Drawn = List<u8> where 1 <= it.size <= 3
+type Several = List<Drawn> where it.size <= 12
+type Field = vendor | bill_reference | shipment_reference
+
+// As it was drawn, and as someone else might type or paste it.
+fn spellings(drawn: Drawn) -> List<Text> {
+  parts = drawn.map(at => pieces[Int(at) % pieces.size])
+  name = parts.join("")
+  [
+    copy name,
+    unicode.upper(name),
+    unicode.lower(name),
+    unicode.nfd(name),
+    unicode.nfc(name),
+    parts.join(" "),
+    parts.join("\u{200d}"),
+    parts.reversed().join("\u{34f}"),
+    "{name}\u{300}",
+  ]
+}
+
+fn enter(field: Field, name: Text, shipment_id: Int = 1, goods: Goods = anvils) -> Reply {
+  bill = Bill { amount_cents: 1, shipment_ids: [shipment_id] }
+  match field {
+    :vendor => attach(Bill { ..bill, vendor: name })
+    :bill_reference => attach(Bill { ..bill, reference: name })
+    :shipment_reference => log(name, goods)
+  }
+}
+
+test "a name is taken exactly when it isn't blank, and no other is the same" (names: Several) {
+  set_time_limit(5m)
+  field = each(Field.all)
+  with_catalog(() => {
+    _ = receive("S-0", [anvils])
+    var taken = Map<Text, Text>()
+    for name in names.flat_map(drawn => spellings(drawn)) {
+      key = essence(name)
+      wanted = if key == "" { 400 } else if taken.has(key) { 409 } else { 201 }
+      expect (name, enter(field, name).status()) == (name, wanted)
+      if wanted == 201 { taken[key] = name }
+      if field == :shipment_reference and key != "" {
+        found = admin().get("/shipments?reference={name.percent_encode()}")
+        expect found.int_at("items.size") == 1 and found.text_at("items.0.reference") == taken[key]
+      }
+    }
+
+    expect stock_at(east).1
+      == 1000 + taken.size * if field == :shipment_reference { 1000 } else { 1 }
+  })
+}
+
+test "of all of Unicode's characters, just the accents, spaces and invisible ones are ignored" {
+  set_time_limit(2m)
+  codes = List
+    .filled_by(0x110000, code => Char.of(u32(code)))
+    .filter_map(found => found)
+    .filter(c => is_ignored(c))
+    .map(c => Int(c))
+  scene.with_server(() => {
+    ignored = test_db.rows("""
+      select string_agg(code::text, ', ' order by code) from generate_series(1, 1114111) as code
+      where code not between 55296 and 57343 and name_key('a' || chr(code) || 'b') = name_key('ab')
+      """)
+    expect "[{ignored[0][0] else ""}]" == "{codes}"
+  })
+}
+
+// They're for different goods, so nothing but the name makes one wait for the other.
+test "of two spellings that come at once, just one is taken" {
+  set_time_limit(5m)
+  field = each(Field.all)
+  goods = [anvils, Goods { ..anvils, product_id: scene.pillow }]
+  names = ["Société 1", "SOCIETE\u{200b}1"]
+  with_catalog(() => {
+    for at in 0..2 { _ = receive("S-{at}", [goods[at]]) }
+    sent = simulate(only: [:slow], () => {
+      tasks.map_index(2, i => enter(field, names[i], i + 1, goods[i]).status())
+    })
+
+    // A transaction that's held up for seconds is rolled back with 503, and its client tries again.
+    statuses = List.filled_by(2, i => {
+      if sent[i] == 503 { enter(field, names[i], i + 1, goods[i]).status() } else { sent[i] }
+    })
+
+    expect statuses.sorted() == [201, 409]
   })
 }
