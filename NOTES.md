@@ -24,6 +24,8 @@ None.
 12. After a shipment's date or warehouse is corrected, all stock, costs and margins, for any day, are what
     they'd be had it been logged that way in the first place.
 13. Such a correction changes no bill's shares, and no line's cost.
+14. No invoice or shipment is taken twice under spellings that README.md calls the same, even if both
+    arrive at once.
 
 ## Other rules
 - There's one importer and one currency. There are no returns, write-offs, credit notes or duties.
@@ -46,9 +48,9 @@ None.
   that isn't partial.
 - If a real bill covers only some of an estimate's shipments, the estimate still counts on the others.
 - A real bill may be for 0 cents, which is how to settle an estimate for a charge that never came.
-- A real bill, partial or not, is refused if another has its vendor, reference and kind, ignoring case,
-  outer spaces of any kind, and how an accent is encoded. Repeats that an older build took count until
-  they're deleted.
+- A name's accents are dropped before its case is, so `ᾳ` is the same as `α`, and not as `ΑΙ`. Turkish `ı`
+  and `İ` are both the same as `i`.
+- An estimate's vendor and reference aren't compared, and may be blank.
 - A repeat under an `Idempotency-Key` gets its first reply, so one from before an upgrade may lack
   `is_partial`.
 - A bill can't be divided by value if all of its lines are worth nothing.

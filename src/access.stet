@@ -92,6 +92,10 @@ pub type SaleReader = OneOf<SaleReaders>
 // A line for `row_ids.Table` allows an `Id` of that table. A change that replies with a row's text
 // needs one, so that the reply isn't repeated after the row has been deleted.
 
+// The database's own functions that a statement may call. This one reads no table.
+pub const functions = tables.views_and_functions(["name_key"])
+pub fn allow_functions() { tables.any_views_and_functions() }
+
 pub type Accounts {}
 
 Accounts is tables.OfMember {

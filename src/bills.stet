@@ -47,8 +47,10 @@ fn add_bill(bookkeeper: Bookkeeper, edit tx: Tx, new: NewBill) -> Created<WithSh
   }
 
   if not new.is_estimate {
-    _ = error.check_field("vendor", new.vendor, "is needed for a real bill")
-    _ = error.check_field("reference", new.reference, "is needed for a real bill")
+    vendor = error.check_field("vendor", new.vendor, "is needed for a real bill")
+    reference = error.check_field("reference", new.reference, "is needed for a real bill")
+    inputs.require_not_blank(edit tx, "vendor", vendor)
+    inputs.require_not_blank(edit tx, "reference", reference)
   }
 
   shipments.lock_open(edit tx, new.shipment_ids)

@@ -75,8 +75,8 @@ fn spellings(name: Str) -> List<Text> {
     + spaces.map(space => "{space}{name} {space}")
 }
 
-// These are all different, though some only by an accent or a space inside.
-const names: List<Text> = ["Müller", "Muller", "Mul ler", "Großmann", "Κόσμος", "Океан", "海运"]
+// These are all different, though some only by a letter or a hyphen.
+const names: List<Text> = ["Müller", "Mueller", "Mul-ler", "Großmann", "Κόσμος", "Океан", "海运"]
 
 test "an invoice counts once however it's spelled, and different ones all count" {
   set_time_limit(2m)

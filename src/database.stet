@@ -3,6 +3,7 @@ import sql
 import server/db
 import server/db_rules
 import server/idempotency_sql
+import ./access
 
 pub type Migrations {}
 
@@ -10,6 +11,7 @@ pub type Migrations {}
 // at the end, and never edit one that has run. For a rule that spans rows, such as a total, add a
 // step from server/db_rules (`stet doc SQL-RULES.checked`).
 pub Migrations is db.Schema {
+  plain = access.functions
   steps = [
     // Another app has another id, so neither starts on the other's database. Only change it if you
     // copy this project to begin a new app.
@@ -237,8 +239,46 @@ pub Migrations is db.Schema {
       "not exists (select 1 from period where through > old.through)",
     ),
     db.step("check_arrivals", check_arrivals),
+    db.step("ignore_accents_and_spaces", ignore_accents_and_spaces),
+    db.step("compare_shipments_by_name_key", compare_shipments_by_name_key),
   ]
 }
+
+// This replaces the first name_key, below. Names have the same key if they differ only in case,
+// accents, white space or default ignorable characters, which the pattern lists in that order. The
+// accents go before the case does, since the capital of one of them, U+0345, is a letter.
+const ignore_accents_and_spaces: Sql = """
+  drop index bill_by_reference;
+  create or replace function name_key(name text) returns text language sql immutable strict
+    return normalize(upper(lower(regexp_replace(normalize(name, nfd),
+      U&'[\\0300-\\036f'
+        || U&'\\0009-\\000d\\0020\\0085\\00a0\\1680\\2000-\\200a\\2028\\2029\\202f\\205f\\3000'
+        || U&'\\00ad\\061c\\115f\\1160\\17b4\\17b5\\180b-\\180f\\200b-\\200f\\202a-\\202e'
+        || U&'\\2060-\\206f\\3164\\fe00-\\fe0f\\feff\\ffa0\\fff0-\\fff8'
+        || U&'\\+01bca0-\\+01bca3\\+01d173-\\+01d17a\\+0e0000-\\+0e0fff]',
+      '', 'g') collate "und-x-icu")), nfc);
+  create index bill_by_reference on bill (name_key(reference))
+  """
+
+// As for invoices, this is a trigger since the books may already have repeats. The index has the id
+// so that it also serves a list's order.
+const compare_shipments_by_name_key: Sql = """
+  create index shipment_by_reference on shipment (name_key(reference), id);
+  create function refuse_repeated_shipment() returns trigger language plpgsql as $$
+  begin
+    perform pg_advisory_xact_lock(
+      hashtext(current_schema() || ' shipment ' || name_key(new.reference)));
+    if exists (
+      select from shipment where name_key(reference) = name_key(new.reference) and id <> new.id)
+    then
+      raise unique_violation
+        using constraint = 'logged_once', message = 'the change would break the rule logged_once';
+    end if;
+    return new;
+  end $$;
+  create trigger logged_once before insert or update of reference on shipment
+    for each row execute function refuse_repeated_shipment()
+  """
 
 // A shipment whose date or warehouse changes has to be open, and to take its receipts and their
 // postings with it. No other write runs this.

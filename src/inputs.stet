@@ -1,6 +1,7 @@
 // The values that requests may hold. The library refuses any that's out of range, with 400.
 import error
 import time { Date }
+import server/db { Tx }
 import server/owned
 
 pub type Name = Text where 1 <= it.char_count() <= 200
@@ -11,6 +12,13 @@ pub type Day = Date where it.year >= 1                     // Postgres has no ye
 
 // Reads a list's `after` and `limit` from the query string.
 pub type Paging = owned.Wanted<100>
+
+// Vendors and references are compared by the database's name_key, which has to leave something.
+pub fn require_not_blank(edit tx: Tx, field: Str, name: Str) {
+  if tx.one<Text>("select name_key({name})") == "" {
+    fail error.with_field(error.bad_request("is blank", code: "blank_name"), field)
+  }
+}
 
 // A day is refused until it has begun somewhere. The earliest time zone is 14 hours ahead of UTC.
 pub fn require_begun(field: Str, day: Date) {

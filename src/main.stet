@@ -74,7 +74,8 @@ pub fn main() {
 
   // Writes take turns by locking their shipments and then their products (ledger.stet). If they
   // were serializable instead, a bill that replays a long history could keep losing to new sales.
-  var opened = db.open_from_settings(db.all_read_committed())
+  var opened = db.open_from_settings(db.all_read_committed(), db.plain_of<database.Migrations>)
+  access.allow_functions()
   opened.migrate<database.Migrations>()
   with Db = opened {
     while db.transaction(tx => ledger.recost_stale_products(edit tx)) {}

@@ -6,6 +6,7 @@ import sql { Row }
 import time { Date }
 import server/db { Page, Tx }
 import server/http { Created }
+import server/row
 import server/row_ids { Id }
 import server/verbs { Verbs }
 import ./access { Receiver, ShipmentReader, Shipments }
@@ -64,17 +65,19 @@ fn with_lines(edit tx: Tx, id: Int) -> WithLines {
 
 fn add_shipment(receiver: Receiver, edit tx: Tx, new: NewShipment) -> Created<WithLines> {
   inputs.require_begun("received_on", new.received_on)
+  inputs.require_not_blank(edit tx, "reference", new.reference)
   catalog.require_warehouse(edit tx, new.warehouse_id)
   catalog.require_products(edit tx, new.lines.map(line => line.product_id))
   periods.require_open(edit tx, new.received_on)
 
-  id = tx.execute_one<Int>("""
+  inserted = tx.execute_one<Int>("""
     insert into {access.shipments_to_change(receiver)} (reference, warehouse_id, received_on)
-    values ({new.reference}, {new.warehouse_id}, {new.received_on})
-    on conflict (reference) do nothing returning id
-    """)
-    else fail error.conflict("another shipment has that reference", code: "reference_taken")
+    values ({new.reference}, {new.warehouse_id}, {new.received_on}) returning id
+    """) catch error.Error { cause: :duplicate("logged_once"), .. } {
+    fail error.conflict("another shipment has that reference", code: "reference_taken")
+  }
 
+  id = row.required(inserted)
   lines = new.lines.map(goods => NewLine { shipment_id: id, goods })
   _ = tx.insert_all(access.lines_to_change(receiver), lines)
 
@@ -95,7 +98,10 @@ data Filter is http.Query { reference: Name? = none, is_closed: Bool? = none }
 
 fn list_shipments(_: ShipmentReader, filter: Filter, paging: Paging) -> Page<Shipment> {
   var rows = access.shipments()
-  if filter.reference is some(reference) { rows = rows.where("reference = {reference}") }
+  if filter.reference is some(reference) {
+    rows = rows.where("name_key(reference) = name_key({reference})")
+  }
+
   if filter.is_closed is some(is_closed) { rows = rows.where("is_closed = {is_closed}") }
   db.page<Shipment>(rows, "id", paging.page())
 }

@@ -47,7 +47,7 @@ pub fn change<W: Caller<Text>, A: record of Input, O: row_ids.Searchable + Outco
   })
 }
 
-// The lock's key is two numbers, so that it can't be that of an invoice, which is one.
+// The lock's key is two numbers, so that it can't be that of a reference, which is one.
 fn lock_books(edit tx: Tx, turn: Turn) {
   match turn {
     :beside_others => tx.execute(
