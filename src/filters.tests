@@ -45,3 +45,68 @@ test "a month's loss isn't shown as a profit because its filter has the wrong na
     expect admin().get("/healthz?x=1").status() == 200
   })
 }
+
+const paged: List<Text> = ["after", "limit"]
+const of_stock: List<Text> = paged + ["product_id", "warehouse_id", "on"]
+
+const of_margins: List<Text> =
+  paged + ["product_id", "warehouse_id", "from", "to", "is_final", "is_loss"]
+
+// The names that README.md gives each route. One that isn't here takes none.
+const taken: List<(Text, List<Text>)> = [
+  ("/accounts", paged),
+  ("/warehouses", paged),
+  ("/products", paged + ["sku"]),
+  ("/shipments", paged + ["reference", "is_closed"]),
+  ("/transfers", paged + ["product_id"]),
+  ("/sales", paged + ["product_id"]),
+  ("/bills", paged + ["shipment_id"]),
+  ("/bills/:id/shares", paged),
+  ("/stock", of_stock),
+  ("/stock/costs", of_stock),
+  ("/margins/sales", of_margins),
+  ("/margins/products", of_margins),
+  ("/periods", paged),
+  ("/periods/draft", ["through"]),
+  ("/periods/:id/products", paged),
+]
+
+table value_for(name: Str) -> Str {
+  "through" => "2027-02-01"
+  "limit"   => "1"
+  else      => ""
+}
+
+test "every GET that the server has takes its own names, and refuses any other" {
+  set_time_limit(2m)
+  strays: List<Text> = ["id", "TO", "to ", "filter", "paging", "product_id[]"]
+  names = Set.of(taken.flat_map(route => copy route.1) + strays).keys()
+  with_catalog(() => {
+    shipment_ids = [scene.receive("S-1", [Goods { quantity: 10, value_cents: 1000 }])]
+    _ = added(scene.estimate(5, shipment_ids))
+    _ = added(scene.close_through("2027-01-31"))
+
+    for (method, pattern) in scenarios.served_routes() {
+      if method != "GET" or pattern == "/healthz" { continue }
+      own = taken.first_where(route => route.0 == pattern)?.1 else List<Text>()
+      path = pattern.replace(":id", "1")
+      query = own.map(name => "{name}={value_for(name)}")
+      target = "{path}?{query.join("&")}"
+      expect (target, admin().get(target).status()) == (target, 200)
+
+      for name in names.filter(name => not own.has(name)) {
+        for value in ["", "=", "=1"] {
+          expect_unknown("{target}&{name.percent_encode()}{value}", name)
+        }
+      }
+    }
+  })
+}
+
+test "a caller who may not read a report learns nothing of its filters" {
+  scene.with_server(() => {
+    expect scenarios.anonymous().get("/margins/sales?x=1").status() == 401
+    expect scene.hire(:seller).get("/margins/sales?x=1").status() == 403
+    expect scene.hire(:manager).get("/accounts?x=1").status() == 403
+  })
+}
