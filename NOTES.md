@@ -26,6 +26,7 @@ None.
 13. Such a correction changes no bill's shares, and no line's cost.
 14. No invoice or shipment is taken twice under spellings that README.md calls the same, even if both
     arrive at once.
+15. No report is given for a filter that it doesn't know.
 
 ## Other rules
 - There's one importer and one currency. There are no returns, write-offs, credit notes or duties.

@@ -14,3 +14,6 @@ limits src/main.stet
 
   // A change to the books goes through src/turns, so that it holds no connection while it waits.
   only src/accounts, src/catalog may use server/verbs.Verbs.change
+
+  // A GET goes through src/reads, so that it refuses a filter that it doesn't know.
+  nobody may use server/verbs.Verbs.read, server/verbs.Verbs.query

@@ -8,10 +8,11 @@ import server/row
 import server/verbs { Verbs }
 import ./access { Role }
 import ./inputs { Name, Paging }
+import ./reads
 
 pub fn add_routes(edit router: http.Router<Text>) {
   router.change("POST /accounts", add_account)
-  router.read("GET /accounts", list_accounts)
+  reads.read(edit router, "GET /accounts", list_accounts)
 
   // A token is never stored, so a retry can't be sent the same one. It gets a new one.
   router.change("POST /accounts/:id/token", replace_token, key: :ignored)

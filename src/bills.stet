@@ -7,19 +7,19 @@ import server/db { Page, Tx }
 import server/http { Created }
 import server/row
 import server/row_ids { Id }
-import server/verbs { Verbs }
 import ./access { Bills, Bookkeeper, CostReader }
 import ./allocation { Basis, Kind, Measures }
 import ./inputs { Cents, Name, Paging }
 import ./ledger
 import ./shipments
 import ./turns
+import ./reads
 
 pub fn add_routes(edit router: http.Router<Text>) {
   turns.change(edit router, "POST /bills", add_bill)
-  router.read("GET /bills", list_bills)
-  router.query("GET /bills/:id", show_bill)
-  router.query("GET /bills/:id/shares", list_shares)
+  reads.read(edit router, "GET /bills", list_bills)
+  reads.query(edit router, "GET /bills/:id", show_bill)
+  reads.query(edit router, "GET /bills/:id/shares", list_shares)
   turns.change(edit router, "DELETE /bills/:id", delete_bill)
 }
 

@@ -8,12 +8,13 @@ import server/row_ids { Id }
 import server/verbs { Verbs }
 import ./access { Manager, Products, Receiver, Warehouses }
 import ./inputs { Name, Paging }
+import ./reads
 
 pub fn add_routes(edit router: http.Router<Text>) {
   router.change("POST /warehouses", add_warehouse)
-  router.read("GET /warehouses", list_warehouses)
+  reads.read(edit router, "GET /warehouses", list_warehouses)
   router.change("POST /products", add_product)
-  router.read("GET /products", list_products)
+  reads.read(edit router, "GET /products", list_products)
 }
 
 data NewWarehouse is Json { name: Name }

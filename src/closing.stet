@@ -4,16 +4,16 @@ import json { Json }
 import sql { Row }
 import server/db { Tx }
 import server/http
-import server/verbs { Verbs }
 import ./access { Bookkeeper, CostReader }
 import ./allocation { Kind }
 import ./ledger
 import ./turns
+import ./reads
 
 pub fn add_routes(edit router: http.Router<Text>) {
   turns.change(edit router, "POST /shipments/:id/close", close_shipment)
   turns.change(edit router, "POST /shipments/:id/reopen", reopen_shipment)
-  router.query("GET /shipments/:id/costs", show_costs)
+  reads.query(edit router, "GET /shipments/:id/costs", show_costs)
 }
 
 fn close_shipment(bookkeeper: Bookkeeper, edit tx: Tx, id: Int) {

@@ -5,14 +5,14 @@ import sql { Row }
 import time { Date }
 import server/db { Page }
 import server/http
-import server/verbs { Verbs }
 import ./access { Manager }
 import ./average { Amount }
 import ./inputs { Day, Paging }
+import ./reads
 
 pub fn add_routes(edit router: http.Router<Text>) {
-  router.read("GET /margins/sales", list_sales)
-  router.read("GET /margins/products", list_products)
+  reads.read(edit router, "GET /margins/sales", list_sales)
+  reads.read(edit router, "GET /margins/products", list_products)
 }
 
 // One sale, or the total of several.

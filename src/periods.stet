@@ -9,7 +9,6 @@ import server/db { Page, Tx }
 import server/http { Created }
 import server/row
 import server/row_ids { Id }
-import server/verbs { Verbs }
 import ./access { Bookkeeper, CostReader, Manager, Periods }
 import ./allocation { Kind }
 import ./average { Amount, Stock }
@@ -17,13 +16,14 @@ import ./figures { Figures, Stated, ToDate }
 import ./inputs { Day, Paging }
 import ./ledger
 import ./turns
+import ./reads
 
 pub fn add_routes(edit router: http.Router<Text>) {
   turns.change(edit router, "POST /periods", close_period, :alone)
-  router.read("GET /periods", list_periods)
-  router.query("GET /periods/draft", show_draft)
-  router.query("GET /periods/:id", show_period)
-  router.query("GET /periods/:id/products", list_products)
+  reads.read(edit router, "GET /periods", list_periods)
+  reads.query(edit router, "GET /periods/draft", show_draft)
+  reads.query(edit router, "GET /periods/:id", show_period)
+  reads.query(edit router, "GET /periods/:id/products", list_products)
   turns.change(edit router, "DELETE /periods/:id", reopen_period, :alone)
 }
 

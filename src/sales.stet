@@ -6,17 +6,17 @@ import time { Date }
 import server/db { Page, Tx }
 import server/http { Created }
 import server/row
-import server/verbs { Verbs }
 import ./access { SaleReader, Seller }
 import ./catalog
 import ./inputs { Cents, Day, Paging, Quantity }
 import ./ledger
 import ./periods
 import ./turns
+import ./reads
 
 pub fn add_routes(edit router: http.Router<Text>) {
   turns.change(edit router, "POST /sales", add_sale)
-  router.read("GET /sales", list_sales)
+  reads.read(edit router, "GET /sales", list_sales)
   turns.change(edit router, "DELETE /sales/:id", delete_sale)
 }
 

@@ -8,18 +8,18 @@ import server/db { Page, Tx }
 import server/http { Created }
 import server/row
 import server/row_ids { Id }
-import server/verbs { Verbs }
 import ./access { Receiver, ShipmentReader, Shipments }
 import ./catalog
 import ./inputs { Cents, Day, Measure, Name, Paging, Quantity }
 import ./ledger
 import ./periods
 import ./turns
+import ./reads
 
 pub fn add_routes(edit router: http.Router<Text>) {
   turns.change(edit router, "POST /shipments", add_shipment)
-  router.read("GET /shipments", list_shipments)
-  router.query("GET /shipments/:id", show_shipment)
+  reads.read(edit router, "GET /shipments", list_shipments)
+  reads.query(edit router, "GET /shipments/:id", show_shipment)
   turns.change(edit router, "PUT /shipments/:id", correct_arrival)
   turns.change(edit router, "PUT /shipments/:id/lines/:line_id", correct_line)
   turns.change(edit router, "DELETE /shipments/:id", delete_shipment)

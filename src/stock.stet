@@ -5,15 +5,15 @@ import sql { Row }
 import time { Date }
 import server/db { Page, Tx }
 import server/http { SignedIn }
-import server/verbs { Verbs }
 import ./access { CostReader }
 import ./average { Cost }
 import ./inputs { Day, Paging }
 import ./ledger
+import ./reads
 
 pub fn add_routes(edit router: http.Router<Text>) {
-  router.query("GET /stock", list_quantities)
-  router.query("GET /stock/costs", list_costs)
+  reads.query(edit router, "GET /stock", list_quantities)
+  reads.query(edit router, "GET /stock/costs", list_costs)
 }
 
 // With `on`, it's the stock at the end of that day.

@@ -6,17 +6,17 @@ import time { Date }
 import server/db { Page, Tx }
 import server/http { Created }
 import server/row
-import server/verbs { Verbs }
 import ./access { Receiver, ShipmentReader }
 import ./catalog
 import ./inputs { Day, Paging, Quantity }
 import ./ledger
 import ./periods
 import ./turns
+import ./reads
 
 pub fn add_routes(edit router: http.Router<Text>) {
   turns.change(edit router, "POST /transfers", add_transfer)
-  router.read("GET /transfers", list_transfers)
+  reads.read(edit router, "GET /transfers", list_transfers)
   turns.change(edit router, "DELETE /transfers/:id", delete_transfer)
 }
 

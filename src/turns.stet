@@ -20,7 +20,7 @@ pub type Turn = beside_others | alone
 // Like `router.change`, for a handler that changes the books.
 pub fn change<W: Caller<Text>, A: record of Input, O: row_ids.Searchable + Outcome of db.Recorded>(
   edit router: http.Router<Text>,
-  route: Route<W, A>,
+  route: Route<http.Writes, W, A>,
   handler: pure fn(W, edit Tx, ..A) -> O fails error.Error | json.Error allowing marks.InTx,
   turn: Turn = :beside_others,
 ) {
@@ -72,15 +72,13 @@ const lock_not_available: Str = "55P03"
 pub fn keep_turn(edit tx: Tx) { tx.execute("set local lock_timeout = default") }
 
 // A method and a path, which is checked against the handler as the library's routes are.
-pub type Route<W: Caller<Text>, A> { planned: read http.Planned<http.Writes, W.By> }
+pub type Route<V, W: Caller<Text>, A> { pub readonly planned: read http.Planned<V, W.By> }
 
-pub Route<W: Caller<Text>, A: record of Input> is FromLiteral<()> {
-  fn plan(pieces: [Str], _known: [type_parts.Nothing?]) -> http.Planned<http.Writes, W.By>
+pub Route<V: http.Verb, W: Caller<Text>, A: record of Input> is FromLiteral<()> {
+  fn plan(pieces: [Str], _known: [type_parts.Nothing?]) -> http.Planned<V, W.By>
       fails type_parts.Refused {
-    http.plan<http.Writes, Text, W.By>(pieces[0], W.checks, http.taken_by<A>, role: W.role)
+    http.plan<V, Text, W.By>(pieces[0], W.checks, http.taken_by<A>, role: W.role)
   }
 
-  fn fill(plan: http.Planned<http.Writes, W.By>, .._holes: ()) -> Route<W, A> {
-    Route { planned: plan }
-  }
+  fn fill(plan: http.Planned<V, W.By>, .._holes: ()) -> Route<V, W, A> { Route { planned: plan } }
 }
