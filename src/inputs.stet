@@ -10,6 +10,9 @@ pub type Quantity = Int where 1 <= it <= 1_000_000_000
 pub type Measure = Int where 1 <= it <= 1_000_000_000_000  // Grams or cubic centimeters.
 pub type Day = Date where it.year >= 1                     // Postgres has no year 0.
 
+// No new or corrected entry is dated before this year, though an older build may have taken some.
+pub const first_year = 2000
+
 // Reads a list's `after` and `limit` from the query string.
 pub type Paging = owned.Wanted<100>
 

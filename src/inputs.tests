@@ -60,3 +60,43 @@ test "a refusal for short stock writes its date in full" {
     expect refused.text_at("error") == "warehouse 1 would be 1 short of product 1 on 2026-01-02"
   })
 }
+
+type Year = Int where 0 <= it <= 2030
+type Month = Int where 1 <= it <= 12
+type DayOfMonth = Int where 1 <= it <= 28
+
+// A scene begins on 2027-03-01. Each year is also tried as one that's near the limits.
+test "every entry takes just the days from 2000 to today, and a refusal writes them as they're sent" (
+  year: Year,
+  month: Month,
+  day: DayOfMonth,
+) {
+  set_time_limit(5m)
+  on = "{each(year, 1998 + year % 32).zero_pad(4)}-{month.zero_pad(2)}-{day.zero_pad(2)}"
+  with_catalog(() => {
+    id = added(receive("S-1", 1000, "2027-03-01"))
+    (short, moved) = (sell(99, on), scene.correct_arrival(id, on))
+    entries: List<Reply> = [receive("S-2", 1000, on), move_one_west(on), sell(1, on)]
+    if "2000-01-01" <= on <= "2027-03-01" {
+      expect short.text_at("error").ends_with(" on {on}") and moved.status() == 200
+      expect entries.all(reply => reply.status() == 201)
+    } else {
+      code = if on < "2000-01-01" { "early_date" } else { "future_date" }
+      for reply in [short, moved] + entries {
+        expect reply.status() == 400 and reply.text_at("code") == code
+      }
+    }
+
+    // Filters and periods take any day that Postgres has.
+    if on < "0001" { return }
+    for path in [
+      "/stock?on=", "/stock/costs?on=", "/margins/sales?from=", "/margins/products?to=",
+    ] {
+      expect admin().get("{path}{on}").status() == 200
+    }
+
+    if on >= "2027-02-28" { return }
+    _ = added(scene.close_through(on))
+    expect scene.close_through(on).text_at("error").ends_with(" through {on}")
+  })
+}

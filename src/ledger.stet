@@ -12,6 +12,7 @@ import server/row
 import ./access
 import ./allocation { Charge }
 import ./average { Amount, Cost, Count, Movement, Stock }
+import ./inputs { first_year }
 import ./postings { Held, Place, Posting }
 import ./turns
 
@@ -29,6 +30,8 @@ pub data NewMovement is Row {
 // Records a transfer or a sale, and returns its id. It fails if a warehouse would go short, on that
 // day or on a later one.
 pub fn record(edit tx: Tx, new: NewMovement) -> Int {
+  require new.day.year >= first_year
+
   lock_products(edit tx, [new.product_id])
   place = row.required(tx.execute_one<Place>("""
     insert into {access.movements_to_change()}
@@ -51,6 +54,8 @@ pub fn erase(edit tx: Tx, product_id: Int, id: Int) {
 }
 
 pub fn record_receipts(edit tx: Tx, shipment_id: Int, receipts: [NewMovement]) {
+  require receipts.all(receipt => receipt.day.year >= first_year)
+
   lock_products(edit tx, receipts.map(receipt => receipt.product_id))
   _ = tx.insert_all(access.movements_to_change(), receipts)
   places = first_receipts(edit tx, [shipment_id])
@@ -81,6 +86,8 @@ pub fn correct_receipt(edit tx: Tx, product_id: Int, line_id: Int, quantity: Int
 // The receipts keep their ids, and so their order of logging within the new day. It fails if a
 // warehouse would go short. The caller has locked the shipment.
 pub fn move_receipts(edit tx: Tx, shipment_id: Int, day: Date, warehouse_id: Int) {
+  require day.year >= first_year
+
   places = first_receipts(edit tx, [shipment_id])
   lock_products(edit tx, places.map(place => place.product_id))
   ids = tx.execute_all<Int>("""
