@@ -23,8 +23,14 @@ pub fn require_not_blank(edit tx: Tx, field: Str, name: Str) {
   }
 }
 
-// A day is refused until it has begun somewhere. The earliest time zone is 14 hours ahead of UTC.
-pub fn require_begun(field: Str, day: Date) {
+// An entry's day has to have begun somewhere. The earliest time zone is 14 hours ahead of UTC.
+pub fn require_entry_day(field: Str, day: Date) {
+  claim if succeeds { day.year >= first_year }
+
+  if day.year < first_year {
+    fail error.with_field(error.bad_request("is before {first_year}", code: "early_date"), field)
+  }
+
   if day > time.date(Clock.now() + 14h) {
     fail error.with_field(error.bad_request("is in the future", code: "future_date"), field)
   }
@@ -39,3 +45,11 @@ pub fn require_ended(field: Str, day: Date) {
     )
   }
 }
+
+// As in 2026-09-30. A Sentence takes numbers but no text, so this goes digit by digit.
+pub fn spelled(date: Date) -> error.Sentence {
+  year: error.Sentence = "{two_digits(date.year / 100)}{two_digits(date.year % 100)}"
+  "{year}-{two_digits(date.month)}-{two_digits(date.day)}"
+}
+
+fn two_digits(number: Int) -> error.Sentence { "{number / 10}{number % 10}" }

@@ -12,7 +12,7 @@ import server/row
 import ./access
 import ./allocation { Charge }
 import ./average { Amount, Cost, Count, Movement, Stock }
-import ./inputs { first_year }
+import ./inputs { first_year, spelled }
 import ./postings { Held, Place, Posting }
 import ./turns
 
@@ -315,11 +315,10 @@ fn Logged.route(self, line_costs: Map<Int, Cost>) -> average.Route {
 }
 
 fn not_enough_stock(logged: Logged, shortage: average.Shortage) -> error.Error {
-  day = logged.place.day
   what: error.Sentence =
     "{logged.quantity - shortage.held} short of product {logged.place.product_id}"
   error.conflict(
-    "warehouse {shortage.warehouse_id} would be {what} on {day.year}-{day.month}-{day.day}",
+    "warehouse {shortage.warehouse_id} would be {what} on {spelled(logged.place.day)}",
     code: "not_enough_stock",
   )
 }

@@ -54,7 +54,7 @@ test "nothing leaves before it has come, or if a later day would go short" {
     expect sell(1, 100, from: west).text_at("code") == "not_enough_stock"
     _ = added(sell(8, 100, day: 20))
     expect transfer(3, east, west, day: 10).text_at("error")
-      == "warehouse 1 would be 1 short of product 1 on 2027-1-20"
+      == "warehouse 1 would be 1 short of product 1 on 2027-01-20"
     expect stock_at(east) == (2, 200) and stock_at(west) == (0, 0)
   })
 }

@@ -13,7 +13,7 @@ import ./access { Bookkeeper, CostReader, Manager, Periods }
 import ./allocation { Kind }
 import ./average { Amount, Stock }
 import ./figures { Figures, Stated, ToDate }
-import ./inputs { Day, Paging }
+import ./inputs { Day, Paging, spelled }
 import ./ledger
 import ./turns
 import ./reads
@@ -38,14 +38,6 @@ pub fn require_open(edit tx: Tx, day: Date) {
     fail error.conflict("the books are closed through {spelled(last)}", code: "period_closed")
   }
 }
-
-// As in 2026-09-30. A Sentence takes numbers but no text, so this goes digit by digit.
-fn spelled(date: Date) -> error.Sentence {
-  year: error.Sentence = "{two_digits(date.year / 100)}{two_digits(date.year % 100)}"
-  "{year}-{two_digits(date.month)}-{two_digits(date.day)}"
-}
-
-fn two_digits(number: Int) -> error.Sentence { "{number / 10}{number % 10}" }
 
 // ## Closing
 

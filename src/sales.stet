@@ -8,7 +8,7 @@ import server/http { Created }
 import server/row
 import ./access { SaleReader, Seller }
 import ./catalog
-import ./inputs { Cents, Day, Paging, Quantity }
+import ./inputs { Cents, Paging, Quantity }
 import ./ledger
 import ./periods
 import ./turns
@@ -26,7 +26,7 @@ data NewSale is Json {
   warehouse_id: Int,
   quantity: Quantity,
   revenue_cents: Cents,
-  sold_on: Day,
+  sold_on: Date,
 }
 
 data Sale is Json, Row {
@@ -46,7 +46,7 @@ fn sales() -> sql.Rows<Sale> {
 }
 
 fn add_sale(_: Seller, edit tx: Tx, new: NewSale) -> Created<Sale> {
-  inputs.require_begun("sold_on", new.sold_on)
+  inputs.require_entry_day("sold_on", new.sold_on)
   catalog.require_warehouse(edit tx, new.warehouse_id)
   catalog.require_products(edit tx, [new.product_id])
   periods.require_open(edit tx, new.sold_on)

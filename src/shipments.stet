@@ -10,7 +10,7 @@ import server/row
 import server/row_ids { Id }
 import ./access { Receiver, ShipmentReader, Shipments }
 import ./catalog
-import ./inputs { Cents, Day, Measure, Name, Paging, Quantity }
+import ./inputs { Cents, Measure, Name, Paging, Quantity }
 import ./ledger
 import ./periods
 import ./turns
@@ -35,7 +35,7 @@ data Goods is Json, Row {
 }
 
 type Contents = List<Goods> where 1 <= it.size <= 1000
-data NewShipment is Json { reference: Name, warehouse_id: Int, received_on: Day, lines: Contents }
+data NewShipment is Json { reference: Name, warehouse_id: Int, received_on: Date, lines: Contents }
 data NewLine is Row { shipment_id: Int, goods: Goods }
 
 data Shipment is Json, Row {
@@ -64,7 +64,7 @@ fn with_lines(edit tx: Tx, id: Int) -> WithLines {
 }
 
 fn add_shipment(receiver: Receiver, edit tx: Tx, new: NewShipment) -> Created<WithLines> {
-  inputs.require_begun("received_on", new.received_on)
+  inputs.require_entry_day("received_on", new.received_on)
   inputs.require_not_blank(edit tx, "reference", new.reference)
   catalog.require_warehouse(edit tx, new.warehouse_id)
   catalog.require_products(edit tx, new.lines.map(line => line.product_id))
@@ -108,14 +108,14 @@ fn list_shipments(_: ShipmentReader, filter: Filter, paging: Paging) -> Page<Shi
 
 fn show_shipment(_: ShipmentReader, edit tx: Tx, id: Int) -> WithLines { with_lines(edit tx, id) }
 
-data Arrival is Json { warehouse_id: Int, received_on: Day }
+data Arrival is Json { warehouse_id: Int, received_on: Date }
 
 // Its bills can stay, since their shares don't depend on when or where the goods came in.
 fn correct_arrival(receiver: Receiver, edit tx: Tx, id: Int, new: Arrival) -> WithLines {
   claim access.lines_to_change never called
   claim access.bills_to_change never called and access.shares_to_change never called
 
-  inputs.require_begun("received_on", new.received_on)
+  inputs.require_entry_day("received_on", new.received_on)
   catalog.require_warehouse(edit tx, new.warehouse_id)
 
   // This read takes the lock, so a shipment that's deleted meanwhile gets 404 too.

@@ -8,7 +8,7 @@ import server/http { Created }
 import server/row
 import ./access { Receiver, ShipmentReader }
 import ./catalog
-import ./inputs { Day, Paging, Quantity }
+import ./inputs { Paging, Quantity }
 import ./ledger
 import ./periods
 import ./turns
@@ -25,7 +25,7 @@ data NewTransfer is Json {
   from_warehouse_id: Int,
   to_warehouse_id: Int,
   quantity: Quantity,
-  moved_on: Day,
+  moved_on: Date,
 }
 
 data Transfer is Json, Row {
@@ -45,7 +45,7 @@ fn transfers() -> sql.Rows<Transfer> {
 }
 
 fn add_transfer(_: Receiver, edit tx: Tx, new: NewTransfer) -> Created<Transfer> {
-  inputs.require_begun("moved_on", new.moved_on)
+  inputs.require_entry_day("moved_on", new.moved_on)
   if new.from_warehouse_id == new.to_warehouse_id {
     fail error.bad_request("a transfer needs two warehouses", code: "same_warehouse")
   }
