@@ -24,6 +24,13 @@ def call(method, path, body=None, refused_with=None, key=None):
     return json.loads(text) if text.startswith(b"{") else None
 
 
+def timed(method, path, body=None):
+    began = time.monotonic()
+    reply = call(method, path, body)
+    print(f"{time.monotonic() - began:7.2f} s  {method} {path}", flush=True)
+    return reply
+
+
 def psql():
     return subprocess.Popen(["psql", "-XAtq", "-v", "ON_ERROR_STOP=1", os.environ["DATABASE_URL"]],
                             stdin=subprocess.PIPE, stdout=subprocess.PIPE, text=True)
@@ -34,6 +41,11 @@ def sql(statements):
     printed, _ = session.communicate(f"set client_min_messages = error; {statements}")
     assert session.returncode == 0, statements
     return printed.strip()
+
+
+def require_empty_database():
+    tables = sql("select relname from pg_stat_user_tables")
+    assert not tables, "this wipes its database, so it needs an empty one"
 
 
 def line(product_id):
@@ -55,8 +67,8 @@ def bill(reference, cents, shipment_ids):
             "reference": reference, "shipment_ids": shipment_ids}
 
 
-def wait_for_server():
-    for _ in range(600):
+def wait_for_server(seconds):
+    for _ in range(10 * seconds):
         try:
             return call("GET", "/healthz")
         except (OSError, AssertionError):
@@ -65,13 +77,42 @@ def wait_for_server():
 
 
 @contextlib.contextmanager
-def serving():
+def serving(patience=60):
     with open("server.log", "a") as log:
         server = subprocess.Popen(
             [os.environ["PROGRAM"]], env=os.environ | {"ADMIN_TOKEN": TOKEN}, stderr=log)
     try:
-        wait_for_server()
+        wait_for_server(patience)
         yield
     finally:
         server.terminate()
         server.wait()
+
+
+def keep_chain(products, warehouses, sold_out=0):
+    """Brings 10 units of each product, worth 1,000, to each warehouse on 2026-11-01.
+
+    The first `sold_out` products are then sold out everywhere. The transfers and the sales are
+    loaded by psql, and the server costs them as it starts.
+    """
+    sql("drop schema public cascade; create schema public")
+    with serving():
+        sql(f"""
+            insert into warehouse (name) select generate_series(1, {warehouses});
+            insert into product (sku, name) select generate_series(1, {products}), 'Thing'""")
+        goods = {"quantity": 10 * warehouses, "value_cents": 1_000 * warehouses}
+        lines = [line(product) | goods for product in range(1, products + 1)]
+        for at in range(0, products, 1_000):
+            body = shipment(f"S-{at}", lines[at:at + 1_000]) | {"received_on": "2026-11-01"}
+            call("POST", "/shipments", body)
+    sql(f"""
+        insert into movement (product_id, day, quantity, from_warehouse_id, to_warehouse_id)
+        select product, '2026-11-01', 10, 1, site
+        from generate_series(1, {products}) as product, generate_series(2, {warehouses}) as site;
+        insert into movement (product_id, day, quantity, from_warehouse_id, revenue_cents)
+        select product, '2026-11-10', 10, site, 1500
+        from generate_series(1, {sold_out}) as product, generate_series(1, {warehouses}) as site;
+        insert into stale_product select id from product;
+        analyze""")
+    with serving(patience=3600):
+        sql("vacuum analyze")

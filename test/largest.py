@@ -10,18 +10,11 @@ import time
 from concurrent.futures import ThreadPoolExecutor
 from fractions import Fraction
 
-from harness import bill, call, serving, shipment
+from harness import bill, call, serving, shipment, timed
 
 SHIPMENTS, PRODUCTS = map(int, sys.argv[1:] or [5, 1000])
 LINES = 1000
 MOST_CENTS = 10**11
-
-
-def timed(method, path, body=None):
-    began = time.monotonic()
-    reply = call(method, path, body)
-    print(f"{time.monotonic() - began:7.2f} s  {method} {path}", flush=True)
-    return reply
 
 
 def rows(path):

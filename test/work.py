@@ -6,7 +6,7 @@ It tries the reads, unless its argument is `replays` or `periods`, as from the w
 import sys
 import time
 
-from harness import bill, call, line, serving, shipment, sql
+from harness import bill, call, line, require_empty_database, serving, shipment, sql
 
 
 def rows_read():
@@ -116,9 +116,7 @@ def replays(shape, movements):
         expect_to_read_under(15 * movements, *request)
 
 
-tables = sql("select relname from pg_stat_user_tables")
-assert not tables, "this wipes its database, so it needs an empty one"
-
+require_empty_database()
 for shape in SHAPES:
     print(shape, flush=True)
     movements = keep_books(**shape)
