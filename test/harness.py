@@ -83,7 +83,7 @@ def serving(patience=60):
             [os.environ["PROGRAM"]], env=os.environ | {"ADMIN_TOKEN": TOKEN}, stderr=log)
     try:
         wait_for_server(patience)
-        yield
+        yield server
     finally:
         server.terminate()
         server.wait()
