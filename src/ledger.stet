@@ -167,7 +167,7 @@ fn replay(edit tx: Tx, starts: [Place], batch_size: Int = usual_batch_size) {
   require batch_size >= 2
 
   var weighed = Map<Int, List<Charge>>()
-  for group in starts.chunks(batch_size / 2) {
+  for group in starts.chunks(min(batch_size / 2, products_at_once(edit tx, starts.size))) {
     var stocks = stocks_before(edit tx, group)
     var pending = copy group
     while not pending.is_empty() {
@@ -201,6 +201,16 @@ fn movements_from(edit tx: Tx, starts: [Place], most: Int) -> List<Logged> {
         order by day, id limit {most}) as later
     order by later.day, later.id
     """)
+}
+
+// The most holdings that are in memory at once, unless one product has more.
+const most_holdings = 20_000
+
+// How many of some products' stocks can be in memory at once, even if each is in every warehouse.
+fn products_at_once(edit tx: Tx, products: Int) -> Int {
+  if products <= 1 { return 1 }
+  warehouses = row.required(tx.one<Int>("select count(*) from {access.warehouses()}"))
+  max(1, most_holdings / max(1, warehouses))
 }
 
 data InStock is Row { product_id: Int, held: Held }
@@ -239,10 +249,13 @@ fn stocks_before(edit tx: Tx, places: [Place]) -> Map<Int, Stock> {
   stocks
 }
 
-// Each product's stock at the end of a day.
-pub fn stocks_on(edit tx: Tx, product_ids: [Int], day: Date) -> Map<Int, Stock> {
+// Passes `visit` each product's id, and its stock at the end of a day. A large chain's don't all
+// fit in memory, so keep only what's needed of each.
+pub fn visit_stocks_on(edit tx: Tx, product_ids: [Int], day: Date, visit: fn(Int, Stock)) {
   places = product_ids.map(product_id => Place { product_id, day, id: Int.max_value() })
-  stocks_before(edit tx, places)
+  for group in places.chunks(products_at_once(edit tx, places.size)) {
+    for product_id, stock in stocks_before(edit tx, group) { visit(product_id, stock) }
+  }
 }
 
 data ShipmentCharge is Row { shipment_id: Int, charge: Charge }

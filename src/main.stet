@@ -40,6 +40,9 @@ claim before access.movements_to_change() inside db.change { periods.require_ope
 // report can add up every sale. The usual limit of 30 s would stop those at a million movements.
 const long_history = http.Options { time_limit: 15m, cpu: 2s }
 
+// A closing reads every product in every warehouse, and there's no smaller request to send instead.
+const whole_chain = http.Options { ..long_history, time_limit: 24h }
+
 fn add_routes(edit router: http.Router<Text>) {
   accounts.add_routes(edit router)
   catalog.add_routes(edit router)
@@ -51,9 +54,9 @@ fn add_routes(edit router: http.Router<Text>) {
     bills.add_routes(edit group)
     closing.add_routes(edit group)
     margins.add_routes(edit group)
-    periods.add_routes(edit group)
   })
 
+  router.with(whole_chain, group => periods.add_routes(edit group))
   router.health("/healthz", () => true)
 }
 

@@ -114,18 +114,28 @@ fn rows_after(
 
   ids = products.map(product => product.product_id)
   stated = stated_so_far(edit tx, ids, last_closed)
-  at_end = ledger.stocks_on(edit tx, ids, through)
-  at_start = match last_closed {
-    some(day) => ledger.stocks_on(edit tx, ids, day)
-    none => Map.of(ids, id => (id, Stock()))
-  }
-
-  products.map(product => {
-    product_id = product.product_id
-    start = ToDate.of(product.start_cents, at_start[product_id])
-    end = ToDate.of(product.end_cents, at_end[product_id])
-    NewRow { through, product_id, figures: Figures.of(stated[product_id], start, end) }
+  start = to_date(edit tx, Map.of(products, one => (one.product_id, one.start_cents)), last_closed)
+  end = to_date(edit tx, Map.of(products, one => (one.product_id, one.end_cents)), through)
+  ids.map(id => NewRow {
+    through,
+    product_id: id,
+    figures: Figures.of(stated[id], start[id], end[id]),
   })
+}
+
+// What each product had received by the end of a day, and what was left. Before the first period,
+// there's no such day, and no stock.
+fn to_date(edit tx: Tx, received: Map<Int, Amount>, day: Date?) -> Map<Int, ToDate> {
+  ids = received.keys()
+  last = day else return Map.of(ids, id => (id, ToDate.of(received[id], Stock())))
+  var found = Map<Int, ToDate>()
+  ledger.visit_stocks_on(
+    edit tx,
+    ids,
+    last,
+    (id, stock) => found[id] = ToDate.of(received[id], stock),
+  )
+  found
 }
 
 data ProductStated is Row { product_id: Int, stated: Stated }

@@ -102,11 +102,15 @@ fn list_costs(_: CostReader, edit tx: Tx, filter: Filter, paging: Paging) -> Pag
   page = page_in_stock(edit tx, filter, paging)
   product_ids = Set.of(page.items.map(row => row.product_id)).keys()
 
+  listed = Set.of(page.items.map(row => (row.product_id, row.warehouse_id)))
   var costs = Map<(Int, Int), Cost>()
-  for product_id, stock in ledger.stocks_on(edit tx, product_ids, filter.last_day()) {
+  ledger.visit_stocks_on(edit tx, product_ids, filter.last_day(), (product_id, stock) => {
     warehouse_ids = stock.holdings.keys()
-    for at, cost in stock.costs() { costs[(product_id, warehouse_ids[at])] = cost }
-  }
+    for at, cost in stock.costs() {
+      key = (product_id, warehouse_ids[at])
+      if listed.has(key) { costs[key] = cost }
+    }
+  })
 
   items = page.items.map(row => costed(row, costs[(row.product_id, row.warehouse_id)]))
   Page { items, next: page.next }
