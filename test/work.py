@@ -1,12 +1,12 @@
 #!/usr/bin/env python3
 """Counts the rows that Postgres reads for a request, which unlike its time is the same anywhere.
 
-It tries the reads, unless its argument is `replays` or `periods`, as from the work_of_ scripts.
+It tries the reads, unless its argument is `replays`, `periods` or `stock`, as from the work_of_ scripts.
 """
 import sys
 import time
 
-from harness import bill, call, line, require_empty_database, serving, shipment, sql
+from harness import bill, call, keep_chain, line, require_empty_database, serving, shipment, sql
 
 
 def rows_read():
@@ -116,7 +116,25 @@ def replays(shape, movements):
         expect_to_read_under(15 * movements, *request)
 
 
+def stock(products, warehouses, sold_out):
+    # A page of today's stock reads only its own products, however many have sold out.
+    keep_chain(products, warehouses, sold_out)
+    for path in ["/stock", "/stock/costs"]:
+        for query in ["", "&warehouse_id=2", "&after=1-1"]:
+            expect_to_read_under(100 + 10 * warehouses, "GET", f"{path}?limit=1{query}")
+
+    # For a past day, it may look at each product, but not in each of its warehouses.
+    for day in ["2026-10-31", "2026-11-01", "2026-11-10"]:
+        expect_to_read_under(5 * products + 10 * warehouses, "GET", f"/stock/costs?limit=1&on={day}")
+
+
 require_empty_database()
+if sys.argv[1:] == ["stock"]:
+    for shape in [(2_000, 10, 1_500), (200, 100, 190), (500, 20, 500)]:
+        print(shape, flush=True)
+        stock(*shape)
+    sys.exit()
+
 for shape in SHAPES:
     print(shape, flush=True)
     movements = keep_books(**shape)
