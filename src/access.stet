@@ -197,7 +197,7 @@ pub fn period_rows_to_add(_: Bookkeeper) -> Writable<PeriodRows, Everyone> { Per
 pub type StaleProducts {}
 StaleProducts is tables.Shared { name = "stale_product" }
 
-// package.stet lets only ledger.stet call these.
+// package.stet lets only ledger.stet call these. It also keeps each product's is_in_stock.
 pub fn stale_products() -> Writable<StaleProducts, Everyone> { StaleProducts.rows() }
 pub fn products_to_lock() -> Writable<Products, Everyone> { Products.rows() }
 pub fn movements_to_change() -> Writable<Movements, Everyone> { Movements.rows() }

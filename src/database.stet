@@ -241,8 +241,25 @@ pub Migrations is db.Schema {
     db.step("check_arrivals", check_arrivals),
     db.step("ignore_accents_and_spaces", ignore_accents_and_spaces),
     db.step("compare_shipments_by_name_key", compare_shipments_by_name_key),
+
+    // An older build wouldn't keep this up to date, and so would hide stock from the lists.
+    db.step("add_is_in_stock", add_is_in_stock).block_rollback(),
+    db.step(
+      "index_products_in_stock",
+      "create index concurrently if not exists product_in_stock on product (id) where is_in_stock",
+    ),
   ]
 }
+
+// A product is in stock if some warehouse's latest posting says that it holds any.
+const add_is_in_stock: Sql = """
+  alter table product add is_in_stock boolean not null default false;
+  update product set is_in_stock = true where id = any(array(
+    select distinct product_id from (
+      select distinct on (product_id, warehouse_id) product_id, held_quantity from posting
+      order by product_id desc, warehouse_id desc, day desc, movement_id desc) as latest
+    where held_quantity > 0))
+  """
 
 // This replaces the first name_key, below. Names have the same key if they differ only in case,
 // accents, white space or default ignorable characters, which the pattern lists in that order. The

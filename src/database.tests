@@ -92,6 +92,35 @@ test "books that have an invoice twice are upgraded, and either copy keeps a thi
   })
 }
 
+// Each product came to East, and half of it went West. The first then sold out in both, the second
+// only in West, and the third only in East. The sales were logged before the transfers.
+const partly_sold_out: Sql = """
+  do $$ begin
+  insert into warehouse (name) values ('East'), ('West');
+  insert into product (sku, name) select n, n from generate_series(1, 3) n;
+  insert into shipment values (1, 'S-1', 1, '2027-01-01');
+  insert into line select id, 1, id, 2, 200, 1, 1 from product;
+  insert into movement select id, id, '2027-01-01', 2, null, 1, id, null from product;
+  insert into movement values
+    (4, 1, '2027-01-03', 1, 1, null, null, 5), (5, 1, '2027-01-03', 1, 2, null, null, 5),
+    (6, 2, '2027-01-03', 1, 2, null, null, 5), (7, 3, '2027-01-03', 1, 1, null, null, 5);
+  insert into movement select 7 + id, id, '2027-01-02', 1, 1, 2, null, null from product;
+  insert into posting
+    select movement.id, site, product_id, day, 100 * quantity, 100 * quantity, false,
+      '2027-01-03' - day, 3 - site, 300 - 100 * site, 300 - 100 * site, false, 0, 0
+    from movement join generate_series(1, 2) as site on site in (from_warehouse_id, to_warehouse_id);
+  end $$
+  """
+
+test "an upgrade leaves all stock on the list, and skips what has sold out" {
+  test_db.run(main.main, Migrations.steps[..35], inserts: [partly_sold_out], () => {
+    expect admin().get("/stock").int_at("items.size") == 2
+    expect stock_at(east, 2) == (1, 100) and stock_at(west, 3) == (1, 100)
+    expect admin().get("/stock?on=2027-01-02").int_at("items.size") == 6
+    expect test_db.rows("select id from product where is_in_stock").size == 2
+  })
+}
+
 // The same goods were logged as S-1, as s-1, and in the year 26 as S-2. S-1 has one invoice twice.
 // West's shipment has a blank reference.
 const repeats_and_blanks: Sql = """

@@ -184,7 +184,20 @@ fn replay(edit tx: Tx, starts: [Place], batch_size: Int = usual_batch_size) {
       save(edit tx, posted)
       pending = runs.filter(run => run.size == part).map(run => run[part - 1].place.next())
     }
+
+    mark_in_stock(edit tx, stocks)
   }
+}
+
+// Marks the products that some warehouse holds, so that the list of stock can skip the rest.
+// `stocks` are as all of their movements left them.
+fn mark_in_stock(edit tx: Tx, stocks: Map<Int, Stock>) {
+  ids = stocks.keys()
+  held = ids.filter(id => stocks[id].holdings.any((_, holding) => holding.quantity > 0))
+  tx.execute("""
+    update {access.products_to_lock()} set is_in_stock = not is_in_stock
+    where id = any({ids}) and is_in_stock <> (id = any({held}))
+    """)
 }
 
 // Up to `most` movements from each place on, with each product's in order.

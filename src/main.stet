@@ -40,13 +40,13 @@ claim before access.movements_to_change() inside db.change { periods.require_ope
 // report can add up every sale. The usual limit of 30 s would stop those at a million movements.
 const long_history = http.Options { time_limit: 15m, cpu: 2s }
 
-// A closing reads every product in every warehouse, and there's no smaller request to send instead.
+// A closing, or a past day's stock, can read every product in every warehouse, and there's no
+// smaller request to send instead.
 const whole_chain = http.Options { ..long_history, time_limit: 24h }
 
 fn add_routes(edit router: http.Router<Text>) {
   accounts.add_routes(edit router)
   catalog.add_routes(edit router)
-  stock.add_routes(edit router)
   router.with(long_history, group => {
     shipments.add_routes(edit group)
     transfers.add_routes(edit group)
@@ -56,7 +56,11 @@ fn add_routes(edit router: http.Router<Text>) {
     margins.add_routes(edit group)
   })
 
-  router.with(whole_chain, group => periods.add_routes(edit group))
+  router.with(whole_chain, group => {
+    stock.add_routes(edit group)
+    periods.add_routes(edit group)
+  })
+
   router.health("/healthz", () => true)
 }
 

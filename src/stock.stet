@@ -5,7 +5,7 @@ import sql { Row }
 import time { Date }
 import server/db { Page, Tx }
 import server/http { SignedIn }
-import ./access { CostReader }
+import ./access { CostReader, Products }
 import ./average { Cost }
 import ./inputs { Day, Paging }
 import ./ledger
@@ -23,13 +23,24 @@ fn Filter.last_day(self) -> Date { @on else Date { year: 9999, month: 12, day: 3
 
 data Counted is Json, Row { product_id: Int, warehouse_id: Int, quantity: Int }
 
+// The products that may be held on a day. One that's sold out now can only have been held between
+// its first movement and its last.
+fn maybe_held(on: Date?) -> sql.Rows<Products> {
+  day = on else return access.products().where("is_in_stock")
+  access.products().where("""
+    {day} >= (select min(movement.day) from {access.movements()} where movement.product_id = product.id)
+      and (is_in_stock
+        or {day} < (select max(movement.day) from {access.movements()} where movement.product_id = product.id))
+    """)
+}
+
 // A warehouse's latest posting for a product says what it holds. The recursion skips through the
 // index to just those that have ever had the product.
 fn in_stock(filter: Filter) -> sql.Rows<Counted> {
   (first, last) = (filter.warehouse_id else 1, filter.warehouse_id else Int.max_value())
   var rows: sql.Rows<Counted> = """
     select product.id as product_id, held.warehouse_id, held_quantity as quantity
-    from {access.products()} cross join lateral (
+    from {maybe_held(filter.on)} cross join lateral (
       with recursive site (id) as (
         select 0::bigint
         union all

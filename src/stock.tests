@@ -1,5 +1,7 @@
 import keys
+import tasks
 import server/scenarios
+import server/test_db
 import ./scene { Goods, admin, anvil, east, pillow, receive, stock_at, west, with_catalog }
 
 with scenarios, Keys, keys.KeyChecks = scene.secrets()
@@ -64,5 +66,64 @@ test "a warehouse's cost is the same whether it's listed alone or with the other
     expect stock_at(west) == (2, 66)
     expect admin().get("/stock/costs?on=2027-01-10").int_at("items.1.cost_cents") == 67
     expect admin().get("/stock/costs?on=2027-01-09").int_at("items.0.cost_cents") == 100
+  })
+}
+
+// Each row's product, warehouse and quantity.
+fn listed(query: Str = "") -> List<(Int, Int, Int)> {
+  page = json.parse(admin().get("/stock?{query}").body)
+  var rows = List<(Int, Int, Int)>()
+  for row in page.at("items").items() {
+    rows.push((row.at("product_id").int(), row.at("warehouse_id").int(), row.at("quantity").int()))
+  }
+
+  rows
+}
+
+test "a product is off the list while it's sold out, but is still there on the days that it was held" {
+  with_catalog(() => {
+    anvils = Goods { quantity: 10, value_cents: 1000 }
+    id = receive("S-1", [anvils, Goods { ..anvils, product_id: pillow }], day: 2)
+    _ = scene.added(scene.transfer(4, east, west, day: 3))
+    _ = scene.added(scene.sell(6, 900, day: 4))
+    sale = scene.added(scene.sell(4, 900, from: west, day: 5))
+    pillows = (pillow, east, 10)
+    expect listed() == [pillows] and listed("on=2027-01-05") == [pillows]
+    expect listed("on=2027-01-04") == [(anvil, west, 4), pillows]
+    expect listed("on=2027-01-02") == [(anvil, east, 10), pillows] and listed("on=2027-01-01") == []
+
+    // It comes back and goes again in each way that it can.
+    expect scene.correct(id, 1, Goods { ..anvils, quantity: 11 }).status() == 200
+    expect listed() == [(anvil, east, 1), pillows]
+    expect scene.correct(id, 1, anvils).status() == 200 and listed() == [pillows]
+
+    other = receive("S-2", [anvils], to: west, day: 9)
+    expect listed() == [(anvil, west, 10), pillows] and listed("on=2027-01-08") == [pillows]
+    expect admin().delete("/shipments/{other}").status() == 204 and listed() == [pillows]
+    expect test_db.rows("select id from product where is_in_stock").size == 1
+
+    expect admin().delete("/sales/{sale}").status() == 204
+    expect listed() == [(anvil, west, 4), pillows]
+  })
+}
+
+fn sell_out_or_restock(turn: Int) -> Int {
+  if turn == 0 { return scene.sell(10, 900).status() }
+  body = scene.shipment_body("S-2", [Goods { quantity: 10, value_cents: 1000 }], west)
+  admin().post("/shipments", body).status()
+}
+
+test "a product stays on the list if its last units are sold just as more come" {
+  set_time_limit(5m)
+  with_catalog(() => {
+    _ = receive("S-1", [Goods { quantity: 10, value_cents: 1000 }])
+    statuses = simulate(only: [:slow], () => tasks.map_index(2, turn => sell_out_or_restock(turn)))
+
+    // A transaction that's held up for seconds is rolled back with 503, and its client tries again.
+    for turn, status in statuses {
+      expect (if status == 503 { sell_out_or_restock(turn) } else { status }) == 201
+    }
+
+    expect listed() == [(anvil, west, 10)]
   })
 }
