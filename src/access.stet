@@ -92,10 +92,6 @@ pub type SaleReader = OneOf<SaleReaders>
 // A line for `row_ids.Table` allows an `Id` of that table. A change that replies with a row's text
 // needs one, so that the reply isn't repeated after the row has been deleted.
 
-// The database's own functions that a statement may call. This one reads no table.
-pub const functions = tables.views_and_functions(["name_key"])
-pub fn allow_functions() { tables.any_views_and_functions() }
-
 pub type Accounts {}
 
 Accounts is tables.OfMember {
@@ -197,8 +193,14 @@ pub fn period_rows_to_add(_: Bookkeeper) -> Writable<PeriodRows, Everyone> { Per
 pub type StaleProducts {}
 StaleProducts is tables.Shared { name = "stale_product" }
 
-// package.stet lets only ledger.stet call these. It also keeps each product's is_in_stock.
+// package.stet lets only ledger.stet call these.
 pub fn stale_products() -> Writable<StaleProducts, Everyone> { StaleProducts.rows() }
 pub fn products_to_lock() -> Writable<Products, Everyone> { Products.rows() }
 pub fn movements_to_change() -> Writable<Movements, Everyone> { Movements.rows() }
 pub fn postings_to_change() -> Writable<Postings, Everyone> { Postings.rows() }
+
+// ## Functions
+
+// The database's own functions that a statement may call. This one reads no table.
+pub const functions = tables.views_and_functions(["name_key"])
+pub fn allow_functions() { tables.any_views_and_functions() }

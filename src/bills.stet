@@ -11,9 +11,9 @@ import ./access { Bills, Bookkeeper, CostReader }
 import ./allocation { Basis, Kind, Measures }
 import ./inputs { Cents, Name, Paging }
 import ./ledger
+import ./reads
 import ./shipments
 import ./turns
-import ./reads
 
 pub fn add_routes(edit router: http.Router<Text>) {
   turns.change(edit router, "POST /bills", add_bill)

@@ -7,8 +7,8 @@ import server/http
 import ./access { Bookkeeper, CostReader }
 import ./allocation { Kind }
 import ./ledger
-import ./turns
 import ./reads
+import ./turns
 
 pub fn add_routes(edit router: http.Router<Text>) {
   turns.change(edit router, "POST /shipments/:id/close", close_shipment)

@@ -261,9 +261,9 @@ const add_is_in_stock: Sql = """
     where held_quantity > 0))
   """
 
-// This replaces the first name_key, below. Names have the same key if they differ only in case,
-// accents, white space or default ignorable characters, which the pattern lists in that order. The
-// accents go before the case does, since the capital of one of them, U+0345, is a letter.
+// This replaces the first name_key, below. The pattern drops accents, white space and default
+// ignorable characters, which it lists in that order. Case is folded only after that, since the
+// capital of one accent, U+0345, is a letter.
 const ignore_accents_and_spaces: Sql = """
   drop index bill_by_reference;
   create or replace function name_key(name text) returns text language sql immutable strict

@@ -190,7 +190,7 @@ fn replay(edit tx: Tx, starts: [Place], batch_size: Int = usual_batch_size) {
 }
 
 // Marks the products that some warehouse holds, so that the list of stock can skip the rest.
-// `stocks` are as all of their movements left them.
+// `stocks` are as all of their movements left them, and the caller has locked those products.
 fn mark_in_stock(edit tx: Tx, stocks: Map<Int, Stock>) {
   ids = stocks.keys()
   held = ids.filter(id => stocks[id].holdings.any((_, holding) => holding.quantity > 0))

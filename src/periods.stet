@@ -15,8 +15,8 @@ import ./average { Amount, Stock }
 import ./figures { Figures, Stated, ToDate }
 import ./inputs { Day, Paging, spelled }
 import ./ledger
-import ./turns
 import ./reads
+import ./turns
 
 pub fn add_routes(edit router: http.Router<Text>) {
   turns.change(edit router, "POST /periods", close_period, :alone)

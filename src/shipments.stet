@@ -13,8 +13,8 @@ import ./catalog
 import ./inputs { Cents, Measure, Name, Paging, Quantity }
 import ./ledger
 import ./periods
-import ./turns
 import ./reads
+import ./turns
 
 pub fn add_routes(edit router: http.Router<Text>) {
   turns.change(edit router, "POST /shipments", add_shipment)

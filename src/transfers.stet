@@ -11,8 +11,8 @@ import ./catalog
 import ./inputs { Paging, Quantity }
 import ./ledger
 import ./periods
-import ./turns
 import ./reads
+import ./turns
 
 pub fn add_routes(edit router: http.Router<Text>) {
   turns.change(edit router, "POST /transfers", add_transfer)
