@@ -1,6 +1,6 @@
 import server/scenarios { Reply, TestClient, anonymous, served_routes }
 import server/two_worlds
-import ./scene { Bill, Goods, added, admin, attach, east, hire, west, with_server }
+import ./scene { Bill, Goods, added, attach, east, hire, january, west, with_server }
 
 with scenarios, Keys, keys.KeyChecks = scene.secrets()
 
@@ -76,10 +76,11 @@ test "each route is open to its own roles, and to nobody else" {
 // in a closed period.
 fn keep_books(value_cents: Int, bill_cents: Int, revenue_cents: Int) -> Reply {
   goods = Goods { quantity: 7, value_cents }
-  (first, _) = (scene.receive("S-1", [goods], day: 2), scene.receive("S-2", [goods], day: 25))
+  (first, _) =
+    (scene.receive("S-1", [goods], on: january(2)), scene.receive("S-2", [goods], on: january(25)))
   _ = scene.receive("S-0", [goods])
-  _ = added(scene.sell(2, revenue_cents, day: 1))
-  _ = added(scene.close_through(scene.january(1)))
+  _ = added(scene.sell(2, revenue_cents, on: january(1)))
+  _ = added(scene.close_through(january(1)))
   _ = added(scene.transfer(3, east, west))
   _ = added(scene.sell(2, revenue_cents, from: west))
   _ = added(scene.estimate(bill_cents / 2, [first]))
@@ -99,7 +100,7 @@ fn expect_hidden(from: [Role], first: (Int, Int, Int), second: (Int, Int, Int)) 
     )
 
     // No generated correction gets through, so this is one that changes a sale's margin.
-    for by in outsiders { _ = scene.correct_arrival(2, scene.january(15), west, by) }
+    for by in outsiders { _ = scene.correct_arrival(2, january(15), west, by) }
     worlds.also_get([
       "/stock?on=2027-01-15", "/sales?product_id=1", "/margins/sales?is_loss=true",
       "/periods/draft?through=2027-01-31",

@@ -14,7 +14,7 @@ fn anvils(value_cents: Int) -> List<Goods> { [Goods { quantity: 10, value_cents 
 fn with_two_shipments(scene_body: fn()) {
   scene.with_catalog(() => {
     _ = receive("S-1", anvils(1000))
-    _ = receive("S-2", anvils(3000), day: 20)
+    _ = receive("S-2", anvils(3000), on: january(20))
     scene_body()
   })
 }
@@ -23,7 +23,7 @@ fn move(shipment_id: Int, day: Int, to: Int = east) {
   expect correct_arrival(shipment_id, january(day), to).status() == 200
 }
 
-fn sell_five() { _ = added(sell(5, 900, day: 10)) }
+fn sell_five() { _ = added(sell(5, 900, on: january(10))) }
 fn of_sale(field: Str) -> Text { admin().get("/margins/sales").json_at("items.0.{field}") }
 
 // Each warehouse that held anything at the end of a day, with the quantity and its cost.
@@ -109,7 +109,7 @@ test "a shipment's estimates and bills go with it, as they are" {
 test "within its new day, a shipment keeps its place in the order of logging" {
   with_two_shipments(() => {
     sell_five()
-    for id in [receive("S-3", anvils(8000), day: 20), 2] { move(id, 10) }
+    for id in [receive("S-3", anvils(8000), on: january(20)), 2] { move(id, 10) }
     expect of_sale("cost_cents") == "1000" and stock_at(east) == (25, 11_000)
   })
 }
@@ -117,8 +117,8 @@ test "within its new day, a shipment keeps its place in the order of logging" {
 test "a sale isn't final while an open shipment is in its average, and a closed one stays put" {
   with_two_shipments(() => {
     expect scene.close(1).status() == 204
-    _ = added(scene.transfer(4, east, west, day: 5))
-    _ = added(sell(2, 500, from: west, day: 6))
+    _ = added(scene.transfer(4, east, west, on: january(5)))
+    _ = added(sell(2, 500, from: west, on: january(6)))
     expect of_sale("final_margin_cents") == "300"
     move(2, 2)
     expect of_sale("margin_cents") == "100" and of_sale("final_margin_cents") == "null"
@@ -157,7 +157,13 @@ test "a correction that makes no sense, or isn't a receiver's, changes nothing" 
 test "a shipment isn't moved away from a sale or a transfer that needs its units" {
   is_sale = each(true, false)
   with_two_shipments(() => {
-    _ = added(if is_sale { sell(5, 900, day: 10) } else { scene.transfer(5, east, west, day: 10) })
+    _ = added(
+      if is_sale {
+        sell(5, 900, on: january(10))
+      } else {
+        scene.transfer(5, east, west, on: january(10))
+      }
+    )
     before = books()
 
     // Shipment 2 was logged before them too, so it would be in time on their own day.
@@ -205,10 +211,13 @@ fn log_history(spot: Spot) {
   ]
   for to in [east, west] { _ = receive("S-{to}", lines, to) }
   for day in [3, 1, 4, 2] {
-    if day == 4 { _ = receive("S-3", lines + anvils(7001), spot.to, spot.day) }
-    _ = added(scene.transfer(3, east, west, day))
-    _ = added(sell(5, 900, from: west, day))
-    _ = added(sell(4, 100, east, day, scene.pillow))
+    if day == 4 {
+      _ = receive("S-3", lines + anvils(7001), spot.to, january(spot.day))
+    }
+
+    _ = added(scene.transfer(3, east, west, january(day)))
+    _ = added(sell(5, 900, west, january(day)))
+    _ = added(sell(4, 100, east, january(day), scene.pillow))
   }
 
   _ = added(scene.estimate(77, [1, 3]))

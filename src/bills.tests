@@ -4,8 +4,8 @@ import unicode
 import server/scenarios
 import server/test_db
 import ./scene {
-  Bill, Goods, added, admin, anvil, attach, east, estimate, pillow, receive, sell, stock_at,
-  transfer, west, with_catalog,
+  Bill, Goods, added, admin, anvil, attach, east, estimate, january, pillow, receive, sell,
+  stock_at, transfer, west, with_catalog,
 }
 
 with scenarios, Keys, keys.KeyChecks = scene.secrets()
@@ -38,9 +38,9 @@ test "a late bill follows its units, and those that were sold keep their part" {
 
 test "the bill of a shipment that sold out leaves the next shipment alone" {
   with_catalog(() => {
-    id = receive("S-1", [anvils], day: 20)
-    _ = added(sell(10, 900, day: 20))
-    _ = receive("S-2", [anvils], day: 20)
+    id = receive("S-1", [anvils], on: january(20))
+    _ = added(sell(10, 900, on: january(20)))
+    _ = receive("S-2", [anvils], on: january(20))
     _ = added(attach(Bill { amount_cents: 500, shipment_ids: [id] }))
     expect stock_at(east) == (10, 1000)
   })

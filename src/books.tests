@@ -4,7 +4,7 @@ import json { Json }
 import keys
 import server/scenarios { Reply }
 import ./fraction { Fraction, whole }
-import ./scene { Goods, admin, with_catalog }
+import ./scene { Goods, admin, january, with_catalog }
 
 with scenarios, Keys, keys.KeyChecks = scene.secrets()
 
@@ -201,8 +201,7 @@ fn Books.act(edit self, action: Action, serial: Int) {
         Goods { quantity, value_cents: price * 10_007, weight_grams: 90 * price, volume_cm3: 11 },
         Goods { product_id: 2, quantity: 9, value_cents: 30_011, weight_grams: 7, volume_cm3: 50 },
       ]
-      reply =
-        admin().post("/shipments", scene.shipment_body("S-{serial}", lines, to, scene.january(day)))
+      reply = scene.log_shipment("S-{serial}", lines, to, january(day))
       if not @is_open(day) { return @settle(wanted, false, reply) }
       shipment = scene.added(reply)
       saved = admin().get("/shipments/{shipment}")
@@ -242,17 +241,17 @@ fn Books.act(edit self, action: Action, serial: Int) {
       }
 
       is_allowed = @is_open(@lines(id)[0].day) and @is_open(day) and not @closed.has(id)
-      @settle(wanted, is_allowed, scene.correct_arrival(id, scene.january(day), to))
+      @settle(wanted, is_allowed, scene.correct_arrival(id, january(day), to))
     }
     :transfer(product_id, from, step, day, quantity) => {
       to = (from - 1 + step) % 3 + 1
-      reply = scene.transfer(quantity, from, to, day, product_id)
+      reply = scene.transfer(quantity, from, to, january(day), product_id)
       goods = Goods { product_id, quantity, value_cents: 0 }
       wanted.entries.push(Entry { id: id_of(reply), day, from, to, goods })
       @settle(wanted, @is_open(day), reply)
     }
     :sell(product_id, from, day, quantity) => {
-      reply = scene.sell(quantity, revenue_cents, from, day, product_id)
+      reply = scene.sell(quantity, revenue_cents, from, january(day), product_id)
       goods = Goods { product_id, quantity, value_cents: 0 }
       wanted.entries.push(Entry { id: id_of(reply), day, from, to: 0, goods })
       @settle(wanted, @is_open(day), reply)
@@ -382,7 +381,7 @@ fn Books.expect_stock(self, steps: [Step], sales: Map<Int, Row>, rows: [Row]) {
 // Compares the sales, and the stock at the end of `day`.
 fn Books.expect_same(self, day: Day = 4) {
   sales = Map.of(report("/margins/sales"), row => (row.id, row))
-  stock = report(if day == 4 { "/stock/costs" } else { "/stock/costs?on={scene.january(day)}" })
+  stock = report(if day == 4 { "/stock/costs" } else { "/stock/costs?on={january(day)}" })
   totals = report("/margins/products")
   expect sales.size == @entries.count(entry => entry.to == 0)
   for product in 1..=2 {
@@ -619,7 +618,7 @@ fn Books.stated(self, product: Int, through: Day) -> Stated {
 }
 
 fn stock_cost(product: Int, day: Day) -> Int {
-  report("/stock/costs?product_id={product}&on={scene.january(day)}").sum(row => row.cost_cents)
+  report("/stock/costs?product_id={product}&on={january(day)}").sum(row => row.cost_cents)
 }
 
 fn Books.accrued(self, through: Day) -> Int {
@@ -631,7 +630,7 @@ fn Books.accrued(self, through: Day) -> Int {
 }
 
 fn Books.close_period(edit self, through: Day) {
-  reply = scene.close_through(scene.january(through))
+  reply = scene.close_through(january(through))
   if not @is_open(through) {
     expect reply.status() == 409
     return

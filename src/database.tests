@@ -4,7 +4,7 @@ import sql
 import server/scenarios
 import server/test_db
 import ./main
-import ./scene { Bill, Goods, added, admin, east, receive, stock_at, west }
+import ./scene { Bill, Goods, added, admin, east, january, receive, stock_at, west }
 
 with scenarios, Keys, keys.KeyChecks = scene.secrets()
 
@@ -159,8 +159,8 @@ test "repeats, blanks and early dates that are in the books count until they're 
 
     for path in ["/shipments/2", "/bills/1"] { expect admin().delete(path).status() == 204 }
     expect stock_at(east) == (20, 2400) and scene.attach(again).text_at("code") == "duplicate_bill"
-    third = scene.shipment_body("S - 1", [Goods { quantity: 10, value_cents: 1000 }])
-    expect admin().post("/shipments", third).text_at("code") == "reference_taken"
+    third = scene.log_shipment("S - 1", [Goods { quantity: 10, value_cents: 1000 }])
+    expect third.text_at("code") == "reference_taken"
   })
 }
 
@@ -384,10 +384,10 @@ fn rewrite(edit tx: db.Tx, change: Rewrite) {
 
 test "the database refuses a change to a closed period, whoever sends it" {
   with_shipments(() => {
-    for day in [5, 21] { _ = added(scene.sell(1, 50, day: day)) }
+    for day in [5, 21] { _ = added(scene.sell(1, 50, on: january(day))) }
     with db.Pool = db.new_pool(), db.Db = test_db.of_scene() {
       _ = db.execute("insert into shipment values (8, 'S-8', 1, '2027-01-01')")
-      for day in [10, 20] { _ = added(scene.close_through(scene.january(day))) }
+      for day in [10, 20] { _ = added(scene.close_through(january(day))) }
       for change in Rewrite.all {
         // The library gives 500 for one of its db_rules, and 400 for a trigger's check.
         wanted = if Int(change) >= Int(Rewrite.statement_changed) { 500 } else { 400 }

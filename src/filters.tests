@@ -1,19 +1,8 @@
-import json
 import keys
 import server/scenarios
-import ./scene { Goods, added, admin, with_catalog }
+import ./scene { Goods, added, admin, receive, sell, with_catalog }
 
 with scenarios, Keys, keys.KeyChecks = scene.secrets()
-
-fn sell(quantity: Int, revenue_cents: Int, on: Str) {
-  body = json.object()
-    .put("product_id", scene.anvil)
-    .put("warehouse_id", scene.east)
-    .put("quantity", quantity)
-    .put("revenue_cents", revenue_cents)
-    .put("sold_on", on)
-  _ = added(admin().post("/sales", body.finish()))
-}
 
 fn expect_unknown(target: Str, name: Str) {
   reply = admin().get(target)
@@ -23,10 +12,9 @@ fn expect_unknown(target: Str, name: Str) {
 
 test "a month's loss isn't shown as a profit because its filter has the wrong name" {
   with_catalog(() => {
-    goods = [Goods { quantity: 10, value_cents: 1000 }]
-    _ = added(admin().post("/shipments", scene.shipment_body("S-1", goods, on: "2026-11-01")))
-    sell(5, 300, "2026-11-10")
-    sell(3, 900, "2026-12-10")
+    _ = receive("S-1", [Goods { quantity: 10, value_cents: 1000 }], on: "2026-11-01")
+    _ = added(sell(5, 300, on: "2026-11-10"))
+    _ = added(sell(3, 900, on: "2026-12-10"))
     for (query, margin) in [
       ("to=2026-11-30&limit=1", -200),
       ("t%6f=2026-11-30&", -200),
@@ -82,7 +70,7 @@ test "every GET that the server has takes its own names, and refuses any other" 
   strays: List<Text> = ["id", "TO", "to ", "filter", "paging", "product_id[]"]
   names = Set.of(taken.flat_map(route => copy route.1) + strays).keys()
   with_catalog(() => {
-    shipment_ids = [scene.receive("S-1", [Goods { quantity: 10, value_cents: 1000 }])]
+    shipment_ids = [receive("S-1", [Goods { quantity: 10, value_cents: 1000 }])]
     _ = added(scene.estimate(5, shipment_ids))
     _ = added(scene.close_through("2027-01-31"))
 

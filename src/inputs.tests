@@ -1,61 +1,40 @@
-import json
 import keys
 import server/scenarios { Reply }
-import ./scene { Goods, added, admin, anvil, east, west, with_catalog }
+import ./scene {
+  Goods, added, admin, east, log_shipment, receive, sell, transfer, west, with_catalog,
+}
 
 with scenarios, Keys, keys.KeyChecks = scene.secrets()
 
-fn receive(reference: Str, value_cents: Int, on: Str) -> Reply {
-  goods = [Goods { quantity: 10, value_cents }]
-  admin().post("/shipments", scene.shipment_body(reference, goods, east, on))
-}
-
-fn sell(quantity: Int, on: Str) -> Reply {
-  body = json.object()
-    .put("product_id", anvil)
-    .put("warehouse_id", east)
-    .put("quantity", quantity)
-    .put("revenue_cents", 900)
-    .put("sold_on", on)
-  admin().post("/sales", body.finish())
-}
-
-fn move_one_west(on: Str) -> Reply {
-  body = json.object()
-    .put("product_id", anvil)
-    .put("quantity", 1)
-    .put("from_warehouse_id", east)
-    .put("to_warehouse_id", west)
-    .put("moved_on", on)
-  admin().post("/transfers", body.finish())
-}
+const anvils = Goods { quantity: 10, value_cents: 1000 }
+const dear_anvils = Goods { ..anvils, value_cents: 3000 }
 
 fn cost_of_first_sale() -> Int { admin().get("/margins/sales").int_at("items.0.cost_cents") }
 
 test "a shipment whose year is mistyped doesn't turn an earlier sale into a loss" {
   with_catalog(() => {
-    id = added(receive("S-1", 1000, "2026-11-01"))
-    _ = added(sell(5, "2026-11-10"))
+    id = receive("S-1", [anvils], on: "2026-11-01")
+    _ = added(sell(5, 900, on: "2026-11-10"))
     for reply in [
-      receive("S-2", 3000, "0026-11-20"),
-      receive("S-2", 3000, "1999-12-31"),
-      sell(1, "1999-12-31"),
-      move_one_west("1999-12-31"),
+      log_shipment("S-2", [dear_anvils], on: "0026-11-20"),
+      log_shipment("S-2", [dear_anvils], on: "1999-12-31"),
+      sell(1, 900, on: "1999-12-31"),
+      transfer(1, east, west, "1999-12-31"),
       scene.correct_arrival(id, "1999-12-31"),
     ] {
       expect reply.status() == 400 and reply.text_at("code") == "early_date"
     }
 
     expect cost_of_first_sale() == 500
-    _ = added(receive("S-2", 3000, "2000-01-01"))
+    _ = receive("S-2", [dear_anvils], on: "2000-01-01")
     expect cost_of_first_sale() == 1000
   })
 }
 
 test "a refusal for short stock writes its date in full" {
   with_catalog(() => {
-    _ = added(receive("S-1", 1000, "2026-11-01"))
-    refused = sell(1, "2026-01-02")
+    _ = receive("S-1", [anvils], on: "2026-11-01")
+    refused = sell(1, 900, on: "2026-01-02")
     expect refused.status() == 409 and refused.text_at("code") == "not_enough_stock"
     expect refused.text_at("error") == "warehouse 1 would be 1 short of product 1 on 2026-01-02"
   })
@@ -74,9 +53,13 @@ test "every entry takes just the days from 2000 to today, and a refusal writes t
   set_time_limit(5m)
   on = "{each(year, 1998 + year % 32).zero_pad(4)}-{month.zero_pad(2)}-{day.zero_pad(2)}"
   with_catalog(() => {
-    id = added(receive("S-1", 1000, "2027-03-01"))
-    (short, moved) = (sell(99, on), scene.correct_arrival(id, on))
-    entries: List<Reply> = [receive("S-2", 1000, on), move_one_west(on), sell(1, on)]
+    id = receive("S-1", [anvils], on: "2027-03-01")
+    (short, moved) = (sell(99, 900, east, on), scene.correct_arrival(id, on))
+    entries: List<Reply> = [
+      log_shipment("S-2", [anvils], east, on),
+      transfer(1, east, west, on),
+      sell(1, 900, east, on),
+    ]
     if "2000-01-01" <= on <= "2027-03-01" {
       expect short.text_at("error").ends_with(" on {on}") and moved.status() == 200
       expect entries.all(reply => reply.status() == 201)

@@ -3,7 +3,7 @@ import tasks
 import server/scenarios
 import server/test_db
 import ./scene {
-  Bill, Goods, added, admin, attach, east, pillow, receive, sell, stock_at, transfer, west,
+  Bill, Goods, added, admin, attach, east, january, pillow, receive, sell, stock_at, transfer, west,
   with_catalog,
 }
 
@@ -29,8 +29,8 @@ test "the spare cents of transfers don't pile up on the units that remain" {
   with_catalog(() => {
     for round in 0..200 {
       _ = receive("S-{round}", [Goods { quantity: 100, value_cents: 1 }])
-      _ = added(transfer(1, east, west, day: 1))
-      _ = added(sell(99, 5, day: 1))
+      _ = added(transfer(1, east, west, on: january(1)))
+      _ = added(sell(99, 5, on: january(1)))
     }
 
     expect stock_at(east) == (0, 0) and stock_at(west) == (200, 2)
@@ -41,19 +41,19 @@ test "the spare cents of transfers don't pile up on the units that remain" {
 test "a shipment that's logged late joins the average on its own day" {
   with_catalog(() => {
     _ = receive("S-1", [ten_anvils])
-    _ = added(sell(10, 5000, day: 9))
-    _ = receive("S-2", [Goods { quantity: 10, value_cents: 3000 }], day: 5)
+    _ = added(sell(10, 5000, on: january(9)))
+    _ = receive("S-2", [Goods { quantity: 10, value_cents: 3000 }], on: january(5))
     expect stock_at(east) == (10, 2000)
   })
 }
 
 test "nothing leaves before it has come, or if a later day would go short" {
   with_catalog(() => {
-    _ = receive("S-1", [ten_anvils], day: 5)
-    expect sell(1, 100, day: 4).text_at("code") == "not_enough_stock"
+    _ = receive("S-1", [ten_anvils], on: january(5))
+    expect sell(1, 100, on: january(4)).text_at("code") == "not_enough_stock"
     expect sell(1, 100, from: west).text_at("code") == "not_enough_stock"
-    _ = added(sell(8, 100, day: 20))
-    expect transfer(3, east, west, day: 10).text_at("error")
+    _ = added(sell(8, 100, on: january(20)))
+    expect transfer(3, east, west, on: january(10)).text_at("error")
       == "warehouse 1 would be 1 short of product 1 on 2027-01-20"
     expect stock_at(east) == (2, 200) and stock_at(west) == (0, 0)
   })
@@ -99,16 +99,19 @@ fn log_mixed_history() {
     Goods { quantity: 31, value_cents: 1000 },
     Goods { product_id: pillow, quantity: 17, value_cents: 503 },
   ]
-  shipment_ids = [receive("S-1", goods, day: 2), receive("S-2", goods.reversed(), to: west, day: 6)]
+  shipment_ids = [
+    receive("S-1", goods, on: january(2)),
+    receive("S-2", goods.reversed(), to: west, on: january(6)),
+  ]
   for day in [9, 3, 7, 3, 5] {
-    _ = added(transfer(3, east, west, day))
-    _ = added(sell(2, 90, from: west, day))
-    _ = added(sell(1, 50, day: day + 1))
-    if day > 3 { _ = added(transfer(2, east, west, day, pillow)) }
-    if day > 5 { _ = added(sell(3, 70, from: west, day, pillow)) }
+    _ = added(transfer(3, east, west, january(day)))
+    _ = added(sell(2, 90, west, january(day)))
+    _ = added(sell(1, 50, on: january(day + 1)))
+    if day > 3 { _ = added(transfer(2, east, west, january(day), pillow)) }
+    if day > 5 { _ = added(sell(3, 70, west, january(day), pillow)) }
   }
 
-  _ = added(transfer(7, west, east, day: 8))
+  _ = added(transfer(7, west, east, on: january(8)))
   _ = added(scene.estimate(77, shipment_ids))
   _ = added(attach(Bill { amount_cents: 101, shipment_ids }))
 
@@ -122,7 +125,7 @@ fn log_mixed_history() {
     shipment_ids,
   }))
 
-  expect scene.close(receive("S-3", [ten_anvils], day: 1)).status() == 204
+  expect scene.close(receive("S-3", [ten_anvils], on: january(1))).status() == 204
 }
 
 fn all_postings() -> List<List<Text?>> {

@@ -5,8 +5,8 @@ import server/access_test { Customer }
 import server/request_search
 import server/scenarios { Reply }
 import ./scene {
-  Bill, Goods, added, admin, attach, east, estimate, pillow, receive, sell, stock_at, transfer,
-  west, with_catalog,
+  Bill, Goods, added, admin, attach, east, estimate, january, pillow, receive, sell, stock_at,
+  transfer, west, with_catalog,
 }
 
 with scenarios, Keys, keys.KeyChecks = scene.secrets()
@@ -31,10 +31,10 @@ fn race(turn: Int) -> Reply {
     0 => attach(Bill { amount_cents: 701, shipment_ids: [1, 2] })
     1 => attach(Bill { kind: "handling", amount_cents: 53, shipment_ids: [2, 1] })
     2 => attach(Bill { kind: "insurance", amount_cents: 19, shipment_ids: [3] })
-    3 => sell(3, 900, day: 12)
-    4 => sell(3, 900, from: west, day: 11, product_id: pillow)
-    5 => transfer(4, east, west, day: 5)
-    else => admin().post("/shipments", scene.shipment_body("S-4", [pillows, anvils]))
+    3 => sell(3, 900, on: january(12))
+    4 => sell(3, 900, from: west, on: january(11), product_id: pillow)
+    5 => transfer(4, east, west, on: january(5))
+    else => scene.log_shipment("S-4", [pillows, anvils])
   }
 }
 
@@ -43,7 +43,7 @@ test "bills, sales, transfers and shipments that come at once all end up in the 
   with_catalog(() => {
     _ = receive("S-1", [anvils, pillows])
     _ = receive("S-2", [pillows, anvils], to: west)
-    _ = receive("S-3", [anvils], day: 2)
+    _ = receive("S-3", [anvils], on: january(2))
     _ = added(estimate(400, [1, 2]))
     statuses = simulate(only: [:slow], () => tasks.map_index(7, turn => race(turn).status()))
 

@@ -1,8 +1,8 @@
 import keys
 import server/scenarios { Reply }
 import ./scene {
-  Bill, Goods, added, admin, attach, close, east, estimate, pillow, receive, sell, transfer, west,
-  with_catalog,
+  Bill, Goods, added, admin, attach, close, east, estimate, january, pillow, receive, sell,
+  transfer, west, with_catalog,
 }
 
 with scenarios, Keys, keys.KeyChecks = scene.secrets()
@@ -44,9 +44,9 @@ test "a product's margin adds up the sales that are asked for" {
   with_catalog(() => {
     expect close(receive("S-1", [anvils])).status() == 204
     _ = receive("S-2", [anvils], to: west)
-    _ = added(sell(1, 101, day: 10))
-    _ = added(sell(1, 120, day: 11))
-    _ = added(sell(1, 400, from: west, day: 12))
+    _ = added(sell(1, 101, on: january(10)))
+    _ = added(sell(1, 120, on: january(11)))
+    _ = added(sell(1, 400, from: west, on: january(12)))
     for (query, margins) in [
       ("", "321 321 null"),
       ("is_final=false", "321 321 null"),
@@ -62,7 +62,7 @@ test "a product's margin adds up the sales that are asked for" {
 }
 
 fn west_margins_on(day: Int) -> Text {
-  first_margins(admin().get("/margins/sales?warehouse_id={west}&from={scene.january(day)}"))
+  first_margins(admin().get("/margins/sales?warehouse_id={west}&from={january(day)}"))
 }
 
 test "a sale waits for the shipments in its own average, and for no others" {
@@ -70,8 +70,8 @@ test "a sale waits for the shipments in its own average, and for no others" {
     goods = [Goods { quantity: 3, value_cents: 100 }]
     eastern = receive("S-1", goods)
     expect close(receive("S-2", goods, to: west)).status() == 204
-    _ = added(sell(1, 50, day: 2))
-    _ = added(sell(1, 50, from: west, day: 2))
+    _ = added(sell(1, 50, on: january(2)))
+    _ = added(sell(1, 50, from: west, on: january(2)))
     expect first_margins(admin().get("/margins/sales")) == "16 16 null"
     expect west_margins_on(2) == "17 17 17"
 
@@ -80,8 +80,8 @@ test "a sale waits for the shipments in its own average, and for no others" {
 
     // A transfer brings the open shipment into the west's average. As estimated, the next sale
     // leaves stock worth exactly 100 cents, which shows as 99.
-    _ = added(transfer(1, east, west, day: 3))
-    _ = added(sell(1, 50, from: west, day: 4))
+    _ = added(transfer(1, east, west, on: january(3)))
+    _ = added(sell(1, 50, from: west, on: january(4)))
     expect west_margins_on(4) == "16 17 null" and west_margins_on(2) == "17 16 16"
     expect close(eastern).status() == 204
     expect west_margins_on(4) == "16 17 17" and west_margins_on(2) == "17 16 16"
@@ -93,8 +93,8 @@ test "many bills on another warehouse's shipment move a final sale by one cent i
     goods = [Goods { quantity: 7, value_cents: 102 }]
     shipment_ids = [receive("S-1", goods)]
     expect close(receive("S-2", goods, to: west)).status() == 204
-    _ = added(sell(1, 50, day: 2))
-    _ = added(sell(1, 50, from: west, day: 2))
+    _ = added(sell(1, 50, on: january(2)))
+    _ = added(sell(1, 50, from: west, on: january(2)))
     var seen = Set<Text>()
     for n in 0..14 {
       _ = added(attach(Bill { amount_cents: 1000, reference: "F-{n}", shipment_ids }))
@@ -107,10 +107,10 @@ test "many bills on another warehouse's shipment move a final sale by one cent i
 
 test "a product that's losing money doesn't show the profit of its final sales alone" {
   with_catalog(() => {
-    expect close(receive("S-1", [anvils], day: 1)).status() == 204
-    first = added(sell(10, 1450, day: 2))
-    _ = receive("S-2", [Goods { ..anvils, value_cents: 10_000 }], day: 3)
-    _ = added(sell(10, 1000, day: 4))
+    expect close(receive("S-1", [anvils], on: january(1))).status() == 204
+    first = added(sell(10, 1450, on: january(2)))
+    _ = receive("S-2", [Goods { ..anvils, value_cents: 10_000 }], on: january(3))
+    _ = added(sell(10, 1000, on: january(4)))
     expect admin().get("/margins/products?is_final=true").int_at("items.size") == 0
 
     open = admin().get("/margins/products?is_final=false")
@@ -151,10 +151,10 @@ test "asking for is_final picks rows, and never changes their figures" (drawn: D
   with_catalog(() => {
     // Only the sales in the east on the first day are final.
     expect close(receive("S-1", [anvils, pillows])).status() == 204
-    _ = receive("S-2", [anvils, pillows], day: 2)
+    _ = receive("S-2", [anvils, pillows], on: january(2))
     _ = receive("S-3", [anvils, pillows], to: west)
     for sale in drawn {
-      _ = added(sell(1, sale.revenue_cents, sale.from, sale.day, sale.product_id))
+      _ = added(sell(1, sale.revenue_cents, sale.from, january(sale.day), sale.product_id))
     }
 
     for query in ["", "product_id=2", "warehouse_id=1", "from=2027-01-02", "to=2027-01-01"] {

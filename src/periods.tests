@@ -3,37 +3,13 @@ import tasks
 import server/scenarios { Reply, move_clock }
 import server/test_db
 import ./scene {
-  Bill, Goods, added, admin, anvil, attach, close_through, east, estimate, hire, pillow, west,
-  with_catalog,
+  Bill, Goods, added, admin, anvil, attach, close_through, east, estimate, hire, log_shipment,
+  pillow, receive, sell, transfer, west, with_catalog,
 }
 
 with scenarios, Keys, keys.KeyChecks = scene.secrets()
 
 const anvils = Goods { quantity: 10, value_cents: 10_000 }
-
-fn receive(reference: Str, lines: [Goods], on: Str) -> Reply {
-  admin().post("/shipments", scene.shipment_body(reference, lines, east, on))
-}
-
-fn move_one_west(on: Str) -> Reply {
-  body = json.object()
-    .put("product_id", anvil)
-    .put("quantity", 1)
-    .put("from_warehouse_id", east)
-    .put("to_warehouse_id", west)
-    .put("moved_on", on)
-  admin().post("/transfers", body.finish())
-}
-
-fn sell(quantity: Int, on: Str, from: Int = east, product_id: Int = anvil) -> Reply {
-  body = json.object()
-    .put("product_id", product_id)
-    .put("quantity", quantity)
-    .put("warehouse_id", from)
-    .put("revenue_cents", 1200 * quantity)
-    .put("sold_on", on)
-  admin().post("/sales", body.finish())
-}
 
 fn draft(through: Str) -> Reply { admin().get("/periods/draft?through={through}") }
 
@@ -75,14 +51,14 @@ const november = Figures {
 }
 
 fn close_september() -> Reply {
-  _ = added(estimate(1000, [added(receive("S-1", [anvils], "2026-09-05"))]))
-  _ = added(sell(6, "2026-09-20"))
+  _ = added(estimate(1000, [receive("S-1", [anvils], on: "2026-09-05")]))
+  _ = added(sell(6, 7200, on: "2026-09-20"))
   closed("2026-09-30")
 }
 
 fn close_october() -> Reply {
   _ = added(attach(Bill { amount_cents: 4000, shipment_ids: [1] }))
-  _ = added(sell(1, "2026-10-10"))
+  _ = added(sell(1, 1200, on: "2026-10-10"))
   closed("2026-10-31")
 }
 
@@ -122,13 +98,11 @@ fn close_three_products() -> Reply {
     Goods { quantity: 3, value_cents: 100 },
     Goods { product_id: pillow, quantity: 1, value_cents: 500 },
   ]
-  _ = added(receive("S-1", lines, "2026-09-01"))
-  _ = added(
-    receive("S-2", [Goods { product_id: crate, quantity: 1, value_cents: 700 }], "2026-09-01")
-  )
-  _ = added(move_one_west("2026-09-02"))
+  _ = receive("S-1", lines, on: "2026-09-01")
+  _ = receive("S-2", [Goods { product_id: crate, quantity: 1, value_cents: 700 }], on: "2026-09-01")
+  _ = added(transfer(1, east, west, "2026-09-02"))
   for (from, product_id) in [(west, anvil), (east, pillow), (east, crate)] {
-    _ = added(sell(1, "2026-09-03", from, product_id))
+    _ = added(sell(1, 1200, from, "2026-09-03", product_id))
   }
 
   closed("2026-09-30")
@@ -162,7 +136,7 @@ test "a period has a row for each product whose figures aren't all 0" {
 test "a period accrues the estimates on its shipments, less their partial bills" {
   with_catalog(() => {
     goods = Goods { quantity: 1, value_cents: 1000 }
-    shipment_ids = ["2026-09-30", "2026-10-01"].map(day => added(receive(day, [goods], day)))
+    shipment_ids = ["2026-09-30", "2026-10-01"].map(day => receive(day, [goods], on: day))
     _ = added(estimate(1000, shipment_ids))
     _ = added(attach(Bill { is_partial: true, amount_cents: 400, shipment_ids }))
     first = Figures { received_cents: 1500, closing_cents: 1500 }
@@ -185,7 +159,7 @@ test "a period accrues the estimates on its shipments, less their partial bills"
 test "a period's statement is the same however small its batches are" {
   with_catalog(() => {
     _ = close_three_products()
-    _ = added(estimate(91, [1, 2, added(receive("S-3", [anvils], "2026-10-02"))]))
+    _ = added(estimate(91, [1, 2, receive("S-3", [anvils], on: "2026-10-02")]))
     with db.Pool = db.new_pool(), db.Db = test_db.of_scene() {
       through = Date { year: 2026, month: 10, day: 31 }
       for batch_size in 1..=3 {
@@ -218,7 +192,7 @@ test "a period ends after the last one, on a day that has ended everywhere" {
 }
 
 fn log_each_kind(on: Str) -> List<Reply> {
-  [receive("S-3", [anvils], on), move_one_west(on), sell(1, on)]
+  [log_shipment("S-3", [anvils], east, on), transfer(1, east, west, on), sell(1, 1200, east, on)]
 }
 
 fn expect_locked(reply: Reply) {
@@ -228,8 +202,9 @@ fn expect_locked(reply: Reply) {
 
 test "nothing that's dated in a closed period is logged, corrected or deleted" {
   with_catalog(() => {
-    for reference in ["S-1", "S-2"] { _ = added(receive(reference, [anvils], "2026-09-05")) }
-    (moved, sold) = (added(move_one_west("2026-09-06")), added(sell(1, "2026-09-07")))
+    for reference in ["S-1", "S-2"] { _ = receive(reference, [anvils], on: "2026-09-05") }
+    moved = added(transfer(1, east, west, "2026-09-06"))
+    sold = added(sell(1, 1200, on: "2026-09-07"))
     _ = closed("2026-09-30")
     lists = ["/shipments", "/shipments/2", "/transfers", "/sales", "/stock/costs", "/periods"]
     before = lists.map(path => admin().get(path).body)
@@ -271,8 +246,8 @@ test "a manager reopens the latest period, and it's as if that had never been cl
     expect refused.status() == 409 and refused.text_at("code") == "later_period"
     expect [3, 2, 2].map(id => manager.delete("/periods/{id}").status()) == [204, 204, 404]
 
-    expect_locked(sell(1, "2026-09-30"))
-    _ = added(sell(1, "2026-10-01"))
+    expect_locked(sell(1, 1200, on: "2026-09-30"))
+    _ = added(sell(1, 1200, on: "2026-10-01"))
     total = Figures {
       opening_cents: 4400,
       late_stock_cents: -200,
@@ -300,9 +275,10 @@ test "a repeated closing gets its statement, until the period is reopened" {
 
 test "each sale that races with two closings is either in the one statement, or refused" {
   with_catalog(() => {
-    _ = added(receive("S-1", [Goods { ..anvils, quantity: 100 }], "2026-09-01"))
+    _ = receive("S-1", [Goods { ..anvils, quantity: 100 }], on: "2026-09-01")
     statuses = tasks.map_index(18, i => {
-      (if i is 8 | 9 { close_through("2026-09-30") } else { sell(1, "2026-09-30") }).status()
+      reply = if i is 8 | 9 { close_through("2026-09-30") } else { sell(1, 1200, on: "2026-09-30") }
+      reply.status()
     })
 
     sales = statuses[..8] + statuses[10..]
@@ -317,7 +293,7 @@ type Rival = sale | deletion | correction | new_date | bill | reopening | later_
 
 fn send(rival: Rival) -> Reply {
   match rival {
-    :sale => sell(1, "2026-10-31")
+    :sale => sell(1, 1200, on: "2026-10-31")
     :deletion => admin().delete("/sales/2")
     :correction => scene.correct(1, 1, Goods { ..anvils, value_cents: 20_000 })
     :new_date => scene.correct_arrival(2, "2026-10-10")
@@ -351,10 +327,10 @@ test "a change that races with a period's closing comes wholly before it, or who
   rival = each(Rival.all)
   with_catalog(() => {
     _ = added(close_through("2026-09-30"))
-    _ = added(receive("S-1", [anvils], "2026-10-05"))
-    _ = added(sell(6, "2026-10-20"))
+    _ = receive("S-1", [anvils], on: "2026-10-05")
+    _ = added(sell(6, 7200, on: "2026-10-20"))
     if rival == :new_date {
-      _ = added(receive("S-2", [Goods { ..anvils, value_cents: 20_000 }], "2026-11-05"))
+      _ = receive("S-2", [Goods { ..anvils, value_cents: 20_000 }], on: "2026-11-05")
     }
 
     sent = simulate(only: [:slow], () => {

@@ -68,25 +68,25 @@ pub data Goods {
 
 pub Goods is Json
 
-// Days are those of January 2027.
 pub fn january(day: Int) -> Text { "2027-01-{day.zero_pad(2)}" }
 
-pub fn shipment_body(
+pub fn log_shipment(
   reference: Str,
   lines: [Goods],
   to: Int = east,
   on: Str = "2027-01-01",
-) -> Text {
-  json.object()
+) -> Reply {
+  body = json.object()
     .put("reference", reference)
     .put("warehouse_id", to)
     .put("received_on", on)
     .put("lines", lines)
-    .finish()
+  admin().post("/shipments", body.finish())
 }
 
-pub fn receive(reference: Str, lines: [Goods], to: Int = east, day: Int = 1) -> Int {
-  added(admin().post("/shipments", shipment_body(reference, lines, to, january(day))))
+// Logs a shipment that has to be taken, and returns its id.
+pub fn receive(reference: Str, lines: [Goods], to: Int = east, on: Str = "2027-01-01") -> Int {
+  added(log_shipment(reference, lines, to, on))
 }
 
 // The quantity that a warehouse holds, and its cost.
@@ -100,7 +100,7 @@ pub fn transfer(
   quantity: Int,
   from: Int,
   to: Int,
-  day: Int = 10,
+  on: Str = "2027-01-10",
   product_id: Int = anvil,
 ) -> Reply {
   body = json.object()
@@ -108,7 +108,7 @@ pub fn transfer(
     .put("quantity", quantity)
     .put("from_warehouse_id", from)
     .put("to_warehouse_id", to)
-    .put("moved_on", january(day))
+    .put("moved_on", on)
   admin().post("/transfers", body.finish())
 }
 
@@ -116,7 +116,7 @@ pub fn sell(
   quantity: Int,
   revenue_cents: Int,
   from: Int = east,
-  day: Int = 20,
+  on: Str = "2027-01-20",
   product_id: Int = anvil,
   by: TestClient = admin(),
 ) -> Reply {
@@ -125,7 +125,7 @@ pub fn sell(
     .put("quantity", quantity)
     .put("warehouse_id", from)
     .put("revenue_cents", revenue_cents)
-    .put("sold_on", january(day))
+    .put("sold_on", on)
   by.post("/sales", body.finish())
 }
 

@@ -4,15 +4,13 @@ import tasks
 import unicode
 import server/scenarios { Reply }
 import server/test_db
-import ./scene { Bill, Goods, added, admin, attach, east, receive, stock_at, with_catalog }
+import ./scene {
+  Bill, Goods, added, admin, attach, east, log_shipment, receive, stock_at, with_catalog,
+}
 
 with scenarios, Keys, keys.KeyChecks = scene.secrets()
 
 const anvils = Goods { quantity: 10, value_cents: 1000 }
-
-fn log(reference: Str, goods: Goods = anvils) -> Reply {
-  admin().post("/shipments", scene.shipment_body(reference, [goods]))
-}
 
 fn refusal(reply: Reply) -> Text { "{reply.status()} {reply.text_at("code")}" }
 
@@ -72,19 +70,19 @@ test "accents don't tell invoices apart, but punctuation and other marks do" {
 
 test "a shipment isn't logged again in another spelling, until it has been deleted" {
   with_catalog(() => {
-    id = added(log("S-1"))
+    id = added(log_shipment("S-1", [anvils]))
     for reference in ["s-1", "S-1 ", "S-1\u{200b}"] {
-      expect refusal(log(reference)) == "409 reference_taken"
+      expect refusal(log_shipment(reference, [anvils])) == "409 reference_taken"
     }
 
-    expect refusal(log(" ")) == "400 blank_name" and stock_at(east) == (10, 1000)
+    expect refusal(log_shipment(" ", [anvils])) == "400 blank_name" and stock_at(east) == (10, 1000)
     found = admin().get("/shipments?reference=s-1")
     expect found.int_at("items.size") == 1 and found.text_at("items.0.reference") == "S-1"
 
-    _ = added(log("S1"))
+    _ = added(log_shipment("S1", [anvils]))
     expect stock_at(east) == (20, 2000)
     expect admin().delete("/shipments/{id}").status() == 204
-    expect log("s-1").text_at("reference") == "s-1"
+    expect log_shipment("s-1", [anvils]).text_at("reference") == "s-1"
   })
 }
 
@@ -185,7 +183,7 @@ fn enter(field: Field, name: Text, shipment_id: Int = 1, goods: Goods = anvils) 
   match field {
     :vendor => attach(Bill { ..bill, vendor: name })
     :bill_reference => attach(Bill { ..bill, reference: name })
-    :shipment_reference => log(name, goods)
+    :shipment_reference => log_shipment(name, [goods])
   }
 }
 

@@ -2,13 +2,13 @@ import keys
 import tasks
 import server/scenarios
 import server/test_db
-import ./scene { Goods, admin, anvil, east, pillow, receive, stock_at, west, with_catalog }
+import ./scene { Goods, admin, anvil, east, january, pillow, receive, stock_at, west, with_catalog }
 
 with scenarios, Keys, keys.KeyChecks = scene.secrets()
 
 test "shipments add up in their own warehouses, in the order of their days" {
   with_catalog(() => {
-    _ = receive("S-1", [Goods { quantity: 10, value_cents: 1000 }], day: 5)
+    _ = receive("S-1", [Goods { quantity: 10, value_cents: 1000 }], on: january(5))
     _ = receive("S-2", [
       Goods { quantity: 1, value_cents: 70 },
       Goods { quantity: 2, value_cents: 30 },
@@ -60,9 +60,9 @@ test "pages of any size have all of the stock, once and in order" {
 test "a warehouse's cost is the same whether it's listed alone or with the others, on any day" {
   with_catalog(() => {
     _ = receive("S-1", [Goods { quantity: 3, value_cents: 100 }])
-    _ = scene.added(scene.transfer(2, east, west, day: 10))
+    _ = scene.added(scene.transfer(2, east, west, on: january(10)))
     expect stock_at(east) == (1, 33) and stock_at(west) == (2, 67)
-    _ = scene.added(scene.sell(1, 50, day: 11))
+    _ = scene.added(scene.sell(1, 50, on: january(11)))
     expect stock_at(west) == (2, 66)
     expect admin().get("/stock/costs?on=2027-01-10").int_at("items.1.cost_cents") == 67
     expect admin().get("/stock/costs?on=2027-01-09").int_at("items.0.cost_cents") == 100
@@ -83,10 +83,10 @@ fn listed(query: Str = "") -> List<(Int, Int, Int)> {
 test "a product is off the list while it's sold out, but is still there on the days that it was held" {
   with_catalog(() => {
     anvils = Goods { quantity: 10, value_cents: 1000 }
-    id = receive("S-1", [anvils, Goods { ..anvils, product_id: pillow }], day: 2)
-    _ = scene.added(scene.transfer(4, east, west, day: 3))
-    _ = scene.added(scene.sell(6, 900, day: 4))
-    sale = scene.added(scene.sell(4, 900, from: west, day: 5))
+    id = receive("S-1", [anvils, Goods { ..anvils, product_id: pillow }], on: january(2))
+    _ = scene.added(scene.transfer(4, east, west, on: january(3)))
+    _ = scene.added(scene.sell(6, 900, on: january(4)))
+    sale = scene.added(scene.sell(4, 900, from: west, on: january(5)))
     pillows = (pillow, east, 10)
     expect listed() == [pillows] and listed("on=2027-01-05") == [pillows]
     expect listed("on=2027-01-04") == [(anvil, west, 4), pillows]
@@ -97,7 +97,7 @@ test "a product is off the list while it's sold out, but is still there on the d
     expect listed() == [(anvil, east, 1), pillows]
     expect scene.correct(id, 1, anvils).status() == 200 and listed() == [pillows]
 
-    other = receive("S-2", [anvils], to: west, day: 9)
+    other = receive("S-2", [anvils], to: west, on: january(9))
     expect listed() == [(anvil, west, 10), pillows] and listed("on=2027-01-08") == [pillows]
     expect admin().delete("/shipments/{other}").status() == 204 and listed() == [pillows]
     expect test_db.rows("select id from product where is_in_stock").size == 1
@@ -109,8 +109,7 @@ test "a product is off the list while it's sold out, but is still there on the d
 
 fn sell_out_or_restock(turn: Int) -> Int {
   if turn == 0 { return scene.sell(10, 900).status() }
-  body = scene.shipment_body("S-2", [Goods { quantity: 10, value_cents: 1000 }], west)
-  admin().post("/shipments", body).status()
+  scene.log_shipment("S-2", [Goods { quantity: 10, value_cents: 1000 }], west).status()
 }
 
 test "a product stays on the list if its last units are sold just as more come" {
