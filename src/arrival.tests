@@ -1,9 +1,10 @@
 // Correcting the day on which a shipment came in, or its warehouse.
 import json
 import keys
-import server/scenarios { Reply }
+import server/scenarios
 import ./scene {
-  Bill, Goods, added, admin, correct_arrival, east, hire, january, receive, sell, stock_at, west,
+  Bill, Goods, added, admin, correct_arrival, east, hire, january, receive, refusal, reopen, sell,
+  stock_at, west,
 }
 
 with scenarios, Keys, keys.KeyChecks = scene.secrets()
@@ -46,8 +47,6 @@ fn books() -> List<Text> {
   days = List.filled_by(21, at => "/stock/costs?on={january(at + 1)}")
   (paths + days).map(path => admin().get(path).body)
 }
-
-fn refusal(reply: Reply) -> Text { "{reply.status()} {reply.text_at("code")}" }
 
 test "a shipment that's moved to before a sale joins its average" {
   with_two_shipments(() => {
@@ -129,7 +128,7 @@ test "a sale isn't final while an open shipment is in its average, and a closed 
       expect refusal(correct_arrival(1, day)) == "409 shipment_closed"
     }
 
-    expect admin().post("/shipments/1/reopen", "").status() == 204
+    expect reopen(1).status() == 204
     expect correct_arrival(1, "2026-12-31").status() == 200
   })
 }

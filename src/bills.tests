@@ -4,7 +4,7 @@ import unicode
 import server/scenarios
 import server/test_db
 import ./scene {
-  Bill, Goods, added, admin, anvil, attach, east, estimate, january, pillow, receive, sell,
+  Bill, Goods, added, admin, anvil, attach, east, estimate, january, pillow, receive, reopen, sell,
   stock_at, transfer, west, with_catalog,
 }
 
@@ -184,7 +184,7 @@ test "deleting a real bill brings its estimate back, unless the shipment is clos
     id = added(attach(Bill { amount_cents: 9000, shipment_ids }))
     expect scene.close(1).status() == 204
     expect admin().delete("/bills/{id}").text_at("code") == "shipment_closed"
-    expect admin().post("/shipments/1/reopen", "").status() == 204
+    expect reopen(1).status() == 204
     expect admin().delete("/bills/{id}").status() == 204 and stock_at(east) == (10, 1200)
     expect admin().delete("/bills/{id}").status() == 404
   })

@@ -2,12 +2,11 @@ import keys
 import tasks
 import server/scenarios
 import ./scene {
-  Bill, Goods, added, admin, attach, close, east, estimate, receive, transfer, west, with_catalog,
+  Bill, added, admin, attach, close, east, estimate, receive, reopen, ten_anvils, transfer, west,
+  with_catalog,
 }
 
 with scenarios, Keys, keys.KeyChecks = scene.secrets()
-
-const anvils = Goods { quantity: 10, value_cents: 1000 }
 
 fn is_final_at(warehouse_id: Int) -> Bool {
   admin().get("/stock/costs?warehouse_id={warehouse_id}").json_at("items.0.is_final") == "true"
@@ -15,7 +14,7 @@ fn is_final_at(warehouse_id: Int) -> Bool {
 
 test "a shipment can't be closed while it waits for a real bill" {
   with_catalog(() => {
-    id = receive("S-1", [anvils])
+    id = receive("S-1", [ten_anvils])
     _ = added(estimate(200, [id]))
     expect close(id).text_at("code") == "still_estimated" and not is_final_at(east)
     expect admin().get("/shipments/{id}/costs").json_at("awaited_bills") == `["freight"]`
@@ -33,18 +32,18 @@ test "a shipment can't be closed while it waits for a real bill" {
 
 test "a closed shipment takes no bill until it's reopened" {
   with_catalog(() => {
-    id = receive("S-1", [anvils])
+    id = receive("S-1", [ten_anvils])
     bill = Bill { amount_cents: 300, shipment_ids: [id] }
     expect close(id).status() == 204
     expect attach(bill).text_at("code") == "shipment_closed"
-    expect admin().post("/shipments/{id}/reopen", "").status() == 204 and not is_final_at(east)
+    expect reopen(id).status() == 204 and not is_final_at(east)
     _ = added(attach(bill))
   })
 }
 
 test "a cost isn't final while it has units from an open shipment, however they came" {
   with_catalog(() => {
-    (first, second) = (receive("S-1", [anvils]), receive("S-2", [anvils], to: west))
+    (first, second) = (receive("S-1", [ten_anvils]), receive("S-2", [ten_anvils], to: west))
     expect close(second).status() == 204 and is_final_at(west)
     _ = added(transfer(1, east, west))
     expect not is_final_at(west)
@@ -54,7 +53,7 @@ test "a cost isn't final while it has units from an open shipment, however they 
 
 test "when an estimate races with the closing, only one of them gets through" {
   with_catalog(() => {
-    id = receive("S-1", [anvils])
+    id = receive("S-1", [ten_anvils])
     replies = tasks.map_index(2, i => if i == 0 { close(id) } else { estimate(5, [id]) })
     statuses = replies.map(reply => reply.status())
     expect statuses == [204, 409] or statuses == [409, 201]

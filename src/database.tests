@@ -4,7 +4,7 @@ import sql
 import server/scenarios
 import server/test_db
 import ./main
-import ./scene { Bill, Goods, added, admin, east, january, receive, stock_at, west }
+import ./scene { Bill, Goods, added, admin, east, january, receive, stock_at, ten_anvils, west }
 
 with scenarios, Keys, keys.KeyChecks = scene.secrets()
 
@@ -159,7 +159,7 @@ test "repeats, blanks and early dates that are in the books count until they're 
 
     for path in ["/shipments/2", "/bills/1"] { expect admin().delete(path).status() == 204 }
     expect stock_at(east) == (20, 2400) and scene.attach(again).text_at("code") == "duplicate_bill"
-    third = scene.log_shipment("S - 1", [Goods { quantity: 10, value_cents: 1000 }])
+    third = scene.log_shipment("S - 1", [ten_anvils])
     expect third.text_at("code") == "reference_taken"
   })
 }

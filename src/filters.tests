@@ -1,6 +1,6 @@
 import keys
 import server/scenarios
-import ./scene { Goods, added, admin, receive, sell, with_catalog }
+import ./scene { added, admin, receive, sell, ten_anvils, with_catalog }
 
 with scenarios, Keys, keys.KeyChecks = scene.secrets()
 
@@ -12,7 +12,7 @@ fn expect_unknown(target: Str, name: Str) {
 
 test "a month's loss isn't shown as a profit because its filter has the wrong name" {
   with_catalog(() => {
-    _ = receive("S-1", [Goods { quantity: 10, value_cents: 1000 }], on: "2026-11-01")
+    _ = receive("S-1", [ten_anvils], on: "2026-11-01")
     _ = added(sell(5, 300, on: "2026-11-10"))
     _ = added(sell(3, 900, on: "2026-12-10"))
     for (query, margin) in [
@@ -70,7 +70,7 @@ test "every GET that the server has takes its own names, and refuses any other" 
   strays: List<Text> = ["id", "TO", "to ", "filter", "paging", "product_id[]"]
   names = Set.of(taken.flat_map(route => copy route.1) + strays).keys()
   with_catalog(() => {
-    shipment_ids = [receive("S-1", [Goods { quantity: 10, value_cents: 1000 }])]
+    shipment_ids = [receive("S-1", [ten_anvils])]
     _ = added(scene.estimate(5, shipment_ids))
     _ = added(scene.close_through("2027-01-31"))
 

@@ -1,19 +1,17 @@
 import keys
 import server/scenarios { Reply }
 import ./scene {
-  Goods, added, admin, east, log_shipment, receive, sell, transfer, west, with_catalog,
+  Goods, added, admin, east, first_sale, log_shipment, receive, refusal, sell, ten_anvils, transfer,
+  west, with_catalog,
 }
 
 with scenarios, Keys, keys.KeyChecks = scene.secrets()
 
-const anvils = Goods { quantity: 10, value_cents: 1000 }
-const dear_anvils = Goods { ..anvils, value_cents: 3000 }
-
-fn cost_of_first_sale() -> Int { admin().get("/margins/sales").int_at("items.0.cost_cents") }
+const dear_anvils = Goods { ..ten_anvils, value_cents: 3000 }
 
 test "a shipment whose year is mistyped doesn't turn an earlier sale into a loss" {
   with_catalog(() => {
-    id = receive("S-1", [anvils], on: "2026-11-01")
+    id = receive("S-1", [ten_anvils], on: "2026-11-01")
     _ = added(sell(5, 900, on: "2026-11-10"))
     for reply in [
       log_shipment("S-2", [dear_anvils], on: "0026-11-20"),
@@ -22,20 +20,20 @@ test "a shipment whose year is mistyped doesn't turn an earlier sale into a loss
       transfer(1, east, west, "1999-12-31"),
       scene.correct_arrival(id, "1999-12-31"),
     ] {
-      expect reply.status() == 400 and reply.text_at("code") == "early_date"
+      expect refusal(reply) == "400 early_date"
     }
 
-    expect cost_of_first_sale() == 500
+    expect first_sale("cost_cents") == 500
     _ = receive("S-2", [dear_anvils], on: "2000-01-01")
-    expect cost_of_first_sale() == 1000
+    expect first_sale("cost_cents") == 1000
   })
 }
 
 test "a refusal for short stock writes its date in full" {
   with_catalog(() => {
-    _ = receive("S-1", [anvils], on: "2026-11-01")
+    _ = receive("S-1", [ten_anvils], on: "2026-11-01")
     refused = sell(1, 900, on: "2026-01-02")
-    expect refused.status() == 409 and refused.text_at("code") == "not_enough_stock"
+    expect refusal(refused) == "409 not_enough_stock"
     expect refused.text_at("error") == "warehouse 1 would be 1 short of product 1 on 2026-01-02"
   })
 }
@@ -53,10 +51,10 @@ test "every entry takes just the days from 2000 to today, and a refusal writes t
   set_time_limit(5m)
   on = "{each(year, 1998 + year % 32).zero_pad(4)}-{month.zero_pad(2)}-{day.zero_pad(2)}"
   with_catalog(() => {
-    id = receive("S-1", [anvils], on: "2027-03-01")
+    id = receive("S-1", [ten_anvils], on: "2027-03-01")
     (short, moved) = (sell(99, 900, east, on), scene.correct_arrival(id, on))
     entries: List<Reply> = [
-      log_shipment("S-2", [anvils], east, on),
+      log_shipment("S-2", [ten_anvils], east, on),
       transfer(1, east, west, on),
       sell(1, 900, east, on),
     ]
@@ -65,9 +63,7 @@ test "every entry takes just the days from 2000 to today, and a refusal writes t
       expect entries.all(reply => reply.status() == 201)
     } else {
       code = if on < "2000-01-01" { "early_date" } else { "future_date" }
-      for reply in [short, moved] + entries {
-        expect reply.status() == 400 and reply.text_at("code") == code
-      }
+      for reply in [short, moved] + entries { expect refusal(reply) == "400 {code}" }
     }
 
     // Filters and periods take any day that Postgres has.

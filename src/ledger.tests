@@ -3,13 +3,11 @@ import tasks
 import server/scenarios
 import server/test_db
 import ./scene {
-  Bill, Goods, added, admin, attach, east, january, pillow, receive, sell, stock_at, transfer, west,
-  with_catalog,
+  Bill, Goods, added, admin, attach, east, january, pillow, receive, sell, stock_at, ten_anvils,
+  transfer, west, with_catalog,
 }
 
 with scenarios, Keys, keys.KeyChecks = scene.secrets()
-
-const ten_anvils = Goods { quantity: 10, value_cents: 1000 }
 
 test "transfers and sales leave at their warehouse's running average" {
   with_catalog(() => {

@@ -1,12 +1,11 @@
 // Tests of the whole server under races, crashes and generated requests.
 import json
-import tasks
 import server/access_test { Customer }
 import server/request_search
 import server/scenarios { Reply }
 import ./scene {
-  Bill, Goods, added, admin, attach, east, estimate, january, pillow, receive, sell, stock_at,
-  transfer, west, with_catalog,
+  Bill, Goods, added, admin, at_once, attach, east, estimate, january, pillow, receive, reopen,
+  sell, stock_at, transfer, west, with_catalog,
 }
 
 with scenarios, Keys, keys.KeyChecks = scene.secrets()
@@ -45,12 +44,7 @@ test "bills, sales, transfers and shipments that come at once all end up in the 
     _ = receive("S-2", [pillows, anvils], to: west)
     _ = receive("S-3", [anvils], on: january(2))
     _ = added(estimate(400, [1, 2]))
-    statuses = simulate(only: [:slow], () => tasks.map_index(7, turn => race(turn).status()))
-
-    // A transaction that's held up for seconds is rolled back with 503, and its client tries again.
-    for turn, status in statuses {
-      if status == 503 { _ = added(race(turn)) } else { expect status == 201 }
-    }
+    for reply in at_once(7, turn => race(turn)) { _ = added(reply) }
 
     raced = reports()
     expect raced.sum(report => cents_in(report)) == 4 * 1003 + 3 * 502 + 701 + 53 + 19
@@ -58,7 +52,7 @@ test "bills, sales, transfers and shipments that come at once all end up in the 
     // Reopening a shipment works its costs out afresh, which mustn't find anything new.
     for at in 0..4 {
       id = admin().get("/shipments").int_at("items.{at}.id")
-      expect admin().post("/shipments/{id}/reopen", "").status() == 204
+      expect reopen(id).status() == 204
     }
 
     expect reports() == raced

@@ -1,11 +1,12 @@
 // Real bills that say that more of their kind is to come.
 import keys
 import server/scenarios
-import ./scene { Bill, Goods, added, admin, attach, close, estimate, receive, sell, with_catalog }
+import ./scene {
+  Bill, Goods, added, admin, attach, close, estimate, first_sale, receive, reopen, sell, ten_anvils,
+  with_catalog,
+}
 
 with scenarios, Keys, keys.KeyChecks = scene.secrets()
-
-const anvils = Goods { quantity: 10, value_cents: 1000 }
 
 fn partial(reference: Str, amount_cents: Int, shipment_ids: [Int]) -> Bill {
   Bill { is_partial: true, reference, amount_cents, shipment_ids }
@@ -24,8 +25,6 @@ fn is_replaced(id: Int) -> Bool {
   admin().get("/bills/{id}").json_at("shipments.0.is_replaced") == "true"
 }
 
-fn first_sale(field: Str) -> Int { admin().get("/margins/sales").int_at("items.0.{field}") }
-
 test "a small partial bill doesn't hide a loss, and its shipment waits for the rest" {
   with_catalog(() => {
     id = receive("S-1", [Goods { quantity: 100, value_cents: 1_000_000 }])
@@ -40,7 +39,7 @@ test "a small partial bill doesn't hide a loss, and its shipment waits for the r
     expect first_sale("final_margin_cents") == -110_000
     expect first_sale("estimated_margin_cents") == -100_000
 
-    expect admin().post("/shipments/{id}/reopen", "").status() == 204
+    expect reopen(id).status() == 204
     expect admin().delete("/bills/{ocean}").status() == 204
     expect first_sale("margin_cents") == -100_000 and awaited(id) == `["freight"]`
 
@@ -53,7 +52,10 @@ test "a small partial bill doesn't hide a loss, and its shipment waits for the r
 
 test "partial bills are weighed against the estimate on the whole shipment, and not line by line" {
   with_catalog(() => {
-    id = receive("S-1", [Goods { ..anvils, weight_grams: 3 }, Goods { ..anvils, volume_cm3: 3 }])
+    id = receive("S-1", [
+      Goods { ..ten_anvils, weight_grams: 3 },
+      Goods { ..ten_anvils, volume_cm3: 3 },
+    ])
     guess = added(estimate(400, [id]))
     expect line_costs(id) == [1300, 1100]
     _ = added(attach(Bill { ..partial("P-1", 200, [id]), basis: "volume" }))
@@ -65,7 +67,7 @@ test "partial bills are weighed against the estimate on the whole shipment, and 
 
 test "a partial bill is weighed on each of its shipments, which may still take an estimate" {
   with_catalog(() => {
-    (first, second) = (receive("S-1", [anvils]), receive("S-2", [anvils]))
+    (first, second) = (receive("S-1", [ten_anvils]), receive("S-2", [ten_anvils]))
     _ = added(estimate(500, [first]))
     _ = added(attach(partial("P-1", 600, [first, second])))
     expect line_costs(first) == [1500] and line_costs(second) == [1300]
@@ -80,7 +82,7 @@ test "a partial bill is weighed on each of its shipments, which may still take a
 test "an ordinary bill makes all the real ones count, whichever came first" {
   is_ordinary_first = each(true, false)
   with_catalog(() => {
-    id = receive("S-1", [anvils])
+    id = receive("S-1", [ten_anvils])
     guess = added(estimate(500, [id]))
     bills = [partial("P-1", 40, [id]), Bill { amount_cents: 0, shipment_ids: [id] }]
     for at in if is_ordinary_first { [1, 0] } else { [0, 1] } { _ = added(attach(bills[at])) }
@@ -90,7 +92,7 @@ test "an ordinary bill makes all the real ones count, whichever came first" {
 
 test "a partly billed shipment isn't closed, and takes one estimate until its ordinary bill" {
   with_catalog(() => {
-    id = receive("S-1", [anvils])
+    id = receive("S-1", [ten_anvils])
     _ = added(attach(partial("P-1", 40, [id])))
     expect close(id).text_at("code") == "partly_billed"
     guess = added(estimate(30, [id]))
@@ -105,7 +107,7 @@ test "a partly billed shipment isn't closed, and takes one estimate until its or
 
 test "an estimate of nothing is replaced by a partial bill of nothing, and not before" {
   with_catalog(() => {
-    id = receive("S-1", [anvils])
+    id = receive("S-1", [ten_anvils])
     guess = added(estimate(0, [id]))
     expect not is_replaced(guess)
     _ = added(attach(partial("P-1", 0, [id])))
@@ -116,7 +118,7 @@ test "an estimate of nothing is replaced by a partial bill of nothing, and not b
 test "a bill shows whether it's partial, and isn't entered again either way" {
   (first, again) = (each(true, false), each(true, false))
   with_catalog(() => {
-    bill = Bill { is_partial: first, amount_cents: 5, shipment_ids: [receive("S-1", [anvils])] }
+    bill = Bill { is_partial: first, amount_cents: 5, shipment_ids: [receive("S-1", [ten_anvils])] }
     expect attach(bill).json_at("is_partial") == "{first}"
     expect admin().get("/bills/1").json_at("is_partial") == "{first}"
     expect admin().get("/bills").json_at("items.0.is_partial") == "{first}"

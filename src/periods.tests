@@ -3,15 +3,13 @@ import tasks
 import server/scenarios { Reply, move_clock }
 import server/test_db
 import ./scene {
-  Bill, Goods, added, admin, anvil, attach, close_through, east, estimate, hire, log_shipment,
-  pillow, receive, sell, transfer, west, with_catalog,
+  Bill, Goods, added, admin, anvil, at_once, attach, close_through, draft, east, estimate, hire,
+  log_shipment, pillow, receive, refusal, reopen, sell, transfer, west, with_catalog,
 }
 
 with scenarios, Keys, keys.KeyChecks = scene.secrets()
 
 const anvils = Goods { quantity: 10, value_cents: 10_000 }
-
-fn draft(through: Str) -> Reply { admin().get("/periods/draft?through={through}") }
 
 fn expect_statement(reply: Reply, from: Text?, total: Figures, accrued_cents: Int = 0) {
   expect reply.json_at("from") == json.encode(from)
@@ -176,7 +174,7 @@ test "a period ends after the last one, on a day that has ended everywhere" {
     expect_statement(closed("0987-01-02"), none, Figures {})
     for day in ["0987-01-02", "0001-01-01"] {
       refused = close_through(day)
-      expect refused.status() == 409 and refused.text_at("code") == "period_closed"
+      expect refusal(refused) == "409 period_closed"
       expect refused.text_at("error") == "the books are closed through 0987-01-02"
       expect draft(day).status() == 409 and draft(day).body == refused.body
     }
@@ -196,7 +194,7 @@ fn log_each_kind(on: Str) -> List<Reply> {
 }
 
 fn expect_locked(reply: Reply) {
-  expect reply.status() == 409 and reply.text_at("code") == "period_closed"
+  expect refusal(reply) == "409 period_closed"
   expect reply.text_at("error").contains("2026-09-30")
 }
 
@@ -233,7 +231,7 @@ test "a shipment that's billed and closed is refused for its period first" {
     expect scene.close(1).status() == 204
     expect_locked(scene.correct(1, 1, anvils))
     expect_locked(admin().delete("/shipments/1"))
-    expect admin().post("/shipments/1/reopen", "").status() == 204
+    expect reopen(1).status() == 204
   })
 }
 
@@ -243,7 +241,7 @@ test "a manager reopens the latest period, and it's as if that had never been cl
     manager = hire(:manager)
     expect hire(:bookkeeper).delete("/periods/3").status() == 403
     refused = manager.delete("/periods/2")
-    expect refused.status() == 409 and refused.text_at("code") == "later_period"
+    expect refusal(refused) == "409 later_period"
     expect [3, 2, 2].map(id => manager.delete("/periods/{id}").status()) == [204, 204, 404]
 
     expect_locked(sell(1, 1200, on: "2026-09-30"))
@@ -333,13 +331,7 @@ test "a change that races with a period's closing comes wholly before it, or who
       _ = receive("S-2", [Goods { ..anvils, value_cents: 20_000 }], on: "2026-11-05")
     }
 
-    sent = simulate(only: [:slow], () => {
-      tasks.map_index(2, i => if i == 0 { close_through("2026-10-31") } else { send(rival) })
-    })
-
-    // A transaction that's held up for seconds is rolled back with 503, and its client tries again.
-    closing = if sent[0].status() == 503 { close_through("2026-10-31") } else { sent[0] }
-    other = if sent[1].status() == 503 { send(rival) } else { sent[1] }
-    expect outcomes(rival).has("{other.status()} {summary(closing)}")
+    replies = at_once(2, i => if i == 0 { close_through("2026-10-31") } else { send(rival) })
+    expect outcomes(rival).has("{replies[1].status()} {summary(replies[0])}")
   })
 }

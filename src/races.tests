@@ -1,9 +1,10 @@
 // Races two changes to the same goods, in each order that the simulation finds. Whichever wins, the
 // books have to be just as if the two had come one after the other.
 import keys
-import tasks
 import server/scenarios { Reply }
-import ./scene { Bill, Goods, added, admin, attach, east, receive, stock_at, west }
+import ./scene {
+  Bill, Goods, added, admin, at_once, attach, east, first_sale, receive, stock_at, west,
+}
 
 with scenarios, Keys, keys.KeyChecks = scene.secrets()
 
@@ -63,12 +64,8 @@ fn ended(first: Int, second: Int, cents: (Int, Int, Int)) -> Outcome {
 fn race(first: Change, second: Change, allowed: [Outcome]) {
   changes = [first, second]
   with_two_shipments(() => {
-    sent = simulate(only: [:slow], () => tasks.map_index(2, i => send(changes[i]).status()))
-
-    // A transaction that's held up for seconds is rolled back with 503, and its client tries again.
-    statuses =
-      List.filled_by(2, i => if sent[i] == 503 { send(changes[i]).status() } else { sent[i] })
-    sold = admin().get("/margins/sales").int_at("items.0.cost_cents")
+    statuses = at_once(2, i => send(changes[i])).map(reply => reply.status())
+    sold = first_sale("cost_cents")
     expect allowed.has(Outcome { statuses, cents: (stock_at(east).1, stock_at(west).1, sold) })
   })
 }

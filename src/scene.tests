@@ -2,6 +2,7 @@
 // clock. A scene begins on 2027-03-01.
 import json { Json }
 import keys { FakeKeys }
+import tasks
 import server/db { Schema }
 import server/scenarios { Reply, TestClient, as_user }
 import server/test_db
@@ -28,6 +29,20 @@ pub fn admin() -> TestClient { with_token("admin", admin_token) }
 pub fn added(reply: Reply) -> Int {
   expect reply.status() == 201
   reply.int_at("id")
+}
+
+// The status and the code, as in "409 period_closed".
+pub fn refusal(reply: Reply) -> Text { "{reply.status()} {reply.text_at("code")}" }
+
+// Sends `count` requests at once, in each order that the simulation finds, and returns the replies.
+// A transaction that's held up for seconds is rolled back with 503, and its client tries again.
+pub fn at_once(count: Size, send: concurrent fn(Int) -> Reply) -> List<Reply> {
+  var replies = simulate(only: [:slow], () => tasks.map_index(count, at => send(at)))
+  for at in 0..count {
+    if replies[at].status() == 503 { replies[at] = send(at) }
+  }
+
+  replies
 }
 
 pub fn hire(role: Role) -> TestClient {
@@ -67,6 +82,8 @@ pub data Goods {
 }
 
 pub Goods is Json
+
+pub const ten_anvils = Goods { quantity: 10, value_cents: 1000 }
 
 pub fn january(day: Int) -> Text { "2027-01-{day.zero_pad(2)}" }
 
@@ -129,6 +146,9 @@ pub fn sell(
   by.post("/sales", body.finish())
 }
 
+// A figure from the first row of the margins by sale.
+pub fn first_sale(field: Str) -> Int { admin().get("/margins/sales").int_at("items.0.{field}") }
+
 pub data Bill {
   is_estimate: Bool = false,
   is_partial: Bool? = none,
@@ -156,6 +176,8 @@ pub fn estimate(amount_cents: Int, shipment_ids: [Int], kind: Str = "freight") -
 
 pub fn close(shipment_id: Int) -> Reply { admin().post("/shipments/{shipment_id}/close", "") }
 
+pub fn reopen(shipment_id: Int) -> Reply { admin().post("/shipments/{shipment_id}/reopen", "") }
+
 pub fn correct(shipment_id: Int, line_id: Int, goods: Goods) -> Reply {
   body = json.object()
     .put("quantity", goods.quantity)
@@ -178,3 +200,5 @@ pub fn correct_arrival(
 pub fn close_through(through: Str, by: TestClient = admin()) -> Reply {
   by.post("/periods", json.object().put("through", through).finish())
 }
+
+pub fn draft(through: Str) -> Reply { admin().get("/periods/draft?through={through}") }

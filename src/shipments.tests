@@ -1,20 +1,19 @@
 import keys
 import server/scenarios
 import ./scene {
-  added, admin, east, estimate, log_shipment, pillow, receive, sell, stock_at, with_catalog,
+  Goods, added, admin, east, estimate, log_shipment, pillow, receive, sell, stock_at, ten_anvils,
+  with_catalog,
 }
 
 with scenarios, Keys, keys.KeyChecks = scene.secrets()
 
-const anvils = scene.Goods { quantity: 10, value_cents: 1000 }
-
 test "a shipment is logged with its lines, once" {
   with_catalog(() => {
-    id = receive("S-1", [anvils, scene.Goods { ..anvils, product_id: pillow }])
+    id = receive("S-1", [ten_anvils, Goods { ..ten_anvils, product_id: pillow }])
     expect admin().get("/shipments/{id}").int_at("lines.1.product_id") == pillow
     expect admin().get("/shipments?reference=S-1").int_at("items.0.id") == id
     expect admin().get("/shipments/99").status() == 404
-    again = log_shipment("S-1", [anvils])
+    again = log_shipment("S-1", [ten_anvils])
     expect again.text_at("code") == "reference_taken"
   })
 }
@@ -23,13 +22,13 @@ test "a shipment that makes no sense is refused" {
   with_catalog(() => {
     for reply in [
       log_shipment("S-1", []),
-      log_shipment("S-1", [anvils], to: 99),
-      log_shipment("S-1", [anvils], east, "2027-03-02"),
-      log_shipment("S-1", [anvils], east, "0000-01-01"),
-      log_shipment("S-1", [anvils, scene.Goods { ..anvils, product_id: 99 }]),
-      log_shipment("S-1", [scene.Goods { ..anvils, quantity: 0 }]),
-      log_shipment("S-1", [scene.Goods { ..anvils, value_cents: -1 }]),
-      log_shipment("S-1", [scene.Goods { ..anvils, weight_grams: 0 }]),
+      log_shipment("S-1", [ten_anvils], to: 99),
+      log_shipment("S-1", [ten_anvils], east, "2027-03-02"),
+      log_shipment("S-1", [ten_anvils], east, "0000-01-01"),
+      log_shipment("S-1", [ten_anvils, Goods { ..ten_anvils, product_id: 99 }]),
+      log_shipment("S-1", [Goods { ..ten_anvils, quantity: 0 }]),
+      log_shipment("S-1", [Goods { ..ten_anvils, value_cents: -1 }]),
+      log_shipment("S-1", [Goods { ..ten_anvils, weight_grams: 0 }]),
     ] {
       expect reply.status() == 400
     }
@@ -44,7 +43,7 @@ fn correction(quantity: Int, value_cents: Int) -> Text {
 
 test "a corrected line changes the cost of what was sold from it" {
   with_catalog(() => {
-    (id, other) = (receive("S-1", [anvils]), receive("S-2", [anvils], to: scene.west))
+    (id, other) = (receive("S-1", [ten_anvils]), receive("S-2", [ten_anvils], to: scene.west))
     _ = added(sell(4, 900))
     path = "/shipments/{id}/lines/1"
     expect admin().put(path, correction(3, 1000)).text_at("code") == "not_enough_stock"
@@ -57,10 +56,10 @@ test "a corrected line changes the cost of what was sold from it" {
 
 test "a shipment is deleted only if no bill or sale needs it" {
   with_catalog(() => {
-    id = receive("S-1", [scene.Goods { ..anvils, value_cents: 9999 }])
+    id = receive("S-1", [Goods { ..ten_anvils, value_cents: 9999 }])
     _ = added(sell(4, 900))
     expect admin().delete("/shipments/{id}").text_at("code") == "not_enough_stock"
-    other = receive("S-2", [anvils])
+    other = receive("S-2", [ten_anvils])
     expect admin().delete("/shipments/{id}").status() == 204 and stock_at(east) == (6, 600)
     expect admin().delete("/shipments/{id}").status() == 404
     _ = added(estimate(5, [other]))

@@ -1,18 +1,14 @@
 // Vendors, bills' references and shipments' references are all compared by one rule.
 import keys
-import tasks
 import unicode
 import server/scenarios { Reply }
 import server/test_db
 import ./scene {
-  Bill, Goods, added, admin, attach, east, log_shipment, receive, stock_at, with_catalog,
+  Bill, Goods, added, admin, at_once, attach, east, log_shipment, receive, refusal, stock_at,
+  ten_anvils, with_catalog,
 }
 
 with scenarios, Keys, keys.KeyChecks = scene.secrets()
-
-const anvils = Goods { quantity: 10, value_cents: 1000 }
-
-fn refusal(reply: Reply) -> Text { "{reply.status()} {reply.text_at("code")}" }
 
 test "an invoice isn't taken again in Turkish capitals, or with other spaces or invisible marks" {
   with_catalog(() => {
@@ -20,7 +16,7 @@ test "an invoice isn't taken again in Turkish capitals, or with other spaces or 
       amount_cents: 400,
       vendor: "Deniz Nakliyat",
       reference: "INV-77",
-      shipment_ids: [receive("S-1", [anvils])],
+      shipment_ids: [receive("S-1", [ten_anvils])],
     }
 
     _ = added(attach(bill))
@@ -53,7 +49,12 @@ test "an invoice isn't taken again in Turkish capitals, or with other spaces or 
 
 test "accents don't tell invoices apart, but punctuation and other marks do" {
   with_catalog(() => {
-    bill = Bill { amount_cents: 100, reference: "1-23", shipment_ids: [receive("S-1", [anvils])] }
+    bill = Bill {
+      amount_cents: 100,
+      reference: "1-23",
+      shipment_ids: [receive("S-1", [ten_anvils])],
+    }
+
     for vendor in ["Société", "Παπαδόπουλος", "O'Neil", "ハン", "パン"] {
       _ = added(attach(Bill { ..bill, vendor }))
     }
@@ -70,19 +71,20 @@ test "accents don't tell invoices apart, but punctuation and other marks do" {
 
 test "a shipment isn't logged again in another spelling, until it has been deleted" {
   with_catalog(() => {
-    id = added(log_shipment("S-1", [anvils]))
+    id = added(log_shipment("S-1", [ten_anvils]))
     for reference in ["s-1", "S-1 ", "S-1\u{200b}"] {
-      expect refusal(log_shipment(reference, [anvils])) == "409 reference_taken"
+      expect refusal(log_shipment(reference, [ten_anvils])) == "409 reference_taken"
     }
 
-    expect refusal(log_shipment(" ", [anvils])) == "400 blank_name" and stock_at(east) == (10, 1000)
+    expect refusal(log_shipment(" ", [ten_anvils])) == "400 blank_name"
+      and stock_at(east) == (10, 1000)
     found = admin().get("/shipments?reference=s-1")
     expect found.int_at("items.size") == 1 and found.text_at("items.0.reference") == "S-1"
 
-    _ = added(log_shipment("S1", [anvils]))
+    _ = added(log_shipment("S1", [ten_anvils]))
     expect stock_at(east) == (20, 2000)
     expect admin().delete("/shipments/{id}").status() == 204
-    expect log_shipment("s-1", [anvils]).text_at("reference") == "s-1"
+    expect log_shipment("s-1", [ten_anvils]).text_at("reference") == "s-1"
   })
 }
 
@@ -178,7 +180,7 @@ fn spellings(drawn: Drawn) -> List<Text> {
   ]
 }
 
-fn enter(field: Field, name: Text, shipment_id: Int = 1, goods: Goods = anvils) -> Reply {
+fn enter(field: Field, name: Text, shipment_id: Int = 1, goods: Goods = ten_anvils) -> Reply {
   bill = Bill { amount_cents: 1, shipment_ids: [shipment_id] }
   match field {
     :vendor => attach(Bill { ..bill, vendor: name })
@@ -191,7 +193,7 @@ test "a name is taken exactly when it isn't blank, and no other is the same" (na
   set_time_limit(5m)
   field = each(Field.all)
   with_catalog(() => {
-    _ = receive("S-0", [anvils])
+    _ = receive("S-0", [ten_anvils])
     var taken = Map<Text, Text>()
     for name in names.flat_map(drawn => spellings(drawn)) {
       key = essence(name)
@@ -229,19 +231,11 @@ test "of all of Unicode's characters, just the accents, spaces and invisible one
 test "of two spellings that come at once, just one is taken" {
   set_time_limit(5m)
   field = each(Field.all)
-  goods = [anvils, Goods { ..anvils, product_id: scene.pillow }]
+  goods = [ten_anvils, Goods { ..ten_anvils, product_id: scene.pillow }]
   names = ["Société 1", "SOCIETE\u{200b}1"]
   with_catalog(() => {
     for at in 0..2 { _ = receive("S-{at}", [goods[at]]) }
-    sent = simulate(only: [:slow], () => {
-      tasks.map_index(2, i => enter(field, names[i], i + 1, goods[i]).status())
-    })
-
-    // A transaction that's held up for seconds is rolled back with 503, and its client tries again.
-    statuses = List.filled_by(2, i => {
-      if sent[i] == 503 { enter(field, names[i], i + 1, goods[i]).status() } else { sent[i] }
-    })
-
-    expect statuses.sorted() == [201, 409]
+    replies = at_once(2, i => enter(field, names[i], i + 1, goods[i]))
+    expect replies.map(reply => reply.status()).sorted() == [201, 409]
   })
 }
