@@ -1,6 +1,5 @@
 import keys
 import tasks
-import unicode
 import server/scenarios
 import server/test_db
 import ./scene {
@@ -53,61 +52,6 @@ test "an invoice is entered once for each kind of charge on it" {
     expect attach(Bill { ..bill, reference: "INV-7 " }).text_at("code") == "duplicate_bill"
     _ = added(attach(Bill { ..bill, kind: "handling" }))
     expect stock_at(east) == (10, 2000)
-  })
-}
-
-test "an invoice isn't counted again because its number was pasted with a tab after it" {
-  with_catalog(() => {
-    bill = Bill { amount_cents: 500, reference: "INV-7", shipment_ids: [receive("S-1", [anvils])] }
-    _ = added(attach(bill))
-    expect attach(Bill { ..bill, reference: "INV-7\t" }).status() == 409
-    expect stock_at(east) == (10, 1500)
-  })
-}
-
-// The ways in which one name may be typed or pasted.
-fn spellings(name: Str) -> List<Text> {
-  spaces = List
-    .filled_by(0x10000, code => Char.of(u32(code)))
-    .filter_map(found => found)
-    .filter(c => c.is_space())
-  [unicode.upper(name), unicode.lower(name), unicode.nfd(name), unicode.nfd(unicode.upper(name))]
-    + spaces.map(space => "{space}{name} {space}")
-}
-
-// These are all different, though some only by a letter or a hyphen.
-const names: List<Text> = ["Müller", "Mueller", "Mul-ler", "Großmann", "Κόσμος", "Океан", "海运"]
-
-test "an invoice counts once however it's spelled, and different ones all count" {
-  set_time_limit(2m)
-  is_vendor = each(true, false)
-  with_catalog(() => {
-    bill = Bill { amount_cents: 1, shipment_ids: [receive("S-1", [anvils])] }
-    var taken = List<Text>()
-    for name in names {
-      for text in [copy name] + spellings(name) {
-        reply = attach(
-          if is_vendor { Bill { ..bill, vendor: text } } else { Bill { ..bill, reference: text } }
-        )
-        if reply.status() == 201 {
-          taken.push(text)
-        } else {
-          expect reply.text_at("code") == "duplicate_bill"
-        }
-      }
-    }
-
-    expect taken == names and stock_at(east) == (10, 1000 + names.size)
-  })
-}
-
-test "of two spellings of an invoice that come at once for different goods, one is taken" {
-  with_catalog(() => {
-    bills = [
-      Bill { amount_cents: 5, shipment_ids: [receive("S-1", [anvils])] },
-      Bill { amount_cents: 5, reference: "f-1\n", shipment_ids: [receive("S-2", [pillows])] },
-    ]
-    expect tasks.map_index(2, i => attach(bills[i]).status()).sorted() == [201, 409]
   })
 }
 

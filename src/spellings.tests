@@ -1,11 +1,12 @@
 // Vendors, bills' references and shipments' references are all compared by one rule.
 import keys
+import tasks
 import unicode
 import server/scenarios { Reply }
 import server/test_db
 import ./scene {
-  Bill, Goods, added, admin, at_once, attach, east, log_shipment, receive, refusal, stock_at,
-  ten_anvils, with_catalog,
+  Bill, Goods, added, admin, at_once, attach, east, log_shipment, pillow, receive, refusal,
+  stock_at, ten_anvils, with_catalog,
 }
 
 with scenarios, Keys, keys.KeyChecks = scene.secrets()
@@ -44,6 +45,16 @@ test "an invoice isn't taken again in Turkish capitals, or with other spaces or 
 
     // An estimate needs no names, so its own may be blank.
     _ = added(attach(Bill { ..bill, is_estimate: true, kind: "insurance", vendor: " " }))
+  })
+}
+
+test "an invoice isn't counted again because its number was pasted with a tab after it" {
+  with_catalog(() => {
+    shipment_ids = [receive("S-1", [ten_anvils])]
+    bill = Bill { amount_cents: 500, reference: "INV-7", shipment_ids }
+    _ = added(attach(bill))
+    expect attach(Bill { ..bill, reference: "INV-7\t" }).status() == 409
+    expect stock_at(east) == (10, 1500)
   })
 }
 
@@ -98,6 +109,10 @@ test "SKUs and warehouses' names are compared exactly" {
 
 // ## The rule, in every field and for any text
 // This says it with Stet's own Unicode tables, and the database with Postgres's.
+
+fn characters() -> List<Char> {
+  List.filled_by(0x110000, code => Char.of(u32(code))).filter_map(found => found)
+}
 
 fn is_ignored(c: Char) -> Bool {
   0x300 <= Int(c) <= 0x36f or c.is_space() or unicode.is_default_ignorable(c)
@@ -163,15 +178,17 @@ type Drawn = List<u8> where 1 <= it.size <= 3
 type Several = List<Drawn> where it.size <= 12
 type Field = vendor | bill_reference | shipment_reference
 
-// As it was drawn, and as someone else might type or paste it.
-fn spellings(drawn: Drawn) -> List<Text> {
-  parts = drawn.map(at => pieces[Int(at) % pieces.size])
+fn parts_of(drawn: Drawn) -> List<Text> { drawn.map(at => pieces[Int(at) % pieces.size]) }
+
+// The name that these parts make, and then the ways in which someone else might type or paste it.
+fn spellings(parts: [Text]) -> List<Text> {
   name = parts.join("")
   [
     copy name,
     unicode.upper(name),
     unicode.lower(name),
     unicode.nfd(name),
+    unicode.nfd(unicode.upper(name)),
     unicode.nfc(name),
     parts.join(" "),
     parts.join("\u{200d}"),
@@ -189,13 +206,38 @@ fn enter(field: Field, name: Text, shipment_id: Int = 1, goods: Goods = ten_anvi
   }
 }
 
+// These are all different, though some only by a letter or a hyphen.
+const vendors: List<Text> = ["Müller", "Mueller", "Mul-ler", "Großmann", "Κόσμος", "Океан", "海运"]
+
+test "an invoice counts once however it's spelled, and different ones all count" {
+  set_time_limit(2m)
+  field = each(Field.vendor, Field.bill_reference)
+  spaces = characters().filter(c => c.is_space())
+  with_catalog(() => {
+    _ = receive("S-1", [ten_anvils])
+    var taken = List<Text>()
+    for name in vendors {
+      for text in spellings([copy name]) + spaces.map(space => "{space}{name} {space}") {
+        reply = enter(field, text)
+        if reply.status() == 201 {
+          taken.push(text)
+        } else {
+          expect reply.text_at("code") == "duplicate_bill"
+        }
+      }
+    }
+
+    expect taken == vendors and stock_at(east) == (10, 1000 + vendors.size)
+  })
+}
+
 test "a name is taken exactly when it isn't blank, and no other is the same" (names: Several) {
   set_time_limit(5m)
   field = each(Field.all)
   with_catalog(() => {
     _ = receive("S-0", [ten_anvils])
     var taken = Map<Text, Text>()
-    for name in names.flat_map(drawn => spellings(drawn)) {
+    for name in names.flat_map(drawn => spellings(parts_of(drawn))) {
       key = essence(name)
       wanted = if key == "" { 400 } else if taken.has(key) { 409 } else { 201 }
       expect (name, enter(field, name).status()) == (name, wanted)
@@ -213,11 +255,7 @@ test "a name is taken exactly when it isn't blank, and no other is the same" (na
 
 test "of all of Unicode's characters, just the accents, spaces and invisible ones are ignored" {
   set_time_limit(2m)
-  codes = List
-    .filled_by(0x110000, code => Char.of(u32(code)))
-    .filter_map(found => found)
-    .filter(c => is_ignored(c))
-    .map(c => Int(c))
+  codes = characters().filter(c => is_ignored(c)).map(c => Int(c))
   scene.with_server(() => {
     ignored = test_db.rows("""
       select string_agg(code::text, ', ' order by code) from generate_series(1, 1114111) as code
@@ -227,11 +265,24 @@ test "of all of Unicode's characters, just the accents, spaces and invisible one
   })
 }
 
+// ## Races
+
+test "of two spellings of an invoice that come at once for different goods, one is taken" {
+  with_catalog(() => {
+    pillows = Goods { ..ten_anvils, product_id: pillow }
+    bills = [
+      Bill { amount_cents: 5, shipment_ids: [receive("S-1", [ten_anvils])] },
+      Bill { amount_cents: 5, reference: "f-1\n", shipment_ids: [receive("S-2", [pillows])] },
+    ]
+    expect tasks.map_index(2, i => attach(bills[i]).status()).sorted() == [201, 409]
+  })
+}
+
 // They're for different goods, so nothing but the name makes one wait for the other.
 test "of two spellings that come at once, just one is taken" {
   set_time_limit(5m)
   field = each(Field.all)
-  goods = [ten_anvils, Goods { ..ten_anvils, product_id: scene.pillow }]
+  goods = [ten_anvils, Goods { ..ten_anvils, product_id: pillow }]
   names = ["Société 1", "SOCIETE\u{200b}1"]
   with_catalog(() => {
     for at in 0..2 { _ = receive("S-{at}", [goods[at]]) }
