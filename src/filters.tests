@@ -1,6 +1,8 @@
 import keys
 import server/scenarios
-import ./scene { added, admin, receive, sell, ten_anvils, with_catalog }
+import ./scene {
+  Goods, added, admin, east, pillow, receive, sell, ten_anvils, transfer, west, with_catalog,
+}
 
 with scenarios, Keys, keys.KeyChecks = scene.secrets()
 
@@ -31,6 +33,31 @@ test "a month's loss isn't shown as a profit because its filter has the wrong na
     expect_unknown("/periods/draft?through=2026-11-30&product_id=1", "product_id")
     expect_unknown("/shipments/1?on=2026-11-30", "on")
     expect admin().get("/healthz?x=1").status() == 200
+  })
+}
+
+// One field of each row in a list.
+fn column(target: Str, field: Str) -> List<Int> {
+  page = admin().get(target)
+  List.filled_by(page.int_at("items.size"), at => page.int_at("items.{at}.{field}"))
+}
+
+test "filters pick transfers and sales by product, and losses by sale or by a product's total" {
+  with_catalog(() => {
+    _ = receive("S-1", [ten_anvils, Goods { ..ten_anvils, product_id: pillow }], on: "2026-11-01")
+    _ = added(transfer(2, east, west, "2026-11-02"))
+    _ = added(transfer(3, east, west, "2026-11-02", pillow))
+    _ = added(sell(1, 100, west, "2026-11-03"))
+    _ = added(sell(1, 99, west, "2026-11-04"))
+    _ = added(sell(1, 101, east, "2026-11-05"))
+
+    expect column("/transfers?product_id={pillow}", "quantity") == [3]
+    expect column("/sales?product_id={pillow}", "id") == []
+    expect column("/margins/sales?is_loss=true", "revenue_cents") == [99]
+    expect column("/margins/products?is_loss=true", "product_id") == []
+    western = "/margins/products?is_loss=true&warehouse_id={west}"
+    expect column(western, "margin_cents") == [-1] and column(western, "quantity") == [2]
+    expect column("/margins/products?from=2026-11-05&to=2026-11-04", "product_id") == []
   })
 }
 

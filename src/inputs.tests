@@ -1,8 +1,8 @@
 import keys
 import server/scenarios { Reply }
 import ./scene {
-  Goods, added, admin, east, first_sale, log_shipment, receive, refusal, sell, ten_anvils, transfer,
-  west, with_catalog,
+  Bill, Goods, added, admin, anvil, attach, close_through, east, first_sale, log_shipment, receive,
+  refusal, sell, stock_at, ten_anvils, transfer, west, with_catalog,
 }
 
 with scenarios, Keys, keys.KeyChecks = scene.secrets()
@@ -75,7 +75,63 @@ test "every entry takes just the days from 2000 to today, and a refusal writes t
     }
 
     if on >= "2027-02-28" { return }
-    _ = added(scene.close_through(on))
-    expect scene.close_through(on).text_at("error").ends_with(" through {on}")
+    _ = added(close_through(on))
+    expect close_through(on).text_at("error").ends_with(" through {on}")
+  })
+}
+
+test "a sale or a transfer with several faults is refused for the first of them" {
+  with_catalog(() => {
+    _ = added(close_through("2026-10-31"))
+    for (on, from, product_id, wanted) in [
+      ("1999-12-31", 99, 99, "400 early_date"),
+      ("2026-10-01", 99, 99, "400 unknown_warehouse"),
+      ("2026-10-01", east, 99, "400 unknown_product"),
+      ("2026-10-01", east, anvil, "409 period_closed"),
+      ("2026-11-01", east, anvil, "409 not_enough_stock"),
+    ] {
+      expect refusal(sell(1, 900, from, on, product_id)) == wanted
+      expect refusal(transfer(1, from, west, on, product_id)) == wanted
+    }
+
+    expect refusal(transfer(1, 99, 99, "2026-10-01")) == "400 same_warehouse"
+  })
+}
+
+fn expect_bad_field(reply: Reply, field: Str) {
+  expect reply.status() == 400 and reply.text_at("field") == field
+}
+
+test "the largest values are taken, and one more is refused by the name of its field" {
+  most = Goods {
+    quantity: 1_000_000_000,
+    value_cents: 100_000_000_000,
+    weight_grams: 1_000_000_000_000,
+    volume_cm3: 1_000_000_000_000,
+  }
+
+  with_catalog(() => {
+    id = receive("r".repeat(200), [most], on: "2026-11-01")
+    bill = Bill { amount_cents: 100_000_000_000, shipment_ids: [id] }
+    for (field, line) in [
+      ("quantity", Goods { ..most, quantity: most.quantity + 1 }),
+      ("value_cents", Goods { ..most, value_cents: most.value_cents + 1 }),
+      ("weight_grams", Goods { ..most, weight_grams: most.weight_grams + 1 }),
+      ("volume_cm3", Goods { ..most, volume_cm3: most.volume_cm3 + 1 }),
+    ] {
+      expect_bad_field(log_shipment("S-2", [line]), "lines[0].{field}")
+    }
+
+    expect_bad_field(log_shipment("r".repeat(201), [most]), "reference")
+    expect_bad_field(log_shipment("S-2", List.filled(1001, ten_anvils)), "lines")
+    too_many = List.filled_by(101, at => at + 1)
+    expect_bad_field(attach(Bill { ..bill, shipment_ids: too_many }), "shipment_ids")
+    expect_bad_field(attach(Bill { ..bill, amount_cents: bill.amount_cents + 1 }), "amount_cents")
+    for limit in [0, 101] {
+      expect_bad_field(admin().get("/shipments?limit={limit}"), "limit")
+    }
+
+    _ = added(attach(bill))
+    expect stock_at(east) == (1_000_000_000, 200_000_000_000)
   })
 }

@@ -3,8 +3,8 @@ import tasks
 import server/scenarios
 import server/test_db
 import ./scene {
-  Bill, Goods, added, admin, attach, east, january, pillow, receive, sell, stock_at, ten_anvils,
-  transfer, west, with_catalog,
+  Bill, Goods, added, admin, attach, east, january, pillow, receive, refusal, sell, stock_at,
+  ten_anvils, transfer, west, with_catalog,
 }
 
 with scenarios, Keys, keys.KeyChecks = scene.secrets()
@@ -57,6 +57,24 @@ test "nothing leaves before it has come, or if a later day would go short" {
   })
 }
 
+test "an entry's place within its day changes only if it's deleted and logged again" {
+  with_catalog(() => {
+    _ = receive("S-1", [ten_anvils], on: "2026-11-01")
+    first = added(sell(10, 900, on: "2026-11-10"))
+    _ = receive("S-2", [Goods { ..ten_anvils, value_cents: 3000 }], on: "2026-11-10")
+    refused = sell(5, 900, on: "2026-11-05")
+    expect refusal(refused) == "409 not_enough_stock"
+    expect refused.text_at("error") == "warehouse 1 would be 5 short of product 1 on 2026-11-10"
+
+    expect admin().delete("/sales/{first}").status() == 204
+    _ = added(sell(10, 900, on: "2026-11-10"))
+    _ = added(sell(5, 900, on: "2026-11-05"))
+    sales = admin().get("/margins/sales")
+    expect sales.int_at("items.0.cost_cents") == 2334 and sales.int_at("items.1.cost_cents") == 500
+    expect stock_at(east) == (5, 1166)
+  })
+}
+
 test "sellers who race for the last units can't oversell" {
   with_catalog(() => {
     _ = receive("S-1", [ten_anvils])
@@ -73,6 +91,16 @@ test "a retry doesn't sell twice, even if a reply is lost" {
     _ = simulate(only: [:lost_reply], () => sell(4, 100, by: seller))
     _ = added(sell(4, 100, by: seller))
     expect stock_at(east) == (6, 600)
+  })
+}
+
+test "a repeated sale gets its first reply, and its key can't be used for another" {
+  with_catalog(() => {
+    _ = receive("S-1", [ten_anvils], on: "2026-11-01")
+    seller = admin().with_header("idempotency-key", "k")
+    (first, again) = (sell(4, 900, by: seller), sell(4, 900, by: seller))
+    expect first.status() == 201 and again.status() == 201 and again.body == first.body
+    expect refusal(sell(5, 900, by: seller)) == "409 key_reused" and stock_at(east) == (6, 600)
   })
 }
 

@@ -2,8 +2,8 @@
 import keys
 import server/scenarios
 import ./scene {
-  Bill, Goods, added, admin, attach, close, estimate, first_sale, receive, reopen, sell, ten_anvils,
-  with_catalog,
+  Bill, Goods, added, admin, attach, close, draft, estimate, first_sale, pillow, receive, refusal,
+  reopen, sell, ten_anvils, with_catalog,
 }
 
 with scenarios, Keys, keys.KeyChecks = scene.secrets()
@@ -123,5 +123,35 @@ test "a bill shows whether it's partial, and isn't entered again either way" {
     expect admin().get("/bills/1").json_at("is_partial") == "{first}"
     expect admin().get("/bills").json_at("items.0.is_partial") == "{first}"
     expect attach(Bill { ..bill, is_partial: again }).text_at("code") == "duplicate_bill"
+  })
+}
+
+fn accrued() -> Int { draft("2026-11-30").int_at("accrued_cents") }
+
+test "the first kind that a shipment awaits says why it can't be closed" {
+  with_catalog(() => {
+    id = receive("S-1", [ten_anvils], on: "2026-11-01")
+    _ = added(estimate(100, [id], "insurance"))
+    _ = added(attach(Bill { ..partial("P-1", 50, [id]), kind: "handling" }))
+    expect line_costs(id) == [1150] and awaited(id) == `["handling","insurance"]`
+    expect refusal(close(id)) == "409 partly_billed"
+
+    _ = added(estimate(200, [id]))
+    expect line_costs(id) == [1350] and awaited(id) == `["freight","handling","insurance"]`
+    expect refusal(close(id)) == "409 still_estimated" and accrued() == 300
+  })
+}
+
+test "an estimate can count on one shipment while its partial bill counts on another" {
+  with_catalog(() => {
+    heavy = Goods { ..ten_anvils, weight_grams: 900 }
+    dear = Goods { ..ten_anvils, product_id: pillow, value_cents: 9000, weight_grams: 100 }
+    ids = [receive("S-1", [heavy], on: "2026-11-01"), receive("S-2", [dear], on: "2026-11-01")]
+    _ = added(estimate(1000, ids))
+    _ = added(attach(Bill { ..partial("P-1", 1000, ids), basis: "value" }))
+    expect ids.flat_map(id => line_costs(id)) == [1900, 9900] and accrued() == 800
+
+    _ = added(attach(Bill { amount_cents: 0, shipment_ids: ids }))
+    expect ids.flat_map(id => line_costs(id)) == [1100, 9900] and accrued() == 0
   })
 }
