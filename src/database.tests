@@ -8,7 +8,13 @@ import ./scene { Bill, Goods, added, admin, east, january, receive, stock_at, te
 
 with scenarios, Keys, keys.KeyChecks = scene.secrets()
 
-// For each of 150 products, the last build received 100 units worth 1 cent, moved 1 and sold the
+// The migrations that older builds had. The first had only `first_tables`.
+const before_final_sales: List<db.Step> = first_tables + parts_of_a_cent + shipment_checks
+
+const before_one_rule_for_names: List<db.Step> =
+  before_final_sales + final_sales + partial_bills + closed_periods + corrected_arrivals
+
+// For each of 150 products, the first build received 100 units worth 1 cent, moved 1 and sold the
 // other 99. It left the cent on the one that remains.
 const whole_cent_books: Sql = """
   insert into warehouse (name) values ('East'), ('West');
@@ -28,8 +34,7 @@ const whole_cent_books: Sql = """
   """
 
 test "books that were kept in whole cents are put right before the server answers" {
-  steps = Migrations.steps[..12]
-  test_db.run(main.main, steps, inserts: [whole_cent_books], () => {
+  test_db.run(main.main, first_tables, inserts: [whole_cent_books], () => {
     for product_id in [1, 150] {
       expect stock_at(east, product_id) == (0, 0) and stock_at(west, product_id) == (1, 0)
       expect admin().get("/margins/sales?product_id={product_id}").int_at("items.0.cost_cents") == 1
@@ -60,7 +65,7 @@ const sale_that_waited: Sql = """
   """
 
 test "a sale that waited for another warehouse is final after an upgrade, with no write" {
-  test_db.run(main.main, Migrations.steps[..24], inserts: [sale_that_waited], () => {
+  test_db.run(main.main, before_final_sales, inserts: [sale_that_waited], () => {
     sales = admin().get("/margins/sales")
     expect sales.int_at("items.0.margin_cents") == 16
     expect sales.json_at("items.0.final_margin_cents") == "null"
@@ -84,7 +89,7 @@ const invoice_entered_twice: Sql = """
 
 test "books that have an invoice twice are upgraded, and either copy keeps a third out" {
   deleted = each(1, 2)
-  test_db.run(main.main, Migrations.steps[..12], inserts: [invoice_entered_twice], () => {
+  test_db.run(main.main, first_tables, inserts: [invoice_entered_twice], () => {
     expect admin().delete("/bills/{deleted}").status() == 204
     again = scene.attach(Bill { amount_cents: 5, shipment_ids: [1] })
     expect again.text_at("code") == "duplicate_bill" and stock_at(east) == (10, 105)
@@ -113,7 +118,7 @@ const partly_sold_out: Sql = """
   """
 
 test "an upgrade leaves all stock on the list, and skips what has sold out" {
-  test_db.run(main.main, Migrations.steps[..35], inserts: [partly_sold_out], () => {
+  test_db.run(main.main, before_one_rule_for_names, inserts: [partly_sold_out], () => {
     expect admin().get("/stock").int_at("items.size") == 2
     expect stock_at(east, 2) == (1, 100) and stock_at(west, 3) == (1, 100)
     expect admin().get("/stock?on=2027-01-02").int_at("items.size") == 6
@@ -145,7 +150,7 @@ const repeats_and_blanks: Sql = """
   """
 
 test "repeats, blanks and early dates that are in the books count until they're put right" {
-  test_db.run(main.main, Migrations.steps[..35], inserts: [repeats_and_blanks], () => {
+  test_db.run(main.main, before_one_rule_for_names, inserts: [repeats_and_blanks], () => {
     expect stock_at(east) == (30, 3800) and stock_at(west) == (10, 1000)
     expect admin().get("/shipments?reference=S-1").int_at("items.size") == 2
     again = Bill { amount_cents: 400, vendor: "societe", reference: "7", shipment_ids: [3] }
