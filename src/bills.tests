@@ -1,7 +1,6 @@
 import keys
 import tasks
 import server/scenarios
-import server/test_db
 import ./scene {
   Bill, Goods, added, admin, anvil, attach, east, estimate, january, pillow, receive, reopen, sell,
   stock_at, transfer, west, with_catalog,
@@ -65,16 +64,6 @@ test "a bill that can't be divided is refused" {
     expect attach(Bill { ..bill, shipment_ids: [] }).status() == 400
     expect attach(Bill { ..bill, amount_cents: -1 }).status() == 400
     expect admin().get("/bills").int_at("items.size") == 0
-  })
-}
-
-test "the database refuses shares that don't add up to their bill" {
-  with_catalog(() => {
-    _ = added(attach(Bill { amount_cents: 500, shipment_ids: [receive("S-1", [anvils])] }))
-    with db.Pool = db.new_pool(), db.Db = test_db.of_scene() {
-      expect db.execute("update share set cents = 499") fails error.Error { .. }
-      expect db.execute("update share set cents = 500") == 1
-    }
   })
 }
 

@@ -44,7 +44,7 @@ pub Migrations is db.Schema {
 
 // ## The first build's tables
 
-const first_tables: List<db.Step> = [
+pub const first_tables: List<db.Step> = [
   // Another app has another id, so neither starts on the other's database. Only change it if you
   // copy this project to begin a new app.
   db.app_id("c1c7d1646709102c"),
@@ -179,7 +179,7 @@ const first_tables: List<db.Step> = [
 
 // ## Costs in parts of a cent
 
-const parts_of_a_cent: List<db.Step> = [
+pub const parts_of_a_cent: List<db.Step> = [
   // An older build would round to whole cents. With no defaults, it can't save a posting.
   db.step(
     "add_parts_of_a_cent",
@@ -206,7 +206,7 @@ const parts_of_a_cent: List<db.Step> = [
 
 // ## The checks on shipments and their bills
 
-const shipment_checks: List<db.Step> = [
+pub const shipment_checks: List<db.Step> = [
   // These check a whole shipment once, as a change to it commits. A db_rules step would run for
   // every share and every posting, which doubles the time of a wide bill.
   db.step("check_shipments", check_shipments),
@@ -338,7 +338,7 @@ const compare_invoices_by_name_key: Sql = """
 
 // ## Sales that wait only for their own warehouse
 
-const final_sales: List<db.Step> = [
+pub const final_sales: List<db.Step> = [
   // An older build would have these sales wait for other warehouses again.
   db.step(
     "recost_sales_that_waited",
@@ -352,7 +352,7 @@ const final_sales: List<db.Step> = [
 
 // ## Partial bills
 
-const partial_bills: List<db.Step> = [
+pub const partial_bills: List<db.Step> = [
   // An older build would take a partial bill for the whole charge.
   db.step(
     "add_partial_bills",
@@ -415,7 +415,7 @@ const check_partly_billed_shipments: Sql = """
 
 // ## Closed periods
 
-const closed_periods: List<db.Step> = [
+pub const closed_periods: List<db.Step> = [
   // An older build would change the books while a period is being closed.
   db.step("create_period", create_period).block_rollback(),
   db.step(
@@ -508,7 +508,7 @@ const guard_closed_days: Sql = """
 
 // ## Correcting a shipment's date or warehouse
 
-const corrected_arrivals: List<db.Step> = [db.step("check_arrivals", check_arrivals)]
+pub const corrected_arrivals: List<db.Step> = [db.step("check_arrivals", check_arrivals)]
 
 // A shipment whose date or warehouse changes has to be open, and to take its receipts and their
 // postings with it. No other write runs this.
@@ -539,7 +539,7 @@ const check_arrivals: Sql = """
 
 // ## One rule for names
 
-const one_rule_for_names: List<db.Step> = [
+pub const one_rule_for_names: List<db.Step> = [
   db.step("ignore_accents_and_spaces", ignore_accents_and_spaces),
   db.step("compare_shipments_by_name_key", compare_shipments_by_name_key),
 ]
@@ -583,7 +583,7 @@ const compare_shipments_by_name_key: Sql = """
 
 // ## The mark on products that are in stock
 
-const products_in_stock: List<db.Step> = [
+pub const products_in_stock: List<db.Step> = [
   // An older build wouldn't keep this up to date, and so would hide stock from the lists.
   db.step("add_is_in_stock", add_is_in_stock).block_rollback(),
   db.step(
