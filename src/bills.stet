@@ -11,6 +11,7 @@ import ./access { Bills, Bookkeeper, CostReader }
 import ./allocation { Basis, Kind, Measures }
 import ./inputs { Cents, Name, Paging }
 import ./ledger
+import ./pricing
 import ./reads
 import ./shipments
 import ./turns
@@ -144,7 +145,7 @@ fn with_shipments(edit tx: Tx, id: Int) -> WithShipments {
     where bill_id = {id} group by shipment_id order by shipment_id
     """)
   if bill.is_estimate {
-    charges = ledger.charges_on_shipments(edit tx, subtotals.map(part => part.shipment_id))
+    charges = pricing.charges_on_shipments(edit tx, subtotals.map(part => part.shipment_id))
     for edit subtotal in subtotals {
       subtotal.is_replaced = allocation.counts_real_bills(charges[subtotal.shipment_id], bill.kind)
     }

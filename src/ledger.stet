@@ -10,10 +10,11 @@ import time { Date }
 import server/db { Tx }
 import server/row
 import ./access
-import ./allocation { Charge }
-import ./average { Amount, Cost, Count, Movement, Stock }
+import ./average { Cost, Count, Movement, Stock }
+import ./holdings
 import ./inputs { first_year, spelled }
-import ./postings { Held, Place, Posting }
+import ./postings { Place, Posting }
+import ./pricing { Pricer }
 import ./turns
 
 // A receipt has no source, and a sale has no destination.
@@ -166,15 +167,15 @@ const usual_batch_size = 1000
 fn replay(edit tx: Tx, starts: [Place], batch_size: Int = usual_batch_size) {
   require batch_size >= 2
 
-  var weighed = Map<Int, List<Charge>>()
-  for group in starts.chunks(min(batch_size / 2, products_at_once(edit tx, starts.size))) {
-    var stocks = stocks_before(edit tx, group)
+  var pricer = Pricer()
+  for group in holdings.in_groups(edit tx, starts, most: batch_size / 2) {
+    var stocks = holdings.stocks_before(edit tx, group)
     var pending = copy group
     while not pending.is_empty() {
       part = batch_size / pending.size
       batch = movements_from(edit tx, pending, part)
       runs = batch.group_by(logged => logged.place.product_id).values()
-      line_costs = costs_of_lines(edit tx, batch.filter_map(logged => logged.line_id), edit weighed)
+      line_costs = pricer.costs_of_lines(edit tx, batch.filter_map(logged => logged.line_id))
       var posted = List<Posting>()
       for run in runs {
         edit stock = stocks[run[0].place.product_id]
@@ -214,121 +215,6 @@ fn movements_from(edit tx: Tx, starts: [Place], most: Int) -> List<Logged> {
         order by day, id limit {most}) as later
     order by later.day, later.id
     """)
-}
-
-// The most holdings that are in memory at once, unless one product has more.
-const most_holdings = 20_000
-
-// How many of some products' stocks can be in memory at once, even if each is in every warehouse.
-fn products_at_once(edit tx: Tx, products: Int) -> Int {
-  if products <= 1 { return 1 }
-  warehouses = row.required(tx.one<Int>("select count(*) from {access.warehouses()}"))
-  max(1, most_holdings / max(1, warehouses))
-}
-
-data InStock is Row { product_id: Int, held: Held }
-
-// What each product's warehouses held just before its place, in the order of their ids. The
-// recursion skips through the index to just those that have ever had the product. The arrays are
-// in subqueries so that Postgres doesn't see their size, and spend longer compiling than running.
-fn stocks_before(edit tx: Tx, places: [Place]) -> Map<Int, Stock> {
-  rows = tx.all<InStock>("""
-    with recursive site (product_id, day, id, warehouse_id) as (
-      select *, 0::bigint from unnest(
-        (select {places.map(place => place.product_id)}::bigint[]),
-        (select {places.map(place => place.day)}::date[]),
-        (select {places.map(place => place.id)}::bigint[]))
-      union all
-      select site.product_id, site.day, site.id, next.warehouse_id
-      from site cross join lateral (
-        select warehouse_id from {access.postings()}
-        where product_id = site.product_id and warehouse_id > site.warehouse_id
-        order by warehouse_id limit 1) as next)
-    select latest.*
-    from site cross join lateral (
-      select * from {access.postings()}
-      where product_id = site.product_id and warehouse_id = site.warehouse_id
-        and (day, movement_id) < (site.day, site.id)
-      order by day desc, movement_id desc limit 1) as latest
-    where site.warehouse_id > 0
-    order by latest.warehouse_id
-    """)
-
-  var stocks = Map.of(places, place => (place.product_id, Stock()))
-  for found in rows {
-    stocks[found.product_id].put(found.held.warehouse_id, found.held.holding())
-  }
-
-  stocks
-}
-
-// Passes `visit` each product's id, and its stock at the end of a day. A large chain's don't all
-// fit in memory, so keep only what's needed of each.
-pub fn visit_stocks_on(edit tx: Tx, product_ids: [Int], day: Date, visit: fn(Int, Stock)) {
-  places = product_ids.map(product_id => Place { product_id, day, id: Int.max_value() })
-  for group in places.chunks(products_at_once(edit tx, places.size)) {
-    for product_id, stock in stocks_before(edit tx, group) { visit(product_id, stock) }
-  }
-}
-
-data ShipmentCharge is Row { shipment_id: Int, charge: Charge }
-
-// Each of these shipments' parts of its bills.
-pub fn charges_on_shipments(edit tx: Tx, ids: [Int]) -> Map<Int, List<Charge>> {
-  if ids.is_empty() { return Map() }
-
-  var charges = Map.of(ids, id => (id, List<Charge>()))
-  for found in tx.all<ShipmentCharge>("""
-    select shipment_id, kind, is_estimate, is_partial, cents
-    from (
-      select shipment_id, bill_id, sum(cents)::bigint as cents from {access.shares()}
-      where shipment_id = any({ids}) group by shipment_id, bill_id) as part
-      join {access.bills()} on bill.id = part.bill_id
-    """) {
-    charges[found.shipment_id].push(found.charge)
-  }
-
-  charges
-}
-
-data Priced is Row { id: Int, shipment_id: Int, value_cents: Amount, is_closed: Bool }
-data LineCharge is Row { line_id: Int, charge: Charge }
-
-// `weighed` keeps the charges on each shipment that has needed them, so that a replay adds up its
-// shares only once. No bill can change them meanwhile, since it would have to lock the same
-// product.
-fn costs_of_lines(
-  edit tx: Tx,
-  line_ids: [Int],
-  edit weighed: Map<Int, List<Charge>>,
-) -> Map<Int, Cost> {
-  if line_ids.is_empty() { return Map() }
-
-  var charges = Map.of(line_ids, id => (id, List<Charge>()))
-  for found in tx.all<LineCharge>("""
-    select line_id, kind, is_estimate, is_partial, cents
-    from {access.shares()} join {access.bills()} on bill.id = share.bill_id
-    where line_id = any({line_ids})
-    """) {
-    charges[found.line_id].push(found.charge)
-  }
-
-  lines = tx.all<Priced>("""
-    select line.id, shipment_id, value_cents, is_closed
-    from {access.lines()} join {access.shipments()} on shipment.id = line.shipment_id
-    where line.id = any({line_ids})
-    """)
-  unweighed = lines.filter(
-    line => not weighed.has(line.shipment_id) and allocation.needs_weighing(charges[line.id])
-  )
-  shipment_ids = Set.of(unweighed.map(line => line.shipment_id)).keys()
-  for id, on_shipment in charges_on_shipments(edit tx, shipment_ids) { weighed[id] = on_shipment }
-
-  Map.of(lines, line => {
-    own = charges[line.id]
-    on_shipment = weighed.get(line.shipment_id) else own
-    (line.id, allocation.landed_cost(line.value_cents, own, on_shipment, line.is_closed))
-  })
 }
 
 fn Logged.route(self, line_costs: Map<Int, Cost>) -> average.Route {

@@ -13,8 +13,9 @@ import ./access { Bookkeeper, CostReader, Manager, Periods }
 import ./allocation { Kind }
 import ./average { Amount, Stock }
 import ./figures { Figures, Stated, ToDate }
+import ./holdings
 import ./inputs { Day, Paging, spelled }
-import ./ledger
+import ./pricing
 import ./reads
 import ./turns
 
@@ -129,7 +130,7 @@ fn to_date(edit tx: Tx, received: Map<Int, Amount>, day: Date?) -> Map<Int, ToDa
   ids = received.keys()
   last = day else return Map.of(ids, id => (id, ToDate.of(received[id], Stock())))
   var found = Map<Int, ToDate>()
-  ledger.visit_stocks_on(
+  holdings.visit_stocks_on(
     edit tx,
     ids,
     last,
@@ -164,7 +165,7 @@ fn accrued_through(edit tx: Tx, through: Date, batch_size: Int) -> Int {
       where id > {after_id} and received_on <= {through} and not is_closed order by id limit {batch_size}
       """)
     after_id = ids.last() else return cents
-    for _, charges in ledger.charges_on_shipments(edit tx, ids) {
+    for _, charges in pricing.charges_on_shipments(edit tx, ids) {
       cents += Kind.all.sum(kind => allocation.accrued(charges, kind))
     }
   }

@@ -7,8 +7,8 @@ import server/db { Page, Tx }
 import server/http { SignedIn }
 import ./access { CostReader, Products }
 import ./average { Cost }
+import ./holdings
 import ./inputs { Day, Paging }
-import ./ledger
 import ./reads
 
 pub fn add_routes(edit router: http.Router<Text>) {
@@ -115,7 +115,7 @@ fn list_costs(_: CostReader, edit tx: Tx, filter: Filter, paging: Paging) -> Pag
 
   listed = Set.of(page.items.map(row => (row.product_id, row.warehouse_id)))
   var costs = Map<(Int, Int), Cost>()
-  ledger.visit_stocks_on(edit tx, product_ids, filter.last_day(), (product_id, stock) => {
+  holdings.visit_stocks_on(edit tx, product_ids, filter.last_day(), (product_id, stock) => {
     warehouse_ids = stock.holdings.keys()
     for at, cost in stock.costs() {
       key = (product_id, warehouse_ids[at])
