@@ -8,9 +8,13 @@ limits src/main.stet
   // One file says which rows a statement can reach. Plain SQL can reach any (stet doc POSTGRES).
   only src/access may use server/tables
   only src/shipments may use src/access.shipments_to_lock
-  only src/ledger may use src/access.products_to_lock, src/access.stale_products
-  only src/ledger may use src/access.movements_to_change, src/access.postings_to_change
+  only src/ledger may use src/access.products_to_lock, src/access.movements_to_change
+  only src/replay may use src/access.products_to_mark, src/access.postings_to_change
+  only src/stale may use src/access.stale_products
   nobody may use db.unchecked
+
+  // A replay goes through src/ledger, which first locks its products.
+  only src/ledger may use src/replay.stet
 
   // A change to the books goes through src/turns, so that it holds no connection while it waits.
   only src/accounts, src/catalog may use server/verbs.Verbs.change

@@ -193,10 +193,15 @@ pub fn period_rows_to_add(_: Bookkeeper) -> Writable<PeriodRows, Everyone> { Per
 pub type StaleProducts {}
 StaleProducts is tables.Shared { name = "stale_product" }
 
-// package.stet lets only ledger.stet call these.
+// package.stet lets only stale.stet call this.
 pub fn stale_products() -> Writable<StaleProducts, Everyone> { StaleProducts.rows() }
+
+// It lets only ledger.stet call these.
 pub fn products_to_lock() -> Writable<Products, Everyone> { Products.rows() }
 pub fn movements_to_change() -> Writable<Movements, Everyone> { Movements.rows() }
+
+// And it lets only replay.stet call these. A product is marked while it's in stock.
+pub fn products_to_mark() -> Writable<Products, Everyone> { Products.rows() }
 pub fn postings_to_change() -> Writable<Postings, Everyone> { Postings.rows() }
 
 // ## Functions

@@ -20,6 +20,7 @@ import ./margins
 import ./periods
 import ./sales
 import ./shipments
+import ./stale
 import ./stock
 import ./transfers
 
@@ -29,7 +30,7 @@ claim before access.bills_to_change(_) inside db.change { shipments.lock_open re
 claim before access.shares_to_change(_) inside db.change { shipments.lock_open returned _ }
 
 // Likewise, postings change only after the transaction has locked some products.
-claim before access.postings_to_change() inside db.change, ledger.recost_stale_products {
+claim before access.postings_to_change() inside db.change, stale.recost_some {
   ledger.lock_products returned _
 }
 
@@ -85,7 +86,7 @@ pub fn main() {
   access.allow_functions()
   opened.migrate<database.Migrations>()
   with Db = opened {
-    while db.transaction(tx => ledger.recost_stale_products(edit tx)) {}
+    while db.transaction(tx => stale.recost_some(edit tx)) {}
   }
 
   // Up to four cores serve requests. They share what's created above, and the database's

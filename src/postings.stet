@@ -1,4 +1,4 @@
-// Joins a product's movements up into the postings that the ledger saves. Nothing here reads or
+// Joins a product's movements up into the postings that a replay saves. Nothing here reads or
 // saves anything.
 import sql { Row }
 import time { Date }
