@@ -14,28 +14,47 @@ import ./postings { Place }
 import ./replay
 import ./turns
 
-// A receipt has no source, and a sale has no destination.
-pub data NewMovement is Row {
+// ## Transfers and sales
+// Recording one returns its id. It fails if a warehouse would go short, on that day or a later one.
+
+pub data Transfer {
   product_id: Int,
   day: Date,
   quantity: Int,
-  from_warehouse_id: Int? = none,
-  to_warehouse_id: Int? = none,
-  line_id: Int? = none,
-  revenue_cents: Int? = none,
+  from_warehouse_id: Int,
+  to_warehouse_id: Int,
 }
 
-// Records a transfer or a sale, and returns its id. It fails if a warehouse would go short, on that
-// day or on a later one.
-pub fn record(edit tx: Tx, new: NewMovement) -> Int {
+pub fn record_transfer(edit tx: Tx, new: Transfer) -> Int {
   require new.day.year >= first_year
 
   lock_products(edit tx, [new.product_id])
   place = row.required(tx.execute_one<Place>("""
     insert into {access.movements_to_change()}
-      (product_id, day, quantity, from_warehouse_id, to_warehouse_id, revenue_cents)
-    values ({new.product_id}, {new.day}, {new.quantity}, {new.from_warehouse_id},
-      {new.to_warehouse_id}, {new.revenue_cents})
+      (product_id, day, quantity, from_warehouse_id, to_warehouse_id)
+    values ({new.product_id}, {new.day}, {new.quantity}, {new.from_warehouse_id}, {new.to_warehouse_id})
+    returning *
+    """))
+  replay.post_from(edit tx, [place])
+  place.id
+}
+
+pub data Sale {
+  product_id: Int,
+  day: Date,
+  quantity: Int,
+  from_warehouse_id: Int,
+  revenue_cents: Int,
+}
+
+pub fn record_sale(edit tx: Tx, new: Sale) -> Int {
+  require new.day.year >= first_year
+
+  lock_products(edit tx, [new.product_id])
+  place = row.required(tx.execute_one<Place>("""
+    insert into {access.movements_to_change()}
+      (product_id, day, quantity, from_warehouse_id, revenue_cents)
+    values ({new.product_id}, {new.day}, {new.quantity}, {new.from_warehouse_id}, {new.revenue_cents})
     returning *
     """))
   replay.post_from(edit tx, [place])
@@ -51,7 +70,18 @@ pub fn erase(edit tx: Tx, product_id: Int, id: Int) {
   replay.post_from(edit tx, [place])
 }
 
-pub fn record_receipts(edit tx: Tx, shipment_id: Int, receipts: [NewMovement]) {
+// ## Receipts
+
+// The arrival of one of a shipment's lines.
+pub data Receipt is Row {
+  product_id: Int,
+  day: Date,
+  quantity: Int,
+  to_warehouse_id: Int,
+  line_id: Int,
+}
+
+pub fn record_receipts(edit tx: Tx, shipment_id: Int, receipts: [Receipt]) {
   require receipts.all(receipt => receipt.day.year >= first_year)
 
   lock_products(edit tx, receipts.map(receipt => receipt.product_id))
@@ -97,6 +127,8 @@ pub fn move_receipts(edit tx: Tx, shipment_id: Int, day: Date, warehouse_id: Int
   replay.post_from(edit tx, places.map(place => Place { ..place, day: min(place.day, day) }))
 }
 
+// ## Costing again
+
 // Carries a change in these shipments' costs through all that has happened to their goods since.
 // The caller has locked the shipments.
 pub fn recost_shipments(edit tx: Tx, shipment_ids: [Int]) {
@@ -111,6 +143,8 @@ pub fn recost_products(edit tx: Tx, ids: [Int]) {
   first_day = Date { year: 1, month: 1, day: 1 }
   replay.post_from(edit tx, ids.map(product_id => Place { product_id, day: first_day, id: 0 }))
 }
+
+// ## Helpers
 
 fn lock_products(edit tx: Tx, ids: [Int]) {
   _ = tx.all<Int>(

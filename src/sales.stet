@@ -51,7 +51,7 @@ fn add_sale(_: Seller, edit tx: Tx, new: NewSale) -> Created<Sale> {
   catalog.require_products(edit tx, [new.product_id])
   periods.require_open(edit tx, new.sold_on)
 
-  id = ledger.record(edit tx, ledger.NewMovement {
+  id = ledger.record_sale(edit tx, ledger.Sale {
     product_id: new.product_id,
     day: new.sold_on,
     quantity: new.quantity,

@@ -82,7 +82,7 @@ fn add_shipment(receiver: Receiver, edit tx: Tx, new: NewShipment) -> Created<Wi
   _ = tx.insert_all(access.lines_to_change(receiver), lines)
 
   added = with_lines(edit tx, id)
-  receipts = added.lines.map(line => ledger.NewMovement {
+  receipts = added.lines.map(line => ledger.Receipt {
     product_id: line.product_id,
     day: new.received_on,
     quantity: line.quantity,

@@ -55,7 +55,7 @@ fn add_transfer(_: Receiver, edit tx: Tx, new: NewTransfer) -> Created<Transfer>
   catalog.require_products(edit tx, [new.product_id])
   periods.require_open(edit tx, new.moved_on)
 
-  id = ledger.record(edit tx, ledger.NewMovement {
+  id = ledger.record_transfer(edit tx, ledger.Transfer {
     product_id: new.product_id,
     day: new.moved_on,
     quantity: new.quantity,
