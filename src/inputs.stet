@@ -46,8 +46,9 @@ pub fn require_ended(field: Str, day: Date) {
   }
 }
 
-// As in 2026-09-30. A Sentence takes numbers but no text, so this goes digit by digit.
-pub fn spelled(date: Date) -> error.Sentence {
+// A date for a refusal, as in 2026-09-30. A Sentence takes numbers but no text, so this goes digit
+// by digit.
+pub fn full_date(date: Date) -> error.Sentence {
   year: error.Sentence = "{two_digits(date.year / 100)}{two_digits(date.year % 100)}"
   "{year}-{two_digits(date.month)}-{two_digits(date.day)}"
 }

@@ -13,12 +13,12 @@ import ./access { Role }
 import ./accounts
 import ./bills
 import ./catalog
-import ./closing
 import ./database
 import ./ledger
 import ./margins
 import ./periods
 import ./sales
+import ./shipment_costs
 import ./shipments
 import ./stale
 import ./stock
@@ -53,7 +53,7 @@ fn add_routes(edit router: http.Router<Text>) {
     transfers.add_routes(edit group)
     sales.add_routes(edit group)
     bills.add_routes(edit group)
-    closing.add_routes(edit group)
+    shipment_costs.add_routes(edit group)
     margins.add_routes(edit group)
   })
 

@@ -14,7 +14,7 @@ import ./allocation { Kind }
 import ./average { Amount, Stock }
 import ./figures { Figures, Stated, ToDate }
 import ./holdings
-import ./inputs { Day, Paging, spelled }
+import ./inputs { Day, Paging, full_date }
 import ./pricing
 import ./reads
 import ./turns
@@ -36,7 +36,7 @@ fn last_closed_day(edit tx: Tx) -> Date? {
 // period is only closed in a turn of its own.
 pub fn require_open(edit tx: Tx, day: Date) {
   if last_closed_day(edit tx) is some(last) and day <= last {
-    fail error.conflict("the books are closed through {spelled(last)}", code: "period_closed")
+    fail error.conflict("the books are closed through {full_date(last)}", code: "period_closed")
   }
 }
 

@@ -9,7 +9,7 @@ import server/db { ForAdmit, Tx }
 import server/http { Input, Reply }
 import server/marks
 import server/verbs { Caller }
-import ./turns { Route }
+import ./routes { Route }
 
 // Like `router.read`.
 pub fn read<W: Caller<Text>, A: record of Input + Named, R: Reply>(

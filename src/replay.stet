@@ -7,7 +7,7 @@ import server/db { Tx }
 import ./access
 import ./average { Cost, Count, Movement, Stock }
 import ./holdings
-import ./inputs { spelled }
+import ./inputs { full_date }
 import ./postings { Place, Posting }
 import ./pricing { Pricer }
 
@@ -93,7 +93,7 @@ fn not_enough_stock(logged: Logged, shortage: average.Shortage) -> error.Error {
   what: error.Sentence =
     "{logged.quantity - shortage.held} short of product {logged.place.product_id}"
   error.conflict(
-    "warehouse {shortage.warehouse_id} would be {what} on {spelled(logged.place.day)}",
+    "warehouse {shortage.warehouse_id} would be {what} on {full_date(logged.place.day)}",
     code: "not_enough_stock",
   )
 }

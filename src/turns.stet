@@ -5,13 +5,13 @@
 import backoff
 import error
 import json
-import type_parts
 import server/db { Tx }
 import server/http { Input }
 import server/marks
 import server/repeats
 import server/row_ids
 import server/verbs { Caller, Outcome }
+import ./routes { Route }
 
 // Most changes run beside any that touch other goods. One that's alone has all of the books, which
 // nothing else changes until it's done.
@@ -70,15 +70,3 @@ const lock_not_available: Str = "55P03"
 
 // Once a change has its turn, it isn't thrown away for one of Postgres's own short waits.
 pub fn keep_turn(edit tx: Tx) { tx.execute("set local lock_timeout = default") }
-
-// A method and a path, which is checked against the handler as the library's routes are.
-pub type Route<V, W: Caller<Text>, A> { pub readonly planned: read http.Planned<V, W.By> }
-
-pub Route<V: http.Verb, W: Caller<Text>, A: record of Input> is FromLiteral<()> {
-  fn plan(pieces: [Str], _known: [type_parts.Nothing?]) -> http.Planned<V, W.By>
-      fails type_parts.Refused {
-    http.plan<V, Text, W.By>(pieces[0], W.checks, http.taken_by<A>, role: W.role)
-  }
-
-  fn fill(plan: http.Planned<V, W.By>, .._holes: ()) -> Route<V, W, A> { Route { planned: plan } }
-}

@@ -51,7 +51,7 @@ test "a cost isn't final while it has units from an open shipment, however they 
   })
 }
 
-test "when an estimate races with the closing, only one of them gets through" {
+test "when an estimate races with its shipment being closed, only one of them gets through" {
   with_catalog(() => {
     id = receive("S-1", [ten_anvils])
     replies = tasks.map_index(2, i => if i == 0 { close(id) } else { estimate(5, [id]) })

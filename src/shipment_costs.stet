@@ -1,4 +1,5 @@
-// A bookkeeper closes a shipment when all of its bills are in, which makes its costs final.
+// What a shipment's lines cost, and which bills it awaits. A bookkeeper closes it when they're all
+// in, which makes those costs final.
 import error
 import json { Json }
 import sql { Row }
