@@ -3,6 +3,9 @@
 // Warehouses keep their costs in tiny parts of a cent, and a product's stock is rounded to cents
 // only once, as a whole. If each transfer moved whole cents, one of its two warehouses would get a
 // spare cent, and those would pile up in whichever didn't sell.
+//
+// Two rules have their proofs in parts of this module. exact.stet shows that no cost of sold units
+// lands on those that remain, and rebilled.stet that bills move a final sale by at most a cent.
 import decimal
 
 part exact, rebilled
@@ -257,35 +260,6 @@ fn Stock.sale_cost(self, gone: FineCost) -> Cost {
   }
 }
 
-spec fn is_within_a_cent(a: Cost, b: Cost) -> Bool {
-  -1 <= a.estimated - b.estimated <= 1
-    and -1 <= a.current - b.current <= 1
-    and a.is_final == b.is_final
-}
-
-// Later bills can change only the holdings that aren't final. However they do, a sale's rounding
-// moves by at most a cent. It doesn't move at all if there's nothing to round, or all holdings are
-// final.
-pub proof fn rounding_moves_a_cent_at_most(now: Stock, later: Stock, gone: FineCost) {
-  spec held = now.holdings.values()
-  spec changed = later.holdings.values()
-  spec is_whole = gone.estimated % parts_per_cent == 0 and gone.current % parts_per_cent == 0
-
-  require held.size == changed.size
-  require every i in 0..held.size {
-    if held[i].is_final() {
-      changed[i].is_final()
-        and changed[i].estimated() == held[i].estimated()
-        and changed[i].current() == held[i].current()
-    }
-  }
-
-  claim is_within_a_cent(later.sale_cost(gone), now.sale_cost(gone))
-  claim if is_whole or held.all(holding => holding.is_final()) {
-    later.sale_cost(gone) == now.sale_cost(gone)
-  }
-}
-
 // How a movement changes the cost of all the stock, if the units that moved cost `cents`.
 pub spec fn net_change(route: Route, cents: Int) -> Int {
   match route {
@@ -386,7 +360,7 @@ pub fn Stock.apply(edit self, movement: Movement) -> Cost {
     is_outflow(result, movement.quantity, before.at(from))
   }
 
-  // A sale is rounded by `sale_cost`, so what's proved of that holds for every sale.
+  // A sale is rounded by `sale_cost`, so what rebilled.stet proves of that holds for every sale.
   claim if succeeds and route is :sale(_) {
     result == @sale_cost(FineCost {
       estimated: before.estimated - @estimated,
@@ -493,37 +467,4 @@ spec fn is_cost_of(cost: Cost, holding: Holding) -> Bool {
   is_rounded(cost.estimated, holding.estimated())
     and is_rounded(cost.current, holding.current())
     and cost.is_final == holding.is_final()
-}
-
-// A late bill is carried by replaying the movements with the receipt at its new cost. This is the
-// harm that replaying has to avoid: when `sold` units of a shipment have gone before its bill
-// comes, the rest take only their own part of the bill, to the cent.
-pub proof fn sold_units_keep_their_part(
-  received: Count,
-  sold: Count,
-  unbilled: Cost,
-  billed: Cost,
-) {
-  require 0 < sold <= received
-  claim is_within(
-    1,
-    left_after_sale(received, sold, billed) - left_after_sale(received, sold, unbilled),
-    billed.current - unbilled.current,
-    received - sold,
-    received,
-  )
-}
-
-fn left_after_sale(received: Count, sold: Count, cost: Cost) -> Amount fails nothing {
-  require 0 < sold <= received
-  claim result * received <= cost.current * (received - sold) < (result + 1) * received
-
-  var stock = Stock()
-  _ = stock.apply(Movement { quantity: received, route: :receipt(1, cost) }) catch _ { never }
-  _ = stock.apply(Movement { quantity: sold, route: :sale(1) }) catch _ { never }
-  left = stock.current
-  prove left == stock.at(1).current()
-  prove Int(cost.current) * parts_per_cent * (received - sold) < (left + 1) * received
-  proof mul_monotonic(left + 1, (left / parts_per_cent + 1) * parts_per_cent, received)
-  whole_cents(left)
 }

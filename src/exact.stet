@@ -1,6 +1,13 @@
-// What a unit's own cost is, in exact fractions and from the movements alone, and the proof that
-// the stock keeps to it. A sale doesn't change that cost, so none of it can belong to sold units.
+// The proofs that no cost of sold units lands on those that remain. Neither says all that the other
+// does.
+// - `Stock.follows` says that each unit carries its own cost, which is worked out in exact
+//   fractions from the movements alone, and which no sale changes. `movement_follows` proves that
+//   for any history, in parts of a cent, for `Stock.apply` and `postings.post` to claim.
+// - `sold_units_keep_their_part` is about just one shipment and one sale. It adds the harm as a
+//   user would see it, by comparing the whole cents in stock before and after a late bill.
 part of average
+
+// ## A unit's own cost
 
 pub type View = estimated | current
 
@@ -93,7 +100,7 @@ pub spec fn Stock.follows(self, history: [Movement]) -> Bool {
 // A product's first replay starts from this.
 pub proof fn new_stock_follows_no_history() { claim Stock().follows([]) }
 
-// ## The steps of the proof
+// ## The steps of its proof
 
 proof fn wider_margin(parts: Int, units: Int, rate: Rate, margin: Int) {
   require units >= 0 and is_near(parts, units, rate, margin)
@@ -216,4 +223,39 @@ pub proof fn movement_follows(
       average_follows(before, after, history, movement, id, :current)
     }
   }
+}
+
+// ## A late bill, in whole cents
+
+// A late bill is carried by replaying the movements with the receipt at its new cost. This is the
+// harm that replaying has to avoid: when `sold` units of a shipment have gone before its bill
+// comes, the rest take only their own part of the bill, to the cent.
+pub proof fn sold_units_keep_their_part(
+  received: Count,
+  sold: Count,
+  unbilled: Cost,
+  billed: Cost,
+) {
+  require 0 < sold <= received
+  claim is_within(
+    1,
+    left_after_sale(received, sold, billed) - left_after_sale(received, sold, unbilled),
+    billed.current - unbilled.current,
+    received - sold,
+    received,
+  )
+}
+
+fn left_after_sale(received: Count, sold: Count, cost: Cost) -> Amount fails nothing {
+  require 0 < sold <= received
+  claim result * received <= cost.current * (received - sold) < (result + 1) * received
+
+  var stock = Stock()
+  _ = stock.apply(Movement { quantity: received, route: :receipt(1, cost) }) catch _ { never }
+  _ = stock.apply(Movement { quantity: sold, route: :sale(1) }) catch _ { never }
+  left = stock.current
+  prove left == stock.at(1).current()
+  prove Int(cost.current) * parts_per_cent * (received - sold) < (left + 1) * received
+  proof mul_monotonic(left + 1, (left / parts_per_cent + 1) * parts_per_cent, received)
+  whole_cents(left)
 }

@@ -1,6 +1,21 @@
-// The proof that bills move a final sale by at most a cent. It compares two replays of the same
-// movements, between which any bills have come or gone on the shipments that weren't closed.
+// The proofs that bills move a final sale by at most a cent. Neither says all that the other does.
+// - `final_sale_moves_a_cent_at_most` is the rule itself. It follows a sale through two replays of
+//   a whole history, and shows that its average stays as it was, so that only its rounding can
+//   move.
+// - `rounding_moves_a_cent_at_most` takes it as given that the units' exact cost is the same. It
+//   adds when the rounding can't move at all, and its limit holds for any two stocks, replayed or
+//   not.
 part of average
+
+spec fn is_within_a_cent(a: Cost, b: Cost) -> Bool {
+  -1 <= a.estimated - b.estimated <= 1
+    and -1 <= a.current - b.current <= 1
+    and a.is_final == b.is_final
+}
+
+// ## Over a whole history
+// This compares two replays of the same movements, between which any bills have come or gone on the
+// shipments that weren't closed.
 
 // `stocks` has the stock before each movement and after the last, as `Stock.apply` leaves it.
 spec fn is_replay(stocks: [Stock], history: [Movement]) -> Bool {
@@ -55,8 +70,7 @@ pub proof fn final_sale_moves_a_cent_at_most(
   final_averages_stay(stocks, history, later_stocks, later_history, sale_at, from)
 }
 
-// ## The steps of the proof
-
+// Bills on open shipments never change a final average.
 proof fn final_averages_stay(
   stocks: [Stock],
   history: [Movement],
@@ -78,5 +92,30 @@ proof fn final_averages_stay(
     prove has_moved(stocks[last], stocks[count], history[last])
     prove has_moved(later_stocks[last], later_stocks[count], later_history[last])
     prove history[last].may_become(later_history[last])
+  }
+}
+
+// ## One sale's rounding
+
+// Later bills can change only the holdings that aren't final. However they do, a sale's rounding
+// moves by at most a cent. It doesn't move at all if there's nothing to round, or all holdings are
+// final.
+pub proof fn rounding_moves_a_cent_at_most(now: Stock, later: Stock, gone: FineCost) {
+  spec held = now.holdings.values()
+  spec changed = later.holdings.values()
+  spec is_whole = gone.estimated % parts_per_cent == 0 and gone.current % parts_per_cent == 0
+
+  require held.size == changed.size
+  require every i in 0..held.size {
+    if held[i].is_final() {
+      changed[i].is_final()
+        and changed[i].estimated() == held[i].estimated()
+        and changed[i].current() == held[i].current()
+    }
+  }
+
+  claim is_within_a_cent(later.sale_cost(gone), now.sale_cost(gone))
+  claim if is_whole or held.all(holding => holding.is_final()) {
+    later.sale_cost(gone) == now.sale_cost(gone)
   }
 }
