@@ -7,11 +7,11 @@ import sys
 from pathlib import Path
 
 sys.path.append(str(Path(__file__).resolve().parents[1] / "test"))
-from harness import keep_chain, require_empty_database, serving, timed
+from harness import load_chain, require_empty_database, serving, timed
 
 require_empty_database()
 for warehouses in [600, 1_100]:
-    keep_chain(1_000, warehouses)
+    load_chain(1_000, warehouses)
     cents = 1_000_000 * warehouses
     december = {"from": "2026-12-01", "through": "2026-12-31", "opening_cents": cents,
                 "late_stock_cents": 0, "late_sold_cents": 0, "received_cents": 0, "sold_cents": 0,

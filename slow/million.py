@@ -1,5 +1,5 @@
 #!/usr/bin/env python3
-"""Times each month's closing, in a year with a million sales of 1,000 products.
+"""Times a bill and each month's closing, in a year with a million sales of 1,000 products.
 
 Like the scripts in test/, it needs PROGRAM, PORT, and an empty database in DATABASE_URL.
 """
@@ -9,23 +9,19 @@ import time
 from pathlib import Path
 
 sys.path.append(str(Path(__file__).resolve().parents[1] / "test"))
-from harness import bill, call, line, serving, shipment, sql
+from harness import (bill, call, line, load_books, require_empty_database, serving, shipment, sql,
+                     timed)
+
+require_empty_database()
+lines = [line(product) for product in range(1, 1001)]
+load_books(
+    products=1_000, warehouses=3,
+    shipments=[shipment(f"S-{site}", lines) | {"warehouse_id": site} for site in [1, 2, 3]],
+    sales="""select product, date '2020-01-01' + n * 366 / 1000, 1, 1 + n % 3, 5
+        from generate_series(0, 999) as n, generate_series(1, 1000) as product""")
 
 with serving():
-    sql("""
-        insert into warehouse (name) values ('East'), ('West'), ('North');
-        insert into product (sku, name) select generate_series(1, 1000), 'Thing'""")
-    lines = [line(product) for product in range(1, 1001)]
-    for site in [1, 2, 3]:
-        call("POST", "/shipments", shipment(f"S-{site}", lines) | {"warehouse_id": site})
-    sql("""
-        insert into movement (product_id, day, quantity, from_warehouse_id, revenue_cents)
-        select product, date '2020-01-01' + n * 366 / 1000, 1, 1 + n % 3, 5
-        from generate_series(0, 999) as n, generate_series(1, 1000) as product;
-        analyze""")
-    call("POST", "/bills", bill("E-1", 10**9, [1, 2, 3]) | {"is_estimate": True})  # This posts them.
-    # Real books grow a sale at a time. Without this, Postgres may still plan for 3,000 postings.
-    sql("analyze")
+    timed("POST", "/bills", bill("E-1", 10**9, [1, 2, 3]) | {"is_estimate": True})
 
     sold = 0
     for month in range(1, 13):

@@ -9,7 +9,7 @@ import time
 from pathlib import Path
 
 sys.path.append(str(Path(__file__).resolve().parents[1] / "test"))
-from harness import call, keep_chain, line, require_empty_database, serving, shipment, sql, timed
+from harness import call, line, load_chain, require_empty_database, serving, shipment, sql, timed
 
 
 def soon(path):
@@ -24,7 +24,7 @@ def row(product_id, warehouse_id):
 
 
 require_empty_database()
-keep_chain(100_000, 60, sold_out=95_000)
+load_chain(100_000, 60, sold_out=95_000)
 with serving():
     first = soon("/stock?limit=1")
     assert first["items"] == [row(95_001, 1)]

@@ -89,30 +89,45 @@ def serving(patience=60):
         server.wait()
 
 
-def keep_chain(products, warehouses, sold_out=0):
-    """Brings 10 units of each product, worth 1,000, to each warehouse on 2026-11-01.
+def load_books(products, warehouses, shipments, bills=(), transfers=None, sales=None):
+    """Wipes the database, and fills it with more than could be logged a request at a time.
 
-    The first `sold_out` products are then sold out everywhere. The transfers and the sales are
-    loaded by psql, and the server costs them as it starts.
+    `shipments` and `bills` are bodies, which go through the API. `transfers` and `sales` are queries
+    whose rows psql inserts, and the server then costs those as it starts. Each row has a product, a
+    day, a quantity and the warehouse that it leaves, and then its other warehouse or its revenue.
     """
     sql("drop schema public cascade; create schema public")
     with serving():
         sql(f"""
             insert into warehouse (name) select generate_series(1, {warehouses});
             insert into product (sku, name) select generate_series(1, {products}), 'Thing'""")
-        goods = {"quantity": 10 * warehouses, "value_cents": 1_000 * warehouses}
-        lines = [line(product) | goods for product in range(1, products + 1)]
-        for at in range(0, products, 1_000):
-            body = shipment(f"S-{at}", lines[at:at + 1_000]) | {"received_on": "2026-11-01"}
+        for body in shipments:
             call("POST", "/shipments", body)
-    sql(f"""
-        insert into movement (product_id, day, quantity, from_warehouse_id, to_warehouse_id)
-        select product, '2026-11-01', 10, 1, site
-        from generate_series(1, {products}) as product, generate_series(2, {warehouses}) as site;
-        insert into movement (product_id, day, quantity, from_warehouse_id, revenue_cents)
-        select product, '2026-11-10', 10, site, 1500
-        from generate_series(1, {sold_out}) as product, generate_series(1, {warehouses}) as site;
-        insert into stale_product select id from product;
-        analyze""")
+        for body in bills:
+            call("POST", "/bills", body)
+
+    for rows, last in [(transfers, "to_warehouse_id"), (sales, "revenue_cents")]:
+        if rows:
+            sql(f"insert into movement (product_id, day, quantity, from_warehouse_id, {last}) {rows}")
+    sql("insert into stale_product select distinct product_id from line; analyze")
+
+    # Real books grow a sale at a time, so Postgres has counted their rows.
     with serving(patience=3600):
         sql("vacuum analyze")
+
+
+def load_chain(products, warehouses, sold_out=0):
+    """Brings 10 units of each product, worth 1,000, to each warehouse on 2026-11-01.
+
+    The first `sold_out` products are then sold out everywhere.
+    """
+    goods = {"quantity": 10 * warehouses, "value_cents": 1_000 * warehouses}
+    lines = [line(product) | goods for product in range(1, products + 1)]
+    load_books(
+        products, warehouses,
+        shipments=[shipment(f"S-{at}", lines[at:at + 1_000]) | {"received_on": "2026-11-01"}
+                   for at in range(0, products, 1_000)],
+        transfers=f"""select product, '2026-11-01', 10, 1, site
+            from generate_series(1, {products}) as product, generate_series(2, {warehouses}) as site""",
+        sales=f"""select product, '2026-11-10', 10, site, 1500
+            from generate_series(1, {sold_out}) as product, generate_series(1, {warehouses}) as site""")

@@ -8,7 +8,7 @@ import re
 import sys
 from pathlib import Path
 
-from harness import bill, call, keep_chain, line, require_empty_database, serving, shipment
+from harness import bill, call, line, load_chain, require_empty_database, serving, shipment
 
 PRODUCTS, WAREHOUSES = 100, 2_000
 MOST_MB = 25
@@ -34,7 +34,7 @@ if not Path("/proc/self/status").exists():
     sys.exit()
 
 require_empty_database()
-keep_chain(PRODUCTS, WAREHOUSES)
+load_chain(PRODUCTS, WAREHOUSES)
 cents = 1_000 * PRODUCTS * WAREHOUSES
 
 assert lightly("POST", "/periods", {"through": "2026-11-30"})["closing_cents"] == cents

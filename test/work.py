@@ -6,7 +6,8 @@ It tries the reads, unless its argument is `replays`, `periods` or `stock`, as f
 import sys
 import time
 
-from harness import bill, call, keep_chain, line, require_empty_database, serving, shipment, sql
+from harness import (bill, call, line, load_books, load_chain, require_empty_database, serving,
+                     shipment, sql)
 
 
 def rows_read():
@@ -40,28 +41,21 @@ def stocked_products(catalog, stocked, **_):
     return range(catalog - stocked + 1, catalog + 1)
 
 
-def keep_books(catalog, stocked, warehouses, sales):
+def load_shape(catalog, stocked, warehouses, sales):
     """The last `stocked` products of the catalog come in, go to each warehouse, and are sold there.
 
     Each has `sales` sales. Returns how many movements there are.
     """
     products = stocked_products(catalog, stocked)
     each_product = f"generate_series({products[0]}, {catalog}) as product"
-    sql("drop schema public cascade; create schema public")
-    with serving():
-        sql(f"""
-            insert into warehouse (name) select generate_series(1, {warehouses});
-            insert into product (sku, name) select generate_series(1, {catalog}), 'Thing'""")
-        call("POST", "/shipments", shipment("S-1", [line(product) for product in products]))
-        sql(f"""
-            insert into movement (product_id, day, quantity, from_warehouse_id, to_warehouse_id)
-            select product, '2020-01-02', {sales}, 1, site
-            from generate_series(2, {warehouses}) as site, {each_product};
-            insert into movement (product_id, day, quantity, from_warehouse_id, revenue_cents)
-            select product, '2020-01-03', 1, 1 + n % {warehouses}, 5
+    load_books(
+        catalog, warehouses,
+        shipments=[shipment("S-1", [line(product) for product in products])],
+        bills=[bill("F-1", 1_000, [1])],
+        transfers=f"""select product, '2020-01-02', {sales}, 1, site
+            from generate_series(2, {warehouses}) as site, {each_product}""",
+        sales=f"""select product, '2020-01-03', 1, 1 + n % {warehouses}, 5
             from generate_series(1, {sales}) as n, {each_product}""")
-        call("POST", "/bills", bill("F-1", 1_000, [1]))  # This posts them.
-    sql("vacuum analyze")
     return stocked * (warehouses + sales)
 
 
@@ -118,7 +112,7 @@ def replays(shape, movements):
 
 def stock(products, warehouses, sold_out):
     # A page of today's stock reads only its own products, however many have sold out.
-    keep_chain(products, warehouses, sold_out)
+    load_chain(products, warehouses, sold_out)
     for path in ["/stock", "/stock/costs"]:
         for query in ["", "&warehouse_id=2", "&after=1-1"]:
             expect_to_read_under(100 + 10 * warehouses, "GET", f"{path}?limit=1{query}")
@@ -137,7 +131,7 @@ if sys.argv[1:] == ["stock"]:
 
 for shape in SHAPES:
     print(shape, flush=True)
-    movements = keep_books(**shape)
+    movements = load_shape(**shape)
     if sys.argv[1:] == ["replays"]:
         replays(shape, movements)
     elif sys.argv[1:] == ["periods"]:
